@@ -1,0 +1,3 @@
+# relayout
+
+A library for Go that recovers Ukrainian text typed under the wrong keyboard layout.

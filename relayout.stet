@@ -1,0 +1,1 @@
+// Recovers Ukrainian text that was typed under the wrong keyboard layout.
