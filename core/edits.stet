@@ -1,0 +1,85 @@
+// Reversible edits to a text. The text is bytes, since a submission needn't be valid UTF-8.
+
+// One replacement.
+pub data Edit {
+  // Where `before` begins in the original text, in bytes. Other edits don't move it, so any
+  // selection from a list of edits can be applied and undone.
+  start: Size,
+  before: Text,
+  after: Text,
+}
+
+// The edit at this index is out of order, overlaps the one before it, or isn't for this text.
+pub data Mismatch { index: Size }
+
+// Where the last edit ends in the original text.
+pub spec fn end_of(edits: [Edit]) -> Int {
+  last = edits.last() else return 0
+  last.start + last.before.size
+}
+
+// Whether the edits are in order, don't overlap, and each quote the text.
+pub spec fn fit(text: [u8], edits: [Edit]) -> Bool {
+  claim if result { 0 <= end_of(edits) <= text.size }
+
+  last = edits.last() else return true
+  earlier = edits[..edits.size - 1]
+  fit(text, earlier)
+    and end_of(earlier) <= last.start
+    and end_of(edits) <= text.size
+    and text[last.start..end_of(edits)] == last.before.bytes
+}
+
+// The edited text, as far as the end of the last edit.
+spec fn edited_part(text: [u8], edits: [Edit]) -> [u8] {
+  if not fit(text, edits) { return [] }
+  last = edits.last() else return []
+  earlier = edits[..edits.size - 1]
+  edited_part(text, earlier) + text[end_of(earlier)..last.start] + last.after.bytes
+}
+
+// Whether `edited` is the text with these edits made, and every other byte as it was.
+pub spec fn is_edited(text: [u8], edits: [Edit], edited: [u8]) -> Bool {
+  fit(text, edits) and edited == edited_part(text, edits) + text[end_of(edits)..]
+}
+
+// Makes the edits, which have to be in the order of the text.
+export fn apply(text: [u8], edits: [Edit]) -> List<u8> fails Mismatch {
+  claim succeeds == fit(text, edits)
+  claim if succeeds { is_edited(text, edits, result) }
+
+  var edited = List<u8>(), copied = 0
+  for index, change in edits {
+    invariant fit(text, edits[..index]) and copied == end_of(edits[..index])
+    invariant edited == edited_part(text, edits[..index])
+
+    end = change.start + change.before.size
+    if change.start < copied or text.slice(change.start, end) != change.before.bytes {
+      fail Mismatch { index }
+    }
+
+    edited.extend(text[copied..change.start])
+    edited.extend(change.after)
+    copied = end
+  }
+
+  edited.extend(text[copied..])
+  edited
+}
+
+// Returns the text that `apply` was given, from its result and the same edits.
+export fn undo(edited: [u8], edits: [Edit]) -> List<u8> fails Mismatch {
+  var text = List<u8>(), copied = 0
+  for index, change in edits {
+    start = copied + change.start - text.size
+    end = start + change.after.size
+    if start < copied or edited.slice(start, end) != change.after.bytes { fail Mismatch { index } }
+
+    text.extend(edited[copied..start])
+    text.extend(change.before)
+    copied = end
+  }
+
+  text.extend(edited[copied..])
+  text
+}
