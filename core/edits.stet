@@ -69,8 +69,29 @@ export fn apply(text: [u8], edits: [Edit]) -> List<u8> fails Mismatch {
 
 // Returns the text that `apply` was given, from its result and the same edits.
 export fn undo(edited: [u8], edits: [Edit]) -> List<u8> fails Mismatch {
+  claim every original: List<u8> {
+    if is_edited(original, edits, edited) { succeeds and result == original }
+  }
+
   var text = List<u8>(), copied = 0
   for index, change in edits {
+    invariant every original: List<u8> {
+      if is_edited(original, edits, edited) {
+        fit(original, edits[..index])
+          and text == original[..end_of(edits[..index])]
+          and copied == edited_part(original, edits[..index]).size
+      }
+    }
+
+    prove every original: List<u8> {
+      if is_edited(original, edits, edited) {
+        fit(original, edits[..index + 1])
+          and edited.starts_with(edited_part(original, edits[..index + 1]))
+      }
+    } by {
+      earlier_edits_come_first(original, edits, index + 1)
+    }
+
     start = copied + change.start - text.size
     end = start + change.after.size
     if start < copied or edited.slice(start, end) != change.after.bytes { fail Mismatch { index } }
@@ -82,4 +103,19 @@ export fn undo(edited: [u8], edits: [Edit]) -> List<u8> fails Mismatch {
 
   text.extend(edited[copied..])
   text
+}
+
+// Whichever edits are applied, undoing them succeeds, and gives the original bytes.
+pub proof fn undo_restores(text: [u8], edits: [Edit]) {
+  claim if apply(text, edits) returns edited { undo(edited, edits) == text }
+}
+
+proof fn earlier_edits_come_first(text: [u8], edits: [Edit], count: Int) {
+  require fit(text, edits), 0 <= count <= edits.size
+  claim fit(text, edits[..count])
+  claim edited_part(text, edits).starts_with(edited_part(text, edits[..count]))
+
+  if count < edits.size {
+    earlier_edits_come_first(text, edits[..edits.size - 1], count)
+  }
 }
