@@ -1,0 +1,50 @@
+import ./samples { de, ru, uk, us }
+
+fn retyped(wrong: Layout, typed: Str, caps_lock: Bool = false) -> Text? {
+  Text.from_chars(try Mapping(wrong, uk()).retype(typed.char_list(), caps_lock))
+}
+
+test "each layout gives back the whole alphabet" {
+  alphabet = "абвгґдеєжзиіїйклмнопрстуфхцчшщьюя"
+  expect retyped(us(), `f,du\lt';pbs]qrkvyjghcnea[wxiom.z`) == alphabet
+  expect retyped(de(), "f,du#ltäöpbs+qrkvzjghcneaüwxiom.y") == alphabet
+  expect retyped(ru(), `абвг\деэжзиыъйклмнопрстуфхцчшщьюя`) == alphabet
+}
+
+test "Shift gives capitals and punctuation" {
+  expect retyped(us(), "@G`znybwz?@<>:&/") == "\"П'ятниця,\"БЮЖ?."
+}
+
+test "Caps Lock only changes the keys that are letters in each layout" {
+  expect retyped(us(), "HJ,JNF/", caps_lock: true) == "РОБОТА."
+  expect retyped(us(), "HJ,JNF/") == "РОбОТА."
+}
+
+test "a text that the keys can't have typed has no reading" {
+  expect retyped(us(), "caffè") is none
+  expect retyped(de(), "5€") is none
+}
+
+test "a character that's on two keys is read as the first that both layouts have" {
+  expect retyped(Layout.parse("twice", "Numpad x\nKeyA x\nKeyB x"), "x") == "ф"
+}
+
+test "a table may have comments, blank lines and gaps" {
+  layout = Layout.parse("gaps", "# A comment\r\n\r\nKeyU none # ґ Ґ\r\n")
+  plain = Press { key: "KeyU", shift: false, alt_gr: false, caps_lock: false }
+  expect layout.symbols.get(plain) is none
+  expect layout.symbols.get(Press { ..plain, shift: true }) == '#'
+  expect layout.symbols.get(Press { ..plain, alt_gr: true }) == 'ґ'
+  expect layout.symbols.get(Press { ..plain, alt_gr: true, caps_lock: true }) == 'Ґ'
+}
+
+test "a bad line is refused by its number" {
+  (line, fault): (Str, Fault) = each(
+    ("KeyB", :wrong_column_count),
+    ("KeyB a b c d e", :wrong_column_count),
+    ("KeyB ab", :not_one_character),
+    ("KeyA b", :repeated_key),
+  )
+
+  expect Layout.parse("bad", "KeyA a\n{line}") fails BadTable { layout: "bad", line: 2, fault }
+}

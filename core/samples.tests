@@ -1,0 +1,13 @@
+// The layouts that the tests share.
+
+import ./layouts { Layout }
+
+pub const uk_table: Str = embed "../layouts/uk.txt"
+pub const us_table: Str = embed "../layouts/us.txt"
+pub const de_table: Str = embed "../layouts/de.txt"
+pub const ru_table: Str = embed "../layouts/ru.txt"
+
+pub fn uk() -> Layout { Layout.parse("uk", uk_table) }
+pub fn us() -> Layout { Layout.parse("us", us_table) }
+pub fn de() -> Layout { Layout.parse("de", de_table) }
+pub fn ru() -> Layout { Layout.parse("ru", ru_table) }
