@@ -1,0 +1,65 @@
+// A language's word list, and how plausible it makes a word.
+
+import unicode
+import ./letters
+import ./spelling { Cost, Spelling, Tally }
+
+// The Zipf scale, which is the logarithm of a word's uses in a billion words. It means the same in
+// lists of any size, and it's coarse, so words that are about as common come out equal.
+type Commonness = Int where 1 <= it <= 8
+
+const default_commonness: Commonness = 4
+
+// Any one letter may be an initial, a label or a variable.
+const lone_letter_commonness: Commonness = 3
+
+// This is more than the rarest listed word costs.
+const unlisted_cost = 90
+
+// A line of a word list that isn't a word and perhaps its commonness. Lines count from 1.
+pub data BadWordList { list: Text, line: Int }
+
+pub type Lexicon { words: Map<Text, Commonness>, spelling: Spelling }
+
+// Reads a list that has a word on each line, perhaps followed by its commonness.
+pub fn Lexicon.parse(name: Str, list: Str) -> Lexicon fails BadWordList {
+  var words = Map<Text, Commonness>()
+  for index, line in list.lines() {
+    if line.is_blank() or line.trim().starts_with("#") { continue }
+    (entry, commonness) = parse_line(line) else fail BadWordList { list: name, line: index + 1 }
+
+    // A text is looked up a run of letters at a time, so `будь-який` counts as two words.
+    composed = unicode.nfc(entry)
+    for run in letters.runs(composed) {
+      if run.kind != :letters { continue }
+      edit known = words.get_or_insert(letters.normalize(run.text), commonness)
+      known = max(known, commonness)
+    }
+  }
+
+  var tally = Tally()
+  for word, _ in words { tally.add(word) }
+  Lexicon { words, spelling: Spelling(tally) }
+}
+
+fn parse_line(line: Str) -> (Str, Commonness)? {
+  fields = line.words().list()
+  match fields {
+    [entry] => (entry, default_commonness)
+    [entry, number] => (entry, try Commonness.of(try number.to_int()))
+    else => none
+  }
+}
+
+// Takes a normalized word, and returns none if it isn't listed. Every lone letter is.
+pub fn Lexicon.listed_cost(self, word: Str) -> Cost? {
+  var commonness = @words.get(word)
+  if word.char_count() == 1 {
+    commonness = max(commonness else lone_letter_commonness, lone_letter_commonness)
+  }
+
+  90 - 10 * try commonness
+}
+
+// What a normalized word costs if it isn't listed.
+pub fn Lexicon.guessed_cost(self, word: Str) -> Cost { unlisted_cost + @spelling.cost(word) }
