@@ -1,0 +1,58 @@
+// Weighs each word's readings against its neighbors', since people seldom switch layouts.
+//
+// A reading of the whole text puts each word in a state. State 0 takes the word as it was typed,
+// and each of the others takes it to be mistyped under one layout. The reading costs what its words
+// cost in their states, and a penalty for each change of state. It begins in state 0.
+
+import ./spelling { Cost }
+
+pub const as_typed = 0
+
+// What a word costs in each state, or none where it has no reading. It always has one in state 0.
+pub type Costs = List<Cost?>
+
+// Returns, for each word, every state that it's in on some cheapest reading of the whole text. So a
+// tie shows as several states, and isn't broken by chance.
+pub fn best_states(words: [Costs], switch_penalty: u32) -> List<List<Size>> {
+  first = words.first() else return []
+
+  // The least that the words before each one can cost, for each state that it might be in.
+  var before = List<List<Cost>>()
+  var ahead =
+    List.filled_by(first.size, state => if state == as_typed { 0 } else { Int(switch_penalty) })
+  for costs in words {
+    next = step(ahead, costs, switch_penalty)
+    before.push(replace(edit ahead, next))
+  }
+
+  var best = List<List<Size>>(), after = List.filled(first.size, 0)
+  for index, costs in reverse words {
+    totals = List.filled_by(
+      costs.size,
+      state => costs[state].map(own => before[index][state] + own + after[state]),
+    )
+    least = least_of(totals)
+
+    var states = List<Size>()
+    for state, total in totals {
+      if total == least { states.push(state) }
+    }
+
+    best.push(states)
+    after = step(after, costs, switch_penalty)
+  }
+
+  best.reverse()
+  best
+}
+
+// From the least that it costs to reach a word in each state, works out the same for its neighbor.
+fn step(reached: [Cost], costs: Costs, switch_penalty: u32) -> List<Cost> {
+  passed = List.filled_by(costs.size, state => costs[state].map(own => reached[state] + own))
+  switched = least_of(passed) + switch_penalty
+  passed.map(stayed => min(stayed else switched, switched))
+}
+
+fn least_of(costs: Costs) -> Cost {
+  costs.filter_map(cost => cost).min() else panic("every word can be taken as typed")
+}
