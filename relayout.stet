@@ -1,3 +1,121 @@
 // Recovers Ukrainian text that was typed under the wrong keyboard layout.
 
-import ./core/edits
+import ./core/edits { Edit }
+import ./core/layouts { Layout, Mapping }
+import ./core/letters
+import ./core/lexicon { Lexicon }
+import ./core/readings
+import ./core/scoring { Score }
+import ./core/switching { Costs }
+import ./core/words { Word }
+
+// In decibels, so a switch has to make the text 100,000 times as likely.
+export const default_switch_penalty = 50
+
+// A layout's table or a word list. README.md gives their formats.
+pub data Source { name: Text, text: Text }
+
+// Lines count from 1, and line 0 means the source as a whole.
+pub data SetupError { source: Text, line: Int, problem: Text }
+
+pub data Proposal {
+  // The text with every edit applied.
+  text: List<u8>,
+  edits: List<Edit>,
+}
+
+// Nothing changes it once it's made, so any number of threads can use it at once.
+pub type Repairer {
+  // One for each layout that may have been selected by mistake.
+  mappings: List<Mapping>,
+  // The Ukrainian one is first.
+  lexicons: List<Lexicon>,
+} where lexicons.size >= 1
+
+export fn Repairer.new(
+  ukrainian_layout: Source,
+  ukrainian_words: Source,
+  other_layouts: [Source],
+  foreign_words: [Source],
+) -> Repairer fails SetupError {
+  ukrainian = read_layout(ukrainian_layout)
+  var mappings = List<Mapping>()
+  for source in other_layouts {
+    if mappings.any(mapping => mapping.wrong.name == source.name) {
+      fail SetupError { source: source.name, line: 0, problem: "another layout has this name" }
+    }
+
+    mappings.push(Mapping(read_layout(source), ukrainian))
+  }
+
+  var lexicons: List<Lexicon> = [read_words(ukrainian_words)]
+  for source in foreign_words { lexicons.push(read_words(source)) }
+  Repairer { mappings, lexicons }
+}
+
+fn read_layout(source: Source) -> Layout fails SetupError {
+  Layout.parse(source.name, source.text) catch bad {
+    fail SetupError { source: bad.layout, line: bad.line, problem: bad.fault.message }
+  }
+}
+
+fn read_words(source: Source) -> Lexicon fails SetupError {
+  Lexicon.parse(source.name, source.text) catch bad {
+    problem = "expected one word, and then perhaps its commonness from 1 to 8"
+    fail SetupError { source: bad.list, line: bad.line, problem }
+  }
+}
+
+// Proposes a repair of the text, which needn't be valid UTF-8.
+export fn Repairer.propose(
+  self,
+  text: [u8],
+  switch_penalty: u32 = default_switch_penalty,
+) -> Proposal {
+  open_words = words.split(text)
+  states = switching.best_states(open_words.map(word => @costs_of(word)), switch_penalty)
+
+  var changes = List<Edit>()
+  for index, word in open_words {
+    if @edit_for(word, states[index]) is some(change) { changes.push(change) }
+  }
+
+  repaired = edits.apply(text, changes) catch _ { panic("each edit quotes its own word") }
+  Proposal { text: repaired, edits: changes }
+}
+
+// What the word costs as typed, and then as mistyped under each layout.
+fn Repairer.costs_of(self, word: Word) -> Costs {
+  typed = @score_as_typed(word.text).cost
+
+  // An emoji or a dash wasn't typed by a key, and says nothing about the layout.
+  is_symbol = word.text.char_list().all(letters.is_punctuation)
+
+  var costs: Costs = [typed]
+  for mapping in @mappings {
+    cost = readings.best_reading(word, mapping, @lexicons[..1])?.cost
+    costs.push(if cost is none and is_symbol { typed } else { cost })
+  }
+
+  costs
+}
+
+// A word is only replaced if all of its best states agree on how, and its own evidence does too.
+fn Repairer.edit_for(self, word: Word, states: [Size]) -> Edit? {
+  change = try @edit_in(word, states[0])
+  for state in states[1..] {
+    rival = try @edit_in(word, state)
+    if not change.has_same_effect(rival) { return none }
+  }
+
+  typed = @score_as_typed(change.before)
+  if scoring.is_improvement(typed, @score_as_ukrainian(change.after)) { change } else { none }
+}
+
+fn Repairer.edit_in(self, word: Word, state: Size) -> Edit? {
+  if state == switching.as_typed { return none }
+  readings.best_reading(word, @mappings[state - 1], @lexicons[..1])?.change
+}
+
+fn Repairer.score_as_typed(self, word: Str) -> Score { scoring.score(word, @lexicons) }
+fn Repairer.score_as_ukrainian(self, word: Str) -> Score { scoring.score(word, @lexicons[..1]) }

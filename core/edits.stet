@@ -7,6 +7,15 @@ pub data Edit {
   start: Size,
   before: Text,
   after: Text,
+  // The name of the layout that was selected by mistake. This and the next field only explain the
+  // edit, and `apply` and `undo` ignore them.
+  layout: Text = "",
+  // Whether `after` was judged by its spelling, because it isn't in the Ukrainian word list.
+  is_guess: Bool = false,
+}
+
+pub fn Edit.has_same_effect(self, other: Edit) -> Bool {
+  @start == other.start and @before == other.before and @after == other.after
 }
 
 // The edit at this index is out of order, overlaps the one before it, or isn't for this text.

@@ -7,7 +7,11 @@ pub data Press { key: Text, shift: Bool, alt_gr: Bool, caps_lock: Bool }
 
 pub data Layout { name: Text, symbols: Map<Press, Char> }
 
-pub type Fault = wrong_column_count | not_one_character | repeated_key
+pub table Fault      | message: Str {
+  wrong_column_count | "a key needs one to four symbols"
+  not_one_character  | "a symbol has to be one character, or `none`"
+  repeated_key       | "this key is already in the table"
+}
 
 // A line of a layout's table that can't be read. Lines count from 1.
 pub data BadTable { layout: Text, line: Int, fault: Fault }

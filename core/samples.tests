@@ -1,4 +1,4 @@
-// The layouts that the tests share.
+// The layouts and word lists that the tests share.
 
 import ./layouts { Layout }
 
@@ -11,3 +11,6 @@ pub fn uk() -> Layout { Layout.parse("uk", uk_table) }
 pub fn us() -> Layout { Layout.parse("us", us_table) }
 pub fn de() -> Layout { Layout.parse("de", de_table) }
 pub fn ru() -> Layout { Layout.parse("ru", ru_table) }
+
+pub const uk_words: Str = embed "../words/uk.txt"
+pub const en_words: Str = embed "../words/en.txt"

@@ -1,0 +1,42 @@
+// Splits a text at its white space.
+
+import unicode
+
+// A word has its punctuation attached, since that may stand for letters.
+pub data Word { start: Size, text: Str }
+
+pub fn Word.end(self) -> Int { @start + @text.size }
+
+// Leaves out any word that isn't valid UTF-8, since no key can have typed it.
+pub fn split(text: [u8]) -> List<Word> {
+  var words = List<Word>(), at = 0
+  while at < text.size {
+    start = skip_run(text, at, true)
+    at = skip_run(text, start, false)
+    if start < at and text[start..at].utf8() is some(word) {
+      words.push(Word { start, text: word })
+    }
+  }
+
+  words
+}
+
+// Returns where a run of white space ends, or a run of anything else.
+fn skip_run(text: [u8], start: Size, of_space: Bool) -> Size {
+  require start <= text.size
+  claim start <= result <= text.size
+
+  var at = start
+  while at < text.size {
+    (symbol, size) = text.decode_char(at) else ('\u{fffd}', 1)
+    if is_space(symbol) != of_space { break }
+    at += size
+  }
+
+  at
+}
+
+fn is_space(symbol: Char) -> Bool {
+  if Int(symbol) < 128 { return symbol <= ' ' }
+  unicode.category(symbol) is :space_separator | :line_separator | :paragraph_separator | :control
+}

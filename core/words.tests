@@ -1,0 +1,7 @@
+fn listed(text: [u8]) -> Text {
+  split(text).map(word => "{word.start}:{word.text}").join(" ")
+}
+
+expect listed("") == ""
+expect listed(" a,b\r\n\tя\u{a0}c ") == "1:a,b 7:я 11:c"
+expect listed(['a', ' ', 'b', 0xff, ' ', 'c']) == "0:a 5:c"

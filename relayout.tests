@@ -1,0 +1,93 @@
+import ./core/samples
+
+const uk = Source { name: "uk", text: samples.uk_table }
+const us = Source { name: "us", text: samples.us_table }
+const de = Source { name: "de", text: samples.de_table }
+const ru = Source { name: "ru", text: samples.ru_table }
+
+fn with_words(ukrainian: Str, foreign: Str) -> Repairer {
+  Repairer(
+    uk,
+    Source { name: "uk words", text: ukrainian },
+    [us, de, ru],
+    [Source { name: "foreign", text: foreign }],
+  )
+}
+
+fn sample() -> Repairer { with_words(samples.uk_words, samples.en_words) }
+fn Repairer.fixed(self, text: Str) -> Text { @propose(text).text.utf8_lossy() }
+fn fixed(text: Str) -> Text { sample().fixed(text) }
+
+test "a mistyped passage is recovered, with the punctuation keys that stand for letters" {
+  expect fixed("Ghbdsn? cdsn! Z k.,k. cdj. ,f,ec./") == "Привіт, світ! Я люблю свою бабусю."
+  expect fixed("Wt vjz csv`z? f wt ]] [ks,/") == "Це моя сім'я, а це її хліб."
+  expect fixed(`;bnnz ' \fyjr @Erhf]yf@`) == "життя є ґанок \"Україна\""
+}
+
+test "each supplied layout is recognized" {
+  expect fixed("Y k.,k. Erhf+ze_ öbnny s üks,-") == "Я люблю Україну, життя і хліб."
+  expect fixed("Привыт, свыт! Це Украъна.") == "Привіт, світ! Це Україна."
+}
+
+test "text that was typed properly stays" {
+  text = each(
+    "",
+    " \n",
+    "Я люблю свою бабусю.",
+    "Hello, world! I like to read about history.",
+    "Take vitamin D",
+    "Cats vs dogs",
+    "Знайдіть z та f.",
+    "D",
+  )
+
+  expect sample().propose(text).edits == []
+}
+
+test "the decision is made word by word" {
+  expect fixed("Z dbdxf. Python d irjks") == "Я вивчаю Python в школі"
+  expect fixed("Моя vfvf каже hello") == "Моя мама каже hello"
+  expect fixed("Hello world\r\n\tghbdsn  cdsn\n") == "Hello world\r\n\tпривіт  світ\n"
+}
+
+test "an edit says where it is, which layout it assumes, and whether it's a guess" {
+  expect sample().propose("Я ghbdsn xbnfkf").edits == [
+    Edit { start: 3, before: "ghbdsn", after: "привіт", layout: "us", is_guess: false },
+    Edit { start: 10, before: "xbnfkf", after: "читала", layout: "us", is_guess: true },
+  ]
+}
+
+test "a word that's equally plausible both ways stays, even in a mistyped passage" {
+  text = "ghbdsn here cdsn"
+  expect with_words("привіт\nсвіт\nруку", "here").fixed(text) == "привіт here світ"
+  expect with_words("привіт\nсвіт\nруку 5", "here 5").fixed(text) == "привіт here світ"
+  expect with_words("привіт\nсвіт\nруку 6", "here 5").fixed(text) == "привіт руку світ"
+}
+
+test "a word stays if two layouts make different words of it, equally well" {
+  expect with_words("ня\nян", "").fixed("yz") == "yz"
+  expect with_words("ня 5\nян", "").fixed("yz") == "ня"
+}
+
+test "a word stays if its gain only just pays for the switch" {
+  repairer = with_words("руку 6", "here 4")
+  expect repairer.propose("here", 20).edits == []
+  expect repairer.propose("here", 19).text == "руку".bytes
+}
+
+test "a symbol that no key types doesn't interrupt a passage" {
+  expect fixed("ghbdsn 🙂 z") == "привіт 🙂 я"
+}
+
+test "bytes that aren't UTF-8 are carried through" {
+  text = concat(["ghbdsn ", [0xff, 0xd0], " cdsn"])
+  expect sample().propose(text).text == concat(["привіт ", [0xff, 0xd0], " світ"])
+}
+
+test "a bad source is refused by its name and line" {
+  bad = Source { name: "bad", text: "\nKeyA ab" }
+  empty = Source { name: "empty", text: "" }
+  expect Repairer(uk, empty, [bad], []) fails SetupError { source: "bad", line: 2, .. }
+  expect Repairer(uk, empty, [us], [bad]) fails SetupError { source: "bad", line: 2, .. }
+  expect Repairer(uk, empty, [us, us], []) fails SetupError { source: "us", line: 0, .. }
+}
