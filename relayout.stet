@@ -6,6 +6,7 @@ import ./core/letters
 import ./core/lexicon { Lexicon }
 import ./core/readings
 import ./core/scoring { Score }
+import ./core/spans { Span }
 import ./core/switching { Costs }
 import ./core/words { Word }
 
@@ -22,7 +23,12 @@ pub data Proposal {
   // The text with every edit applied.
   text: List<u8>,
   edits: List<Edit>,
+  // What was kept from changing.
+  protected: List<Span>,
 }
+
+// The protected span at this index is reversed, or isn't inside the text.
+pub data BadSpan { index: Size }
 
 // Nothing changes it once it's made, so any number of threads can use it at once.
 pub type Repairer {
@@ -66,13 +72,21 @@ fn read_words(source: Source) -> Lexicon fails SetupError {
   }
 }
 
-// Proposes a repair of the text, which needn't be valid UTF-8.
+// Proposes a repair of the text, which needn't be valid UTF-8. A word stays as it is if any of its
+// bytes is in a protected span.
 export fn Repairer.propose(
   self,
   text: [u8],
+  protect: [Span] = [],
   switch_penalty: u32 = default_switch_penalty,
-) -> Proposal {
-  open_words = words.split(text)
+) -> Proposal fails BadSpan {
+  if protect.find_where(span => not span.is_within(text.size)) is some(index) {
+    fail BadSpan { index }
+  }
+
+  protected = copy protect
+  covered = spans.covered_bytes(text.size, protected)
+  open_words = words.split(text).filter(word => not covered[word.start..word.end()].has(true))
   states = switching.best_states(open_words.map(word => @costs_of(word)), switch_penalty)
 
   var changes = List<Edit>()
@@ -81,7 +95,7 @@ export fn Repairer.propose(
   }
 
   repaired = edits.apply(text, changes) catch _ { panic("each edit quotes its own word") }
-  Proposal { text: repaired, edits: changes }
+  Proposal { text: repaired, edits: changes, protected }
 }
 
 // What the word costs as typed, and then as mistyped under each layout.

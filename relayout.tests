@@ -71,8 +71,8 @@ test "a word stays if two layouts make different words of it, equally well" {
 
 test "a word stays if its gain only just pays for the switch" {
   repairer = with_words("руку 6", "here 4")
-  expect repairer.propose("here", 20).edits == []
-  expect repairer.propose("here", 19).text == "руку".bytes
+  expect repairer.propose("here", switch_penalty: 20).edits == []
+  expect repairer.propose("here", switch_penalty: 19).text == "руку".bytes
 }
 
 test "a symbol that no key types doesn't interrupt a passage" {
@@ -82,6 +82,24 @@ test "a symbol that no key types doesn't interrupt a passage" {
 test "bytes that aren't UTF-8 are carried through" {
   text = concat(["ghbdsn ", [0xff, 0xd0], " cdsn"])
   expect sample().propose(text).text == concat(["привіт ", [0xff, 0xd0], " світ"])
+}
+
+test "a word stays if any of its bytes is protected" {
+  (start, end, expected) = each(
+    (7, 11, "привіт cdsn я"),
+    (10, 11, "привіт cdsn я"),
+    (5, 8, "ghbdsn cdsn z"),
+    (6, 7, "привіт світ я"),
+    (9, 9, "привіт світ я"),
+  )
+
+  expect sample().propose("ghbdsn cdsn z", [Span { start, end }]).text == expected.bytes
+}
+
+test "a span that isn't inside the text is refused" {
+  (start, end) = each((-1, 1), (2, 1), (0, 4), (Int.min_value(), Int.max_value()))
+  protect = [Span { start: 0, end: 3 }, Span { start, end }]
+  expect sample().propose("abc", protect) fails BadSpan { index: 1 }
 }
 
 test "a bad source is refused by its name and line" {
