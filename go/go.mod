@@ -1,0 +1,3 @@
+module relayout
+
+go 1.22

@@ -1,0 +1,2 @@
+#include "lib/relayout_rt.c"
+#include "lib/relayout_try.c"

@@ -1,0 +1,132 @@
+package relayout_test
+
+import (
+	"errors"
+	"math"
+	"os"
+	"reflect"
+	"sync"
+	"testing"
+
+	"relayout"
+)
+
+func source(t testing.TB, folder, name string) relayout.Source {
+	text, err := os.ReadFile("../" + folder + "/" + name + ".txt")
+	if err != nil {
+		t.Fatal(err)
+	}
+	return relayout.Source{Name: name, Text: string(text)}
+}
+
+func sampleConfig(t testing.TB) relayout.Config {
+	return relayout.Config{
+		UkrainianLayout: source(t, "layouts", "uk"),
+		UkrainianWords:  source(t, "words", "uk"),
+		OtherLayouts:    []relayout.Source{source(t, "layouts", "us"), source(t, "layouts", "de"), source(t, "layouts", "ru")},
+		ForeignWords:    []relayout.Source{source(t, "words", "en")},
+	}
+}
+
+func open(t testing.TB, config relayout.Config) *relayout.Repairer {
+	repairer, err := relayout.New(config)
+	if err != nil {
+		t.Fatal(err)
+	}
+	t.Cleanup(repairer.Close)
+	return repairer
+}
+
+func TestProposeConfirmAndUndo(t *testing.T) {
+	const typed = "Ghbdsn? \xff\x00 cdsn xbnfkf"
+	proposal, err := open(t, sampleConfig(t)).Propose(typed, relayout.Protect(relayout.Span{Start: 11, End: 15}))
+	want := relayout.Proposal{
+		Text: "Привіт, \xff\x00 cdsn читала",
+		Edits: []relayout.Edit{
+			{Start: 0, Before: "Ghbdsn?", After: "Привіт,", Layout: "us"},
+			{Start: 16, Before: "xbnfkf", After: "читала", Layout: "us", IsGuess: true},
+		},
+		Protected: []relayout.Span{{Start: 11, End: 15}},
+	}
+	if err != nil || !reflect.DeepEqual(proposal, want) {
+		t.Fatalf("got %+v, %v", proposal, err)
+	}
+
+	confirmed := proposal.Edits[1:]
+	edited, err := relayout.Apply(typed, confirmed)
+	if err != nil || edited != "Ghbdsn? \xff\x00 cdsn читала" {
+		t.Fatalf("Apply gave %q, %v", edited, err)
+	}
+	if original, err := relayout.Undo(edited, confirmed); err != nil || original != typed {
+		t.Fatalf("Undo gave %q, %v", original, err)
+	}
+}
+
+func TestEmptyInputs(t *testing.T) {
+	if proposal, err := open(t, relayout.Config{}).Propose(""); err != nil || proposal.Text != "" {
+		t.Errorf("Propose gave %+v, %v", proposal, err)
+	}
+	if text, err := relayout.Undo("", []relayout.Edit{{}}); err != nil || text != "" {
+		t.Errorf("Undo gave %q, %v", text, err)
+	}
+}
+
+func TestSwitchPenalty(t *testing.T) {
+	repairer := open(t, sampleConfig(t))
+	for penalty, want := range map[uint32]string{0: "я", relayout.DefaultSwitchPenalty: "z", math.MaxUint32: "z"} {
+		if proposal, err := repairer.Propose("z", relayout.SwitchPenalty(penalty)); err != nil || proposal.Text != want {
+			t.Errorf("a penalty of %d gave %q, %v", penalty, proposal.Text, err)
+		}
+	}
+}
+
+func TestRefusals(t *testing.T) {
+	for text, line := range map[string]int{"мама\nтато 9": 2, "\xec\xe0\xec\xe0": 0} {
+		_, err := relayout.New(relayout.Config{UkrainianWords: relayout.Source{Name: "bad", Text: text}})
+		var setup *relayout.SetupError
+		if !errors.As(err, &setup) || setup.Source != "bad" || setup.Line != line {
+			t.Errorf("the word list %q gave %v", text, err)
+		}
+	}
+
+	_, err := open(t, sampleConfig(t)).Propose("abc", relayout.Protect(relayout.Span{Start: -1, End: 2}))
+	if !errors.Is(err, relayout.ErrBadSpan) {
+		t.Errorf("a bad span gave %v", err)
+	}
+
+	for _, edit := range []relayout.Edit{{Before: "x", After: "y"}, {Start: -1}, {Start: math.MaxInt}, {After: "\xff"}} {
+		_, applyErr := relayout.Apply("abc", []relayout.Edit{edit})
+		_, undoErr := relayout.Undo("abc", []relayout.Edit{edit})
+		if !errors.Is(applyErr, relayout.ErrMismatch) || !errors.Is(undoErr, relayout.ErrMismatch) {
+			t.Errorf("%+v gave %v and %v", edit, applyErr, undoErr)
+		}
+	}
+}
+
+func TestGoroutinesShareARepairerUntilItCloses(t *testing.T) {
+	repairer := open(t, sampleConfig(t))
+	var warm, done sync.WaitGroup
+	for typed, want := range map[string]string{"ghbdsn cdsn": "привіт світ", "öbnny": "життя", "свыт": "світ", "hello": "hello"} {
+		warm.Add(1)
+		done.Add(1)
+		go func() {
+			defer done.Done()
+			const callsBeforeClose = 500
+			for calls := 0; ; calls++ {
+				if calls == callsBeforeClose {
+					warm.Done()
+				}
+				proposal, err := repairer.Propose(typed)
+				if calls >= callsBeforeClose && errors.Is(err, relayout.ErrClosed) {
+					return
+				}
+				if err != nil || proposal.Text != want {
+					t.Errorf("%q gave %q, %v", typed, proposal.Text, err)
+				}
+			}
+		}()
+	}
+	warm.Wait()
+	repairer.Close()
+	done.Wait()
+}
