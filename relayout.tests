@@ -24,6 +24,14 @@ test "a mistyped passage is recovered, with the punctuation keys that stand for 
   expect fixed(`;bnnz ' \fyjr @Erhf]yf@`) == "життя є ґанок \"Україна\""
 }
 
+test "punctuation at a word's edge stays if it reads better as it is" {
+  expect fixed("Ghbdsn, cdsn.") == "Привіт, світ."
+  expect fixed("Z k.,k., cdj. [ks,...") == "Я люблю, свою хліб..."
+  expect fixed("\",f,ecz\" «vfvf» nfnj🙂🙂🙂🙂🙂") == "\"бабуся\" «мама» тато🙂🙂🙂🙂🙂"
+  expect sample().propose("«ghbdsn»").edits
+    == [Edit { start: 2, before: "ghbdsn", after: "привіт", layout: "us" }]
+}
+
 test "each supplied layout is recognized" {
   expect fixed("Y k.,k. Erhf+ze_ öbnny s üks,-") == "Я люблю Україну, життя і хліб."
   expect fixed("Привыт, свыт! Це Украъна.") == "Привіт, світ! Це Україна."

@@ -1,26 +1,73 @@
 // What a word would say if it was typed under a wrong layout.
 
+import unicode
 import ./edits { Edit }
 import ./layouts { Mapping }
+import ./letters
 import ./lexicon { Lexicon }
 import ./scoring
 import ./spelling { Cost }
 import ./words { Word }
+
+// For supposing that the pupil looked for a mark on the wrong layout's key caps, and so meant it as
+// it appears. That's the comma in `ghbdsn,`, but not the one in `[ks,`.
+const kept_punctuation_cost = 30
 
 // A way to read a word as Ukrainian, and the edit that gives it.
 pub data Reading { change: Edit, cost: Cost }
 
 // Returns none if the word can't have been typed under the mapping's wrong layout.
 pub fn best_reading(word: Word, mapping: Mapping, ukrainian: [Lexicon]) -> Reading? {
-  after = Text.from_chars(try mapping.retype(word.text.char_list(), false))
-  score = scoring.score(after, ukrainian)
+  (opening, rest) = unicode.split_prefix_where(word.text, letters.is_punctuation)
+  (_, closing) = unicode.split_suffix_where(rest, letters.is_punctuation)
+
+  // Punctuation that stands alone is converted whole or not at all.
+  heads = kept_sizes(if rest.is_empty() { [] } else { opening.char_list() })
+  tails = kept_sizes(closing.char_list().reversed())
+
+  var best: Reading? = none
+  for head in heads {
+    for tail in tails {
+      reading = read_part(word, head, word.text.size - tail, mapping, ukrainian) else continue
+      if best is some(rival) and rival.cost <= reading.cost { continue }
+      best = reading
+    }
+  }
+
+  best
+}
+
+// How many bytes of the marks at a word's edge might stay as they are, given the outermost first.
+// Trying every count would take quadratic time, so beyond three it's all of them.
+fn kept_sizes(marks: [Char]) -> List<Size> {
+  var sizes: List<Size> = [0], size = 0
+  for index, mark in marks {
+    size += mark.utf8_size()
+    if index < 3 or index == marks.size - 1 { sizes.push(size) }
+  }
+
+  sizes
+}
+
+// Converts the word's bytes from `start` to `end`, and scores them with the rest as it is.
+fn read_part(
+  word: Word,
+  start: Size,
+  end: Size,
+  mapping: Mapping,
+  ukrainian: [Lexicon],
+) -> Reading? {
+  before = word.text[start..end]
+  after = Text.from_chars(try mapping.retype(before.char_list(), false))
+  score = scoring.score("{word.text[..start]}{after}{word.text[end..]}", ukrainian)
   change = Edit {
-    start: word.start,
-    before: word.text,
+    start: word.start + start,
+    before,
     after,
     layout: mapping.wrong.name,
     is_guess: not score.is_listed,
   }
 
-  Reading { change, cost: score.cost }
+  keeps_marks = before.size < word.text.size
+  Reading { change, cost: score.cost + if keeps_marks { kept_punctuation_cost } else { 0 } }
 }
