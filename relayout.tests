@@ -32,6 +32,11 @@ test "punctuation at a word's edge stays if it reads better as it is" {
     == [Edit { start: 2, before: "ghbdsn", after: "привіт", layout: "us" }]
 }
 
+test "capitals are recovered whether they came from Shift or Caps Lock" {
+  expect fixed("LJVFIYZ HJ<JNF") == "ДОМАШНЯ РОБОТА"
+  expect fixed("LJVFIYZ HJ,JNF/ [KS,") == "ДОМАШНЯ РОБОТА. ХЛІБ"
+}
+
 test "each supplied layout is recognized" {
   expect fixed("Y k.,k. Erhf+ze_ öbnny s üks,-") == "Я люблю Україну, життя і хліб."
   expect fixed("Привыт, свыт! Це Украъна.") == "Привіт, світ! Це Україна."

@@ -25,12 +25,19 @@ pub fn best_reading(word: Word, mapping: Mapping, ukrainian: [Lexicon]) -> Readi
   heads = kept_sizes(if rest.is_empty() { [] } else { opening.char_list() })
   tails = kept_sizes(closing.char_list().reversed())
 
+  // One capital is just the start of a sentence or a name.
+  may_have_caps_lock = word.text.char_list().count(unicode.is_upper) >= 2
+
   var best: Reading? = none
-  for head in heads {
-    for tail in tails {
-      reading = read_part(word, head, word.text.size - tail, mapping, ukrainian) else continue
-      if best is some(rival) and rival.cost <= reading.cost { continue }
-      best = reading
+  for caps_lock in [false, true] {
+    if caps_lock and not may_have_caps_lock { break }
+    for head in heads {
+      for tail in tails {
+        end = word.text.size - tail
+        reading = read_part(word, head, end, caps_lock, mapping, ukrainian) else continue
+        if best is some(rival) and rival.cost <= reading.cost { continue }
+        best = reading
+      }
     }
   }
 
@@ -54,11 +61,12 @@ fn read_part(
   word: Word,
   start: Size,
   end: Size,
+  caps_lock: Bool,
   mapping: Mapping,
   ukrainian: [Lexicon],
 ) -> Reading? {
   before = word.text[start..end]
-  after = Text.from_chars(try mapping.retype(before.char_list(), false))
+  after = Text.from_chars(try mapping.retype(before.char_list(), caps_lock))
   score = scoring.score("{word.text[..start]}{after}{word.text[end..]}", ukrainian)
   change = Edit {
     start: word.start + start,
