@@ -4,6 +4,7 @@ import ./core/edits { Edit }
 import ./core/layouts { Layout, Mapping }
 import ./core/letters
 import ./core/lexicon { Lexicon }
+import ./core/protection
 import ./core/readings
 import ./core/scoring { Score }
 import ./core/spans { Span }
@@ -23,7 +24,7 @@ pub data Proposal {
   // The text with every edit applied.
   text: List<u8>,
   edits: List<Edit>,
-  // What was kept from changing.
+  // The caller's spans, and then those that the library found. They may overlap.
   protected: List<Span>,
 }
 
@@ -84,9 +85,10 @@ export fn Repairer.propose(
     fail BadSpan { index }
   }
 
-  protected = copy protect
+  all_words = words.split(text)
+  protected = protect + protection.find(all_words)
   covered = spans.covered_bytes(text.size, protected)
-  open_words = words.split(text).filter(word => not covered[word.start..word.end()].has(true))
+  open_words = all_words.filter(word => not covered[word.start..word.end()].has(true))
   states = switching.best_states(open_words.map(word => @costs_of(word)), switch_penalty)
 
   var changes = List<Edit>()
@@ -122,6 +124,7 @@ fn Repairer.edit_for(self, word: Word, states: [Size]) -> Edit? {
     if not change.has_same_effect(rival) { return none }
   }
 
+  if change.is_guess and protection.is_doubtful(word.text) { return none }
   typed = @score_as_typed(change.before)
   if scoring.is_improvement(typed, @score_as_ukrainian(change.after)) { change } else { none }
 }

@@ -109,6 +109,18 @@ test "a word stays if any of its bytes is protected" {
   expect sample().propose("ghbdsn cdsn z", [Span { start, end }]).text == expected.bytes
 }
 
+test "a link in a mistyped passage stays, and is reported" {
+  link = each("https://ghbdsn.ua/cdsn", "vfvf@nfnj.cz", "www.k.lbyf", "vfvf.com")
+  proposal = sample().propose("yf cfqns {link} z pyfqijd")
+  expect proposal.text == "на сайті {link} я знайшов".bytes
+  expect proposal.protected == [Span { start: 9, end: 9 + link.size }]
+}
+
+test "what may be a link only becomes a listed word" {
+  expect fixed("z yfvfuf.cz xbnfnb") == "я намагаюся читати"
+  expect fixed("z xbnf.cz xbnfnb") == "я xbnf.cz читати"
+}
+
 test "a span that isn't inside the text is refused" {
   (start, end) = each((-1, 1), (2, 1), (0, 4), (Int.min_value(), Int.max_value()))
   protect = [Span { start: 0, end: 3 }, Span { start, end }]

@@ -1,0 +1,18 @@
+test is_link {
+  "https://uk.wikipedia.org/wiki/Rb]d" => true
+  "(WWW.ghbdsn.cz)"                    => true
+  "vfvf@seznam.cz,"                    => true
+  "naurok.com.ua"                      => true
+  "t.me/vfvf"                          => true
+  "k.lb/"                              => false
+  "yfvfuf.cz"                          => false
+  "@ghbdsn@"                           => false
+  ""                                   => false
+}
+
+test may_be_link {
+  "seznam.cz" => true
+  "main.py,"  => true
+  "k.,k."     => false
+  "3.14"      => false
+}
