@@ -86,7 +86,7 @@ export fn Repairer.propose(
   }
 
   all_words = words.split(text)
-  protected = protect + protection.find(all_words)
+  protected = protect + protection.find(text, all_words)
   covered = spans.covered_bytes(text.size, protected)
   open_words = all_words.filter(word => not covered[word.start..word.end()].has(true))
   states = switching.best_states(open_words.map(word => @costs_of(word)), switch_penalty)

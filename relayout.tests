@@ -121,6 +121,15 @@ test "what may be a link only becomes a listed word" {
   expect fixed("z xbnf.cz xbnfnb") == "я xbnf.cz читати"
 }
 
+test "a formula in a mistyped passage stays, though its letters would be words" {
+  formula = each("z = f + d", "f(z)", "E=mc^2", "z - e")
+  expect fixed("ajhvekf {formula} ljhsdy.'") == "формула {formula} дорівнює"
+}
+
+test "a formula doesn't reach into the next line" {
+  expect fixed("ajhvekf f =\nz k.,k.") == "формула f =\nя люблю"
+}
+
 test "a span that isn't inside the text is refused" {
   (start, end) = each((-1, 1), (2, 1), (0, 4), (Int.min_value(), Int.max_value()))
   protect = [Span { start: 0, end: 3 }, Span { start, end }]

@@ -1,15 +1,36 @@
 // Finds the parts of a text that aren't prose.
 
+import ./formulas
 import ./links
 import ./spans { Span }
 import ./words { Word }
 
-// Returns the spans that must not change.
-pub fn find(text_words: [Word]) -> List<Span> {
-  text_words
-    .filter(word => links.is_link(word.text))
-    .map(word => Span { start: word.start, end: word.end() })
+// Returns the spans that must not change, given a text and its words.
+pub fn find(text: [u8], text_words: [Word]) -> List<Span> {
+  var found = List<Span>(), line_start = 0
+  for index, word in text_words {
+    if text_words.get(index + 1) is some(next) and not text[word.end()..next.start].has('\n') {
+      continue
+    }
+
+    found.append(find_in_line(text_words[line_start..=index]))
+    line_start = index + 1
+  }
+
+  found
 }
 
-// Whether a word looks enough like one of those that only a listed word may replace it.
-pub fn is_doubtful(word: Str) -> Bool { links.may_be_link(word) }
+fn find_in_line(line: [Word]) -> List<Span> {
+  in_formula = formulas.find_in_line(line)
+  var found = List<Span>()
+  for index, word in line {
+    if in_formula[index] or links.is_link(word.text) {
+      found.push(Span { start: word.start, end: word.end() })
+    }
+  }
+
+  found
+}
+
+// Whether a word looks enough like a link or a formula that only a listed word may replace it.
+pub fn is_doubtful(word: Str) -> Bool { links.may_be_link(word) or formulas.may_be_formula(word) }

@@ -1,0 +1,97 @@
+// Recognizes formulas.
+//
+// An operator inside a word proves little, since its key may type a letter: on a German keyboard,
+// `Rb+d` is `Київ`. So what's on each side of it counts too.
+
+import unicode
+import ./letters { Run }
+import ./words { Word }
+
+const functions: List<Text> = [
+  "sin", "cos", "tan", "tg", "ctg", "cot", "arcsin", "arccos", "arctg", "log", "ln", "lg", "exp",
+  "sqrt", "lim",
+]
+
+const operators: List<Text> = ["+", "*", "/", "<", ">", "^", "<=", ">=", "!=", "->", "·"]
+
+// These are as often punctuation as they are operators.
+const weak_operators: List<Text> = ["-", "–", ":"]
+
+const inner_operators = ascii_set(`+*/<>(){}|_`)
+
+// The most letters in a row that are taken for a product of variables, such as `mgh`.
+const longest_product = 3
+
+// Says which words of one line are part of a formula.
+pub fn find_in_line(line: [Word]) -> List<Bool> {
+  var found = line.map(word => is_formula(word.text))
+  for index, word in line {
+    // A line may begin with an operator as a bullet.
+    is_infix = is_operator(word.text) and (index > 0 or word.text.contains("="))
+    if (is_infix or word.text.starts_with("=")) and index > 0 {
+      if is_term(line[index - 1].text, longest_product) { found[index - 1] = true }
+    }
+
+    binds_next = is_infix or word.text.ends_with("=") or is_function(word.text)
+    if binds_next and line.get(index + 1) is some(next) and is_term(next.text, longest_product) {
+      found[index + 1] = true
+    }
+  }
+
+  for index in 1..line.size - 1 {
+    if not weak_operators.has(line[index].text) { continue }
+    longest = if found[index - 1] or found[index + 1] { 2 } else { 1 }
+    if [index - 1, index + 1].all(side => found[side] or is_term(line[side].text, longest)) {
+      found[index - 1..=index + 1].fill(true)
+    }
+  }
+
+  found
+}
+
+// Whether a word is a formula, or part of one, whatever is around it.
+fn is_formula(word: Str) -> Bool {
+  if is_operator(word) or is_function(word) or word.char_list().any(is_mathematical) { return true }
+
+  runs = letters.runs(word)
+  for index in 1..runs.size {
+    (left, right) = (runs[index - 1], runs[index])
+    if left.kind == :letters and right.kind == :digits { return true }
+    if left.kind == :digits and right.kind == :letters and is_term(right.text, longest_product) {
+      return true
+    }
+
+    if index >= 2 and left.text.contains("^") { return true }
+  }
+
+  has_operator = has_inner(runs, marks => has_operator_in(marks) or marks.contains("-"))
+  has_operator and is_term(word, 1)
+}
+
+// Whether the word may be a LaTeX command, or products that are joined by an operator.
+pub fn may_be_formula(word: Str) -> Bool {
+  word.starts_with(`\`)
+    or (has_inner(letters.runs(word), has_operator_in) and is_term(word, longest_product))
+}
+
+fn has_inner(runs: [Run], matches: fn(Str) -> Bool) -> Bool {
+  runs.size > 2 and runs[1..runs.size - 1].any(run => matches(run.text))
+}
+
+fn has_operator_in(marks: Str) -> Bool { marks.find_in(inner_operators) is not none }
+
+// Whether the word's only letters are functions, and products of at most this many variables.
+fn is_term(word: Str, longest: Int) -> Bool {
+  letters.runs(word)
+    .all(run => run.kind != :letters or run.text.char_count() <= longest or is_function(run.text))
+}
+
+fn is_function(word: Str) -> Bool { functions.has(word) }
+
+fn is_operator(word: Str) -> Bool { operators.has(word) or word.char_list().all(is_mathematical) }
+
+// The other operators in ASCII are on keys that type Ukrainian letters or punctuation.
+fn is_mathematical(symbol: Char) -> Bool {
+  if Int(symbol) < 128 { return symbol == '=' }
+  unicode.category(symbol) is :math_symbol | :other_number
+}

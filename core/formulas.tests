@@ -1,0 +1,51 @@
+// The words of the line that are taken for a formula.
+fn formula_in(line: Str) -> Text {
+  line_words = words.split(line)
+  var found = List<Str>()
+  for index, is_found in find_in_line(line_words) {
+    if is_found { found.push(line_words[index].text) }
+  }
+
+  found.join(" ")
+}
+
+test "a formula is found whole, and the words around it aren't" {
+  formula = each(
+    "E=mc^2",
+    "z^f",
+    "f(z)",
+    "(z+f)*d",
+    "2z-f",
+    "sin(z)/cos(z)",
+    "3/4",
+    "H2SO4",
+    "z²",
+    "z = f + d",
+    "z= f",
+    "z =f",
+    "E = mgh",
+    "z ≤ f × d",
+    "z - f : d",
+    "S = vt - dt",
+    "sin z",
+  )
+
+  expect formula_in("ghbdsn {formula} cdsn") == formula
+}
+
+test formula_in {
+  "z - extym"             => ""
+  "vb - wt"               => ""
+  "* z k.,k."             => "*"
+  "= vt"                  => "= vt"
+  "Rb+d cdj+ü ++"         => ""
+  ",elm-kfcrf nfr^ 2024/" => ""
+}
+
+test may_be_formula {
+  "Erhf+ze"  => false
+  "ab+cd"    => true
+  `\alpha`   => true
+  "gj-vj've" => false
+  "(cdsn)/"  => false
+}
