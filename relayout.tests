@@ -122,7 +122,7 @@ test "what may be a link only becomes a listed word" {
 }
 
 test "a formula in a mistyped passage stays, though its letters would be words" {
-  formula = each("z = f + d", "f(z)", "E=mc^2", "z - e")
+  formula = each("z = f + d", "f(z)", "E=mc^2", "z - e", `$f \cdot z \, d$`)
   expect fixed("ajhvekf {formula} ljhsdy.'") == "формула {formula} дорівнює"
 }
 

@@ -1,13 +1,14 @@
 // Finds the parts of a text that aren't prose.
 
 import ./formulas
+import ./latex
 import ./links
 import ./spans { Span }
 import ./words { Word }
 
 // Returns the spans that must not change, given a text and its words.
 pub fn find(text: [u8], text_words: [Word]) -> List<Span> {
-  var found = List<Span>(), line_start = 0
+  var found = latex.find(text), line_start = 0
   for index, word in text_words {
     if text_words.get(index + 1) is some(next) and not text[word.end()..next.start].has('\n') {
       continue

@@ -1,0 +1,12 @@
+fn math_in(text: Str) -> List<Text> { find(text).map(span => copy text[span.start..span.end]) }
+
+test math_in {
+  "$z f$ cdsn ($ d $)" => ["$z f$", "$ d $"]
+  `\( z f \) \[ d \]`  => [`\( z f \)`, `\[ d \]`]
+  "ghbdsn$ cdsn$"      => []
+  "$5 cdsn $6"         => []
+  "$z\nf$"             => []
+  `\( z`               => []
+}
+
+expect math_in("$$\nz f\n$$").has("$$\nz f\n$$")
