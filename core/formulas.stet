@@ -17,7 +17,7 @@ const operators: List<Text> = ["+", "*", "/", "<", ">", "^", "<=", ">=", "!=", "
 // These are as often punctuation as they are operators.
 const weak_operators: List<Text> = ["-", "–", ":"]
 
-const inner_operators = ascii_set(`+*/<>(){}|_`)
+const inner_operators = ascii_set(`+*/^<>(){}|_`)
 
 // The most letters in a row that are taken for a product of variables, such as `mgh`.
 const longest_product = 3
@@ -61,11 +61,12 @@ fn is_formula(word: Str) -> Bool {
       return true
     }
 
-    if index >= 2 and left.text.contains("^") { return true }
+    if index >= 2 and left.text.starts_with("^") and right.kind == :digits { return true }
   }
 
   has_operator = has_inner(runs, marks => has_operator_in(marks) or marks.contains("-"))
-  has_operator and is_term(word, 1)
+  is_negated = runs.size > 1 and word.starts_with("-")
+  (has_operator or is_negated) and is_term(word, 1)
 }
 
 // Whether the word may be a LaTeX command, or products that are joined by an operator.

@@ -13,6 +13,8 @@ test "a formula is found whole, and the words around it aren't" {
   formula = each(
     "E=mc^2",
     "z^f",
+    "vt^2",
+    "-z",
     "f(z)",
     "(z+f)*d",
     "2z-f",
@@ -38,7 +40,7 @@ test formula_in {
   "vb - wt"               => ""
   "* z k.,k."             => "*"
   "= vt"                  => "= vt"
-  "Rb+d cdj+ü ++"         => ""
+  "Rb+d sv^y ++"          => ""
   ",elm-kfcrf nfr^ 2024/" => ""
 }
 
