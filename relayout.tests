@@ -32,6 +32,11 @@ test "punctuation at a word's edge stays if it reads better as it is" {
     == [Edit { start: 2, before: "ghbdsn", after: "привіт", layout: "us" }]
 }
 
+test "a bracket or a quote only stays if it has a partner" {
+  expect fixed("[ghbdsn] 'cdsn'") == "[привіт] 'світ'"
+  expect fixed("ghbdsn vfvf[") == "привіт мамах"
+}
+
 test "capitals are recovered whether they came from Shift or Caps Lock" {
   expect fixed("LJVFIYZ HJ<JNF") == "ДОМАШНЯ РОБОТА"
   expect fixed("LJVFIYZ HJ,JNF/ [KS,") == "ДОМАШНЯ РОБОТА. ХЛІБ"

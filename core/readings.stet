@@ -13,6 +13,9 @@ import ./words { Word }
 // it appears. That's the comma in `ghbdsn,`, but not the one in `[ks,`.
 const kept_punctuation_cost = 30
 
+// The other marks in ASCII only stay if they enclose the word, since `jgthfws]` is `операції`.
+const sentence_marks = ascii_set(".,!?:;()\"-")
+
 // A way to read a word as Ukrainian, and the edit that gives it.
 pub data Reading { change: Edit, cost: Cost }
 
@@ -34,6 +37,7 @@ pub fn best_reading(word: Word, mapping: Mapping, ukrainian: [Lexicon]) -> Readi
     for head in heads {
       for tail in tails {
         end = word.text.size - tail
+        if not may_keep(word.text[..head], word.text[end..]) { continue }
         reading = read_part(word, head, end, caps_lock, mapping, ukrainian) else continue
         if best is some(rival) and rival.cost <= reading.cost { continue }
         best = reading
@@ -54,6 +58,11 @@ fn kept_sizes(marks: [Char]) -> List<Size> {
   }
 
   sizes
+}
+
+fn may_keep(opening: Str, closing: Str) -> Bool {
+  is_enclosed = not opening.is_empty() and not closing.is_empty()
+  is_enclosed or (opening + closing).bytes.all(byte => byte >= 128 or sentence_marks.has(byte))
 }
 
 // Converts the word's bytes from `start` to `end`, and scores them with the rest as it is.
