@@ -63,3 +63,8 @@ pub fn Lexicon.listed_cost(self, word: Str) -> Cost? {
 
 // What a normalized word costs if it isn't listed.
 pub fn Lexicon.guessed_cost(self, word: Str) -> Cost { unlisted_cost + @spelling.cost(word) }
+
+// Whether a word of this guessed cost looks no more like the language than random letters would.
+pub fn is_gibberish(word: Str, guessed_cost: Cost) -> Bool {
+  guessed_cost >= unlisted_cost + spelling.random_cost(word)
+}

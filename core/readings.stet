@@ -82,7 +82,7 @@ fn read_part(
     before,
     after,
     layout: mapping.wrong.name,
-    is_guess: not score.is_listed,
+    is_guess: score.standing != :listed,
   }
 
   keeps_marks = before.size < word.text.size

@@ -12,50 +12,66 @@ const oddity_cost = 40
 const lone_punctuation_cost = 60
 const dash_cost = 20
 
+// Spelling is rough evidence, so a guess that wins by no more than this is a tie.
+const guess_margin = 20
+
 const openers = "([\"'«„“‘№-"
 const closers = ".,!?:;)]\"'»“”’…%"
 const dashes = "-–—"
 const digit_separators = ".,:/"
 
-pub data Score {
-  cost: Cost,
-  // Whether each run of letters was found in a word list.
-  is_listed: Bool,
-}
+// How well a reading's letters are vouched for, best first.
+pub type Standing = listed | guessed | gibberish
+
+// A word has the standing of its worst run of letters.
+pub data Score { cost: Cost, standing: Standing }
 
 // Each run of letters is judged by the lexicon that likes it best.
 pub fn score(word: Str, lexicons: [Lexicon]) -> Score {
   require not lexicons.is_empty()
 
   runs = letters.runs(word)
-  var cost = 0, is_listed = true
+  var cost = 0, standing = Standing.listed
   for index, run in runs {
     match run.kind {
       :digits => {}
       :punctuation => cost += punctuation_cost(runs, index)
       :letters => {
-        found = look_up(letters.normalize(run.text), lexicons)
-        cost += found.cost + if has_odd_case(run.text) { oddity_cost } else { 0 }
-        is_listed = is_listed and found.is_listed
+        part = score_letters(run.text, lexicons)
+        cost += part.cost
+        if Int(part.standing) > Int(standing) { standing = part.standing }
       }
     }
   }
 
-  Score { cost, is_listed }
+  Score { cost, standing }
 }
 
 // Whether a word's own evidence allows it to be replaced, whatever the words around it say.
 pub fn is_improvement(typed: Score, meant: Score) -> Bool {
-  meant.cost < typed.cost and (meant.is_listed or not typed.is_listed)
+  match meant.standing {
+    :listed => meant.cost < typed.cost
+    :guessed => typed.standing != :listed and meant.cost + guess_margin < typed.cost
+    :gibberish => false
+  }
 }
 
-fn look_up(word: Str, lexicons: [Lexicon]) -> Score {
-  if lexicons.filter_map(lexicon => lexicon.listed_cost(word)).min() is some(cost) {
-    return Score { cost, is_listed: true }
+fn score_letters(run: Str, lexicons: [Lexicon]) -> Score {
+  word = letters.normalize(run)
+  is_odd = has_odd_case(run)
+  case_cost = if is_odd { oddity_cost } else { 0 }
+  if lexicons.filter_map(known => known.listed_cost(word)).min() is some(cost) {
+    return Score { cost: cost + case_cost, standing: :listed }
   }
 
-  cost = lexicons.map(lexicon => lexicon.guessed_cost(word)).min() else panic("there's a lexicon")
-  Score { cost, is_listed: false }
+  cost = lexicons.map(known => known.guessed_cost(word)).min() else panic("there's a lexicon")
+  standing: Standing = if is_odd or lexicon.is_gibberish(word, cost) {
+    :gibberish
+  } else {
+    :guessed
+  }
+
+  Score { cost: cost + case_cost, standing }
 }
 
 // A word is usually all in one case, apart from its first letter.

@@ -22,17 +22,23 @@ test cost_of {
   "&&&"      => 100
 }
 
-test "a word is listed only if all of its parts are" {
-  expect score("мама-cat", lexicons()).is_listed
-  expect not score("мама-dog", lexicons()).is_listed
-  expect not score("cat", lexicons()[..1]).is_listed
+test "a word has the standing of its worst part" {
+  expect score("мама-cat", lexicons()).standing == :listed
+  expect score("мамама-cat", lexicons()).standing == :guessed
+  expect score("мамама-dog", lexicons()).standing == :gibberish
+  expect score("маМама", lexicons()).standing == :gibberish
+  expect score("cat", lexicons()[..1]).standing == :gibberish
 }
 
-test "a tie is no improvement, and nor is a guess in place of a listed word" {
-  listed = Score { cost: 200, is_listed: true }
-  guess = Score { cost: 200, is_listed: false }
-  expect not is_improvement(listed, listed) and not is_improvement(guess, guess)
-  expect is_improvement(listed, Score { ..listed, cost: 199 })
-  expect is_improvement(guess, Score { ..guess, cost: 199 })
-  expect not is_improvement(listed, Score { ..guess, cost: 100 })
+fn improves(typed: Standing, meant: Standing, gain: Int) -> Bool {
+  is_improvement(Score { cost: 200, standing: typed }, Score { cost: 200 - gain, standing: meant })
+}
+
+test improves {
+  :listed, :listed, 0         => false
+  :listed, :listed, 1         => true
+  :guessed, :guessed, 20      => false
+  :guessed, :guessed, 21      => true
+  :listed, :guessed, 100      => false
+  :gibberish, :gibberish, 100 => false
 }

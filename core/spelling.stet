@@ -7,7 +7,7 @@ pub type Cost = Int
 const edge: Char = ' '
 const any_letter: Char = '*'
 
-// With nothing to go by, a letter is taken to be one of this many.
+// With nothing to go by, a letter is taken to be one of this many, which costs 18 decibels.
 const alphabet_size = 64.0
 
 // The two letters before the one in question.
@@ -38,6 +38,9 @@ pub fn Spelling.new(tally: Tally) -> Spelling {
 
   Spelling { followers }
 }
+
+// What the word would cost if its letters were drawn at random.
+pub fn random_cost(word: Str) -> Cost { 18 * (word.char_count() + 1) }
 
 pub fn Spelling.cost(self, word: Str) -> Cost {
   var decibels = 0.0

@@ -11,7 +11,7 @@ test "a word that's spelled like the others costs less than one that isn't" {
 }
 
 test "with no words to learn from, each letter and the end cost 18 decibels" {
-  expect learned_from("").cost("abc") == 72
+  expect learned_from("").cost("abc") == 72 and random_cost("abc") == 72
 }
 
 test "the chances of what comes next add up to one" {
