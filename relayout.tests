@@ -14,7 +14,10 @@ fn with_words(ukrainian: Str, foreign: Str) -> Repairer {
   )
 }
 
-fn sample() -> Repairer { with_words(samples.uk_words, samples.en_words) }
+fn sample() -> Repairer {
+  with_words(samples.uk_words, samples.en_words + samples.ru_words)
+}
+
 fn Repairer.fixed(self, text: Str) -> Text { @propose(text).text.utf8_lossy() }
 fn fixed(text: Str) -> Text { sample().fixed(text) }
 
@@ -55,6 +58,7 @@ test "text that was typed properly stays" {
     "Hello, world! I like to read about history.",
     "Take vitamin D",
     "Cats vs dogs",
+    "Ты сказал, что это был новый язык.",
     "Знайдіть z та f.",
     "D",
   )

@@ -14,3 +14,4 @@ pub fn ru() -> Layout { Layout.parse("ru", ru_table) }
 
 pub const uk_words: Str = embed "../words/uk.txt"
 pub const en_words: Str = embed "../words/en.txt"
+pub const ru_words: Str = embed "../words/ru.txt"
