@@ -45,6 +45,13 @@ export fn Repairer.new(
   other_layouts: [Source],
   foreign_words: [Source],
 ) -> Repairer fails SetupError {
+  claim if succeeds {
+    result.mappings.size == other_layouts.size and every index, mapping in result.mappings {
+      identical(mapping.wrong, read_layout(other_layouts[index]))
+        and identical(mapping.right, read_layout(ukrainian_layout))
+    }
+  }
+
   ukrainian = read_layout(ukrainian_layout)
   var mappings = List<Mapping>()
   for source in other_layouts {
@@ -81,23 +88,55 @@ export fn Repairer.propose(
   protect: [Span] = [],
   switch_penalty: u32 = default_switch_penalty,
 ) -> Proposal fails BadSpan {
+  claim succeeds == protect.all(span => span.is_within(text.size))
+  claim if succeeds { edits.is_edited(text, result.edits, result.text) }
+  claim if succeeds {
+    every change in result.edits { @is_retyping(change) and @is_likelier(change) }
+  }
+
+  claim if succeeds {
+    result.protected == protect + protection.find(text, words.split(text))
+  }
+
+  claim if succeeds {
+    every change in result.edits {
+      spans.are_clear_of(result.protected, change.start, change.before.size)
+    }
+  }
+
   if protect.find_where(span => not span.is_within(text.size)) is some(index) {
     fail BadSpan { index }
   }
 
   all_words = words.split(text)
   protected = protect + protection.find(text, all_words)
-  covered = spans.covered_bytes(text.size, protected)
-  open_words = all_words.filter(word => not covered[word.start..word.end()].has(true))
+  open_words = protection.open_words(text.size, all_words, protected)
   states = switching.best_states(open_words.map(word => @costs_of(word)), switch_penalty)
 
   var changes = List<Edit>()
   for index, word in open_words {
+    invariant every change in changes { @is_retyping(change) and @is_likelier(change) }
+    invariant every change in changes {
+      spans.are_clear_of(protected, change.start, change.before.size)
+    }
+
     if @edit_for(word, states[index]) is some(change) { changes.push(change) }
   }
 
   repaired = edits.apply(text, changes) catch _ { panic("each edit quotes its own word") }
   Proposal { text: repaired, edits: changes, protected }
+}
+
+// Whether the edit is the same key presses under one of the supplied layouts.
+spec fn Repairer.is_retyping(self, change: Edit) -> Bool {
+  any mapping in @mappings { readings.is_retyping(change, mapping) }
+}
+
+// Whether the new text is strictly more plausible than the old, and is listed if the old one was.
+fn Repairer.is_likelier(self, change: Edit) -> Bool {
+  typed = @score_as_typed(change.before)
+  meant = @score_as_ukrainian(change.after)
+  meant.cost < typed.cost and (typed.standing != :listed or meant.standing == :listed)
 }
 
 // What the word costs as typed, and then as mistyped under each layout.
@@ -118,6 +157,10 @@ fn Repairer.costs_of(self, word: Word) -> Costs {
 
 // A word is only replaced if all of its best states agree on how, and its own evidence does too.
 fn Repairer.edit_for(self, word: Word, states: [Size]) -> Edit? {
+  claim if result is some(change) {
+    @is_retyping(change) and readings.is_inside(change, word) and @is_likelier(change)
+  }
+
   change = try @edit_in(word, states[0])
   for state in states[1..] {
     rival = try @edit_in(word, state)
@@ -136,3 +179,10 @@ fn Repairer.edit_in(self, word: Word, state: Size) -> Edit? {
 
 fn Repairer.score_as_typed(self, word: Str) -> Score { scoring.score(word, @lexicons) }
 fn Repairer.score_as_ukrainian(self, word: Str) -> Score { scoring.score(word, @lexicons[..1]) }
+
+// Undoing a proposal's edits succeeds, and gives the text that it was made for.
+pub proof fn proposal_is_reversible(repairer: Repairer, text: [u8], protect: [Span], penalty: u32) {
+  claim if repairer.propose(text, protect, penalty) returns proposal {
+    edits.undo(proposal.text, proposal.edits) == text
+  }
+}

@@ -33,5 +33,26 @@ fn find_in_line(line: [Word]) -> List<Span> {
   found
 }
 
+// Returns the words that have no byte in a protected span.
+pub fn open_words(text_size: Size, text_words: [Word], protected: [Span]) -> List<Word> {
+  claim every word in result { spans.are_clear_of(protected, word.start, word.text.size) }
+
+  covered = spans.covered_bytes(text_size, protected)
+  var found = List<Word>()
+  for word in text_words {
+    own = covered[word.start..word.end()]
+    if own.has(true) { continue }
+    prove every span in protected {
+      if max(word.start, span.start) < min(word.end(), span.end) {
+        own[max(span.start - word.start, 0)]
+      }
+    }
+
+    found.push(word)
+  }
+
+  found
+}
+
 // Whether a word looks enough like a link or a formula that only a listed word may replace it.
 pub fn is_doubtful(word: Str) -> Bool { links.may_be_link(word) or formulas.may_be_formula(word) }

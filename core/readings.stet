@@ -19,8 +19,31 @@ const sentence_marks = ascii_set(".,!?:;()\"-")
 // A way to read a word as Ukrainian, and the edit that gives it.
 pub data Reading { change: Edit, cost: Cost }
 
+// Whether the keys that type `before` under the mapping's wrong layout, which the edit names, type
+// `after` under its right one.
+pub spec fn is_retyping(change: Edit, mapping: Mapping) -> Bool {
+  change.layout == mapping.wrong.name and any caps_lock: Bool {
+    layouts.are_same_presses(
+      mapping.wrong,
+      mapping.right,
+      caps_lock,
+      change.before.chars.remaining(),
+      change.after.chars.remaining(),
+    )
+  }
+}
+
+// Whether the edit only touches the word's own bytes.
+pub spec fn is_inside(change: Edit, word: Word) -> Bool {
+  word.start <= change.start and change.start + change.before.size <= word.start + word.text.size
+}
+
 // Returns none if the word can't have been typed under the mapping's wrong layout.
 pub fn best_reading(word: Word, mapping: Mapping, ukrainian: [Lexicon]) -> Reading? {
+  claim if result is some(reading) {
+    is_retyping(reading.change, mapping) and is_inside(reading.change, word)
+  }
+
   (opening, rest) = unicode.split_prefix_where(word.text, letters.is_punctuation)
   (_, closing) = unicode.split_suffix_where(rest, letters.is_punctuation)
 
@@ -74,8 +97,22 @@ fn read_part(
   mapping: Mapping,
   ukrainian: [Lexicon],
 ) -> Reading? {
+  claim if result is some(reading) {
+    is_retyping(reading.change, mapping) and is_inside(reading.change, word)
+  }
+
   before = word.text[start..end]
-  after = Text.from_chars(try mapping.retype(before.char_list(), caps_lock))
+  meant = try mapping.retype(before.char_list(), caps_lock)
+  after = Text.from_chars(meant)
+  proof same_codes_same_chars(after.char_list(), meant)
+  prove layouts.are_same_presses(
+    mapping.wrong,
+    mapping.right,
+    caps_lock,
+    before.chars.remaining(),
+    after.chars.remaining(),
+  )
+
   score = scoring.score("{word.text[..start]}{after}{word.text[end..]}", ukrainian)
   change = Edit {
     start: word.start + start,
@@ -87,4 +124,13 @@ fn read_part(
 
   keeps_marks = before.size < word.text.size
   Reading { change, cost: score.cost + if keeps_marks { kept_punctuation_cost } else { 0 } }
+}
+
+proof fn same_codes_same_chars(a: [Char], b: [Char]) {
+  require a.map(c => Int(u32(c))) == b.map(c => Int(u32(c)))
+  claim a == b
+
+  prove every i in 0..a.size {
+    a.map(c => Int(u32(c)))[i] == b.map(c => Int(u32(c)))[i] and a[i] == b[i]
+  }
 }

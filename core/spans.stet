@@ -5,18 +5,39 @@ pub data Span { start: Int, end: Int }
 
 pub fn Span.is_within(self, size: Size) -> Bool { 0 <= @start <= @end <= size }
 
+// Whether none of the `size` bytes from `start` on is in any of the spans.
+pub spec fn are_clear_of(spans: [Span], start: Int, size: Int) -> Bool {
+  every span in spans { min(start + size, span.end) <= max(start, span.start) }
+}
+
 // Says for each byte whether any span covers it. The spans may overlap, and be in any order.
 pub fn covered_bytes(size: Size, spans: [Span]) -> List<Bool> {
   require spans.all(span => span.is_within(size))
+  claim result.size == size
+  claim every span in spans {
+    every at in span.start..span.end { result[at] }
+  }
 
   // Marking each span's bytes in turn would take quadratic time if they overlap.
   var furthest_end = List.filled(size + 1, 0)
-  for span in spans {
+  for index, span in spans {
+    invariant furthest_end.size == size + 1
+    invariant every done in spans[..index] { done.end <= furthest_end[done.start] }
+
     furthest_end[span.start] = max(furthest_end[span.start], span.end)
   }
 
   var covered = List<Bool>(), reach = 0
   for at in 0..size {
+    invariant covered.size == at
+    invariant every span in spans {
+      if span.start < at { span.end <= reach }
+    }
+
+    invariant every span in spans {
+      every done in span.start..min(span.end, at) { covered[done] }
+    }
+
     reach = max(reach, furthest_end[at])
     covered.push(at < reach)
   }
