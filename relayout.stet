@@ -111,7 +111,8 @@ export fn Repairer.propose(
   all_words = words.split(text)
   protected = protect + protection.find(text, all_words)
   open_words = protection.open_words(text.size, all_words, protected)
-  states = switching.best_states(open_words.map(word => @costs_of(word)), switch_penalty)
+  costs = open_words.map(word => @costs_of(word))
+  states = switching.prefer_proven_layouts(switching.best_states(costs, switch_penalty))
 
   var changes = List<Edit>()
   for index, word in open_words {
@@ -155,7 +156,8 @@ fn Repairer.costs_of(self, word: Word) -> Costs {
   costs
 }
 
-// A word is only replaced if all of its best states agree on how, and its own evidence does too.
+// A word is only replaced if all of its best states agree on its letters, and its own evidence
+// allows it. If they only differ in punctuation, the layout that was listed first decides.
 fn Repairer.edit_for(self, word: Word, states: [Size]) -> Edit? {
   claim if result is some(change) {
     @is_retyping(change) and readings.is_inside(change, word) and @is_likelier(change)
@@ -164,7 +166,9 @@ fn Repairer.edit_for(self, word: Word, states: [Size]) -> Edit? {
   change = try @edit_in(word, states[0])
   for state in states[1..] {
     rival = try @edit_in(word, state)
-    if not change.has_same_effect(rival) { return none }
+    if letters.without_punctuation(rival.after) != letters.without_punctuation(change.after) {
+      return none
+    }
   }
 
   if change.is_guess and protection.is_doubtful(word.text) { return none }

@@ -91,6 +91,11 @@ test "a word stays if two layouts make different words of it, equally well" {
   expect with_words("ня 5\nян", "").fixed("yz") == "ня"
 }
 
+test "a mark that two layouts read differently doesn't stop a repair" {
+  expect fixed("vfvf/") == "мама."
+  expect fixed("öbnny Python vfvf/") == "життя Python мама?"
+}
+
 test "a word stays if its gain only just pays for the switch" {
   repairer = with_words("руку 6", "here 4")
   expect repairer.propose("here", switch_penalty: 20).edits == []

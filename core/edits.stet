@@ -14,10 +14,6 @@ pub data Edit {
   is_guess: Bool = false,
 }
 
-pub fn Edit.has_same_effect(self, other: Edit) -> Bool {
-  @start == other.start and @before == other.before and @after == other.after
-}
-
 // The edit at this index is out of order, overlaps the one before it, or isn't for this text.
 pub data Mismatch { index: Size }
 

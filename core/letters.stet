@@ -42,6 +42,10 @@ fn kind_of(symbol: Char) -> Kind {
   if is_letter(symbol) { :letters } else if symbol.is_digit() { :digits } else { :punctuation }
 }
 
+pub fn without_punctuation(text: Str) -> List<Char> {
+  text.char_list().filter(symbol => not is_punctuation(symbol))
+}
+
 // The form in which words are compared: lower case, and with one kind of apostrophe.
 pub fn normalize(word: Str) -> Text {
   var normal = ""

@@ -46,6 +46,20 @@ pub fn best_states(words: [Costs], switch_penalty: u32) -> List<List<Size>> {
   best
 }
 
+// A foreign word interrupts a passage, but the pupil is still at the same computer. So where only
+// wrong layouts tie, this keeps those that win outright for the most words of the text.
+pub fn prefer_proven_layouts(best: [List<Size>]) -> List<List<Size>> {
+  var wins = Map<Size, Int>()
+  for states in best {
+    if states is [only] { wins.increment(only) }
+  }
+
+  best.map(states => {
+    most = states.map(state => wins.get(state) else 0).max()
+    states.filter(state => states.has(as_typed) or (wins.get(state) else 0) == most)
+  })
+}
+
 // From the least that it costs to reach a word in each state, works out the same for its neighbor.
 fn step(reached: [Cost], costs: Costs, switch_penalty: u32) -> List<Cost> {
   passed = List.filled_by(costs.size, state => costs[state].map(own => reached[state] + own))

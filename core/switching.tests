@@ -8,6 +8,11 @@ test "the same gain is enough in a mistyped passage" {
   expect best_states([[99, 0], [30, 0], [99, 0]], 20) == [[1], [1], [1]]
 }
 
+test "a tie between wrong layouts goes to the one that's seen elsewhere" {
+  expect prefer_proven_layouts([[2], [0], [1, 2], [0, 2], [1, 3]])
+    == [[2], [0], [2], [0, 2], [1, 3]]
+}
+
 // Tries every way to put the words in three states.
 fn best_states_by_trying_all(words: [Costs], switch_penalty: u32) -> List<Set<Int>> {
   var least = Int.max_value(), best = List<Set<Int>>()
