@@ -157,3 +157,102 @@ test "a bad source is refused by its name and line" {
   expect Repairer(uk, empty, [us], [bad]) fails SetupError { source: "bad", line: 2, .. }
   expect Repairer(uk, empty, [us, us], []) fails SetupError { source: "us", line: 0, .. }
 }
+
+// What each key types, written out apart from the tables in layouts/.
+const us_keys = "`qwertyuiop[]\\asdfghjkl;'zxcvbnm,./~QWERTYUIOP\{}|ASDFGHJKL:\"ZXCVBNM<>?1234567890-=!@#$%^&*()_+"
+
+const uk_keys =
+  "'йцукенгшщзхїґфівапролджєячсмитьбю.₴ЙЦУКЕНГШЩЗХЇҐФІВАПРОЛДЖЄЯЧСМИТЬБЮ,1234567890-=!\"№;%:?*()_+"
+
+fn mistyped(meant: Str) -> Text {
+  typed = meant.char_list().map(symbol => match uk_keys.char_list().find(symbol) {
+    some(key) => us_keys.char_list()[key]
+    none => symbol
+  })
+
+  Text.from_chars(typed)
+}
+
+test "every sample word of four letters or more is recovered, with any punctuation after it" {
+  // `here` is the one English sample that's more common than its Ukrainian reading.
+  repairer = with_words(samples.uk_words, samples.en_words.replace("\nhere 6\n", "\n"))
+  mark = each("", ".", ",", "?", "!", ":", ";")
+  for line in samples.uk_words.lines()[1..] {
+    (word, _) = line.cut(' ')
+    if word.char_count() < 4 { continue }
+    meant = "привіт {word}{mark} світ"
+    expect repairer.fixed(mistyped(meant)) == meant
+  }
+}
+
+type Letter = Int where 0 <= it < 26
+type Letters = List<Letter> where 1 <= it.size <= 8
+type Rating = Int where 1 <= it <= 8
+
+fn spelled(picks: Letters, alphabet: Str) -> Text {
+  Text.from_chars(picks.map(pick => alphabet.char_list()[pick]))
+}
+
+const latin = "qwertyuiopasdfghjklzxcvbnm"
+const cyrillic = "йцукенгшщзфівапролдячсмить"
+
+test "any word that both lists rate alike stays" (picks: Letters, rating: Rating, penalty: u32) {
+  typed = spelled(picks, latin)
+  repairer = with_words("привіт\n{spelled(picks, cyrillic)} {rating}", "{typed} {rating}")
+  expect repairer.propose("ghbdsn {typed} ghbdsn", [], penalty).edits
+    .all(change => change.start != 7)
+}
+
+test "any listed foreign word stays unless it's listed Ukrainian too" (
+  picks: Letters,
+  penalty: u32,
+) {
+  typed = spelled(picks, latin)
+  lookalike = spelled(picks, cyrillic).repeat(2)
+  repairer = with_words("привіт 1\n{lookalike}", "{typed} 1")
+  expect repairer.propose("ghbdsn {typed} ghbdsn", [], penalty).edits
+    .all(change => change.start != 7)
+}
+
+type Piece =
+  | mistyped_word
+  | short_word
+  | proper
+  | foreign
+  | space
+  | line
+  | link
+  | formula
+  | mark(Char)
+  | byte(u8)
+
+fn Piece.bytes(self) -> List<u8> {
+  text = match self {
+    :mistyped_word => "k.,k."
+    :short_word => "z"
+    :proper => "світ"
+    :foreign => "hello"
+    :space => " "
+    :line => "\r\n"
+    :link => " https://ghbdsn.ua/cdsn "
+    :formula => " z + f = d "
+    :mark(symbol) => "{symbol}"
+    :byte(value) => return [value]
+  }
+
+  copy text.bytes
+}
+
+test "any jumble keeps its links and formulas, and can be undone" (
+  pieces: List<Piece>,
+  penalty: u8,
+) {
+  text = pieces.flat_map(piece => piece.bytes())
+  proposal = sample().propose(text, [], penalty)
+  expect edits.undo(proposal.text, proposal.edits) == text
+
+  for kept in [Piece.link, :formula] {
+    expect proposal.text.utf8_lossy().count(kept.bytes().utf8_lossy())
+      == pieces.count(piece => piece == kept)
+  }
+}
