@@ -1,0 +1,69 @@
+package relayout_test
+
+import (
+	"fmt"
+	"strings"
+	"testing"
+
+	"relayout"
+)
+
+// Each of these would take hours if any step were quadratic.
+func TestMegabyteTexts(t *testing.T) {
+	repairer := open(t, sampleConfig(t))
+	const size = 1 << 20
+	for typed, meant := range map[string]string{
+		"Z k.,k. Python nf cdj. ,f,ec./ ": "Я люблю Python та свою бабусю. ",
+		"z + f ":                          "z + f ",
+		"hello":                           "hello",
+		"a-":                              "a-",
+		"(":                               "(",
+		`\( `:                             `\( `,
+		"$1\n":                            "$1\n",
+		"\xff":                            "\xff",
+	} {
+		t.Run(fmt.Sprintf("%q", typed), func(t *testing.T) {
+			count := size / len(typed)
+			text := strings.Repeat(typed, count)
+			proposal, err := repairer.Propose(text)
+			if err != nil || proposal.Text != strings.Repeat(meant, count) {
+				t.Fatalf("got %.60q, %v", proposal.Text, err)
+			}
+			if original, err := relayout.Undo(proposal.Text, proposal.Edits); err != nil || original != text {
+				t.Fatalf("Undo gave %.60q, %v", original, err)
+			}
+		})
+	}
+}
+
+func TestManyOverlappingSpans(t *testing.T) {
+	text := strings.Repeat("ghbdsn ", 150_000)
+	spans := make([]relayout.Span, 500_000)
+	for i := range spans {
+		spans[i] = relayout.Span{Start: 7 + i, End: len(text)}
+	}
+	proposal, err := open(t, sampleConfig(t)).Propose(text, relayout.Protect(spans...))
+	if err != nil || len(proposal.Edits) != 1 {
+		t.Fatalf("got %d edits, %v", len(proposal.Edits), err)
+	}
+}
+
+// A list of Ukrainian with all of its inflections has millions of words.
+func TestMillionWordList(t *testing.T) {
+	consonants, vowels := []rune("бвгдклмнпр"), []rune("аеиіоуя")
+	var list strings.Builder
+	for number := range 1_000_000 {
+		for _, digit := range fmt.Sprintf("%06d", number) {
+			list.WriteRune(consonants[digit-'0'])
+			list.WriteRune(vowels[number%len(vowels)])
+		}
+		list.WriteByte('\n')
+	}
+	config := sampleConfig(t)
+	config.UkrainianWords.Text += list.String()
+
+	proposal, err := open(t, config).Propose("ghbdsn hfhfhfhfhfhf")
+	if err != nil || proposal.Text != "привіт рарарарарара" || proposal.Edits[1].IsGuess {
+		t.Fatalf("got %+v, %v", proposal, err)
+	}
+}
