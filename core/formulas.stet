@@ -18,6 +18,8 @@ const operators: List<Text> = ["+", "*", "/", "<", ">", "^", "<=", ">=", "!=", "
 const weak_operators: List<Text> = ["-", "–", ":"]
 
 const inner_operators = ascii_set(`+*/^<>(){}|_`)
+const opening_brackets = ascii_set(`([{|`)
+const closing_brackets = ascii_set(`)]}|`)
 
 // The most letters in a row that are taken for a product of variables, such as `mgh`.
 const longest_product = 3
@@ -25,6 +27,14 @@ const longest_product = 3
 // Says which words of one line are part of a formula.
 pub fn find_in_line(line: [Word]) -> List<Bool> {
   var found = line.map(word => is_formula(word.text))
+  mark_operands(line, edit found)
+  mark_uneven_sums(line, edit found)
+  mark_bracketed(line, edit found)
+  mark_weak_operators(line, edit found)
+  found
+}
+
+fn mark_operands(line: [Word], edit found: [Bool]) {
   for index, word in line {
     // A line may begin with an operator as a bullet.
     is_infix = is_operator(word.text) and (index > 0 or word.text.contains("="))
@@ -37,7 +47,37 @@ pub fn find_in_line(line: [Word]) -> List<Bool> {
       found[index + 1] = true
     }
   }
+}
 
+// Finds `a +b` and `a+ b`. The letters have to be in ASCII, since `y +ü` is `я їх`.
+fn mark_uneven_sums(line: [Word], edit found: [Bool]) {
+  for index in 1..line.size {
+    sides = [line[index - 1].text, line[index].text]
+    is_joined = sides[0].ends_with("+") or sides[1].starts_with("+")
+    if is_joined and sides.all(side => is_variable_or_number(side)) {
+      found[index - 1..=index].fill(true)
+    }
+  }
+}
+
+// Finds variables and numbers in brackets, such as `(x; y)` and `|x|`.
+fn mark_bracketed(line: [Word], edit found: [Bool]) {
+  var opened: Size? = none
+  for index, word in line {
+    if not is_variable_or_number(word.text) {
+      opened = none
+      continue
+    }
+
+    if opening_brackets.has(word.text[0]) { opened = index }
+    if opened is some(start) and word.text[1..].find_in(closing_brackets) is not none {
+      found[start..=index].fill(true)
+      opened = none
+    }
+  }
+}
+
+fn mark_weak_operators(line: [Word], edit found: [Bool]) {
   for index in 1..line.size - 1 {
     if not weak_operators.has(line[index].text) { continue }
     longest = if found[index - 1] or found[index + 1] { 2 } else { 1 }
@@ -45,8 +85,6 @@ pub fn find_in_line(line: [Word]) -> List<Bool> {
       found[index - 1..=index + 1].fill(true)
     }
   }
-
-  found
 }
 
 // Whether a word is a formula, or part of one, whatever is around it.
@@ -85,6 +123,12 @@ fn has_operator_in(marks: Str) -> Bool { marks.find_in(inner_operators) is not n
 fn is_term(word: Str, longest: Int) -> Bool {
   letters.runs(word)
     .all(run => run.kind != :letters or run.text.char_count() <= longest or is_function(run.text))
+}
+
+fn is_variable_or_number(word: Str) -> Bool {
+  word.bytes.is_ascii()
+    and word.bytes.any(byte => byte.is_letter() or byte.is_digit())
+    and is_term(word, 1)
 }
 
 fn is_function(word: Str) -> Bool { functions.has(word) }

@@ -30,6 +30,11 @@ test "a formula is found whole, and the words around it aren't" {
     "z - f : d",
     "S = vt - dt",
     "sin z",
+    "z +f",
+    "z+ f",
+    "(z; f),",
+    "[z, 5]",
+    "|z|",
   )
 
   expect formula_in("ghbdsn {formula} cdsn") == formula
@@ -37,6 +42,8 @@ test "a formula is found whole, and the words around it aren't" {
 
 test formula_in {
   "z - extym"             => ""
+  "y +ü"                  => ""
+  "(z k.,k. vfve d)"      => ""
   "vb - wt"               => ""
   "* z k.,k."             => "*"
   "= vt"                  => "= vt"
