@@ -11,3 +11,18 @@
 3. A word that's equally plausible both ways stays as I typed it.
 4. Undoing the edits gives me back exactly the bytes that I handed in, whichever edits I confirmed.
 5. A foreign word that's in a word list is never replaced by a guess.
+
+## Other rules
+- A word is whatever lies between white space. It stays if any of its bytes is protected or isn't UTF-8, or if the layout changed partway through it.
+- A text is taken to begin properly typed, so a lone `z` or `D` stays.
+- Every lone letter counts as a listed word, with a commonness of at least 3. So in a mistyped passage, a variable that stands alone can be taken for a common word, as `z` is for `я`.
+- A list's entry with a hyphen or a dot lists each of its parts. If a word is listed twice, the higher commonness counts.
+- A guess has to be spelled more like Ukrainian than random letters are, have ordinary capitals, and win by more than 20.
+- Punctuation is converted with its word, so `cdsn?` becomes `світ,`. At a word's edge it stays if that reads much better, as in `ghbdsn,`. A square bracket or an apostrophe only stays if there's a kept mark on the word's other side.
+- Punctuation is evidence too. `her` may be a tie while `her/` becomes `рук.`.
+- If two wrong layouts fit equally well, the one that fits more of the text wins. If they still tie, the word stays, unless they only differ in punctuation. Then the first that was supplied wins.
+- If a layout has a character on two keys, it's read as the first that the Ukrainian layout has too.
+- Caps Lock is only considered for a word with two capitals or more.
+- A link has `://`, `www.`, an `@` inside it, a path after a domain, or a common ending such as `.com` or `.ua`.
+- A formula is what's between LaTeX's delimiters, a word with `=` or a mathematical sign, letters joined to digits, or variables that are joined by operators or are in brackets. A short word beside one may be taken for part of it, as `wt` is in `E = mc^2 - wt`.
+- A word that only might be a link or a formula, such as `seznam.cz` or `ab+cd`, can become a listed word, but never a guess.

@@ -1,3 +1,93 @@
 # relayout
 
-A library for Go that recovers Ukrainian text typed under the wrong keyboard layout.
+A library for Go that recovers Ukrainian text typed under the wrong keyboard layout. It decides word by word, and leaves real foreign words, links and formulas alone.
+
+    Z k.,k. cdj. ,f,ec./ Vb dbdxf'vj Python nf pyf'vj? oj E = mc^2
+    Я люблю свою бабусю. Ми вивчаємо Python та знаємо, що E = mc^2
+
+It only proposes edits. Your service keeps the submission, asks the pupil, and applies the edits that are confirmed.
+
+## Build it, and try the demo
+You need Stet, Go 1.22 and a C compiler.
+
+    stet release relayout.stet --lib c -o go/lib
+    cd go
+    go run ./cmd/confirm cmd/confirm/homework.txt
+
+The demo asks about each edit, and prints the result. With `-yes` before the file, it takes them all.
+
+## Call it from Go
+Add the package to your module with `go mod edit -require relayout@v0.0.0 -replace relayout=FOLDER/go`, where FOLDER is this one. This program runs here:
+
+```go
+package main
+
+import (
+	"fmt"
+	"log"
+	"os"
+
+	"relayout"
+)
+
+func must[T any](value T, err error) T {
+	if err != nil {
+		log.Fatal(err)
+	}
+	return value
+}
+
+func source(path string) relayout.Source {
+	return relayout.Source{Name: path, Text: string(must(os.ReadFile(path)))}
+}
+
+func main() {
+	repairer := must(relayout.New(relayout.Config{
+		UkrainianLayout: source("layouts/uk.txt"),
+		UkrainianWords:  source("words/uk.txt"),
+		OtherLayouts:    []relayout.Source{source("layouts/us.txt"), source("layouts/de.txt")},
+		ForeignWords:    []relayout.Source{source("words/en.txt")},
+	}))
+	defer repairer.Close()
+
+	typed := "Ghbdsn? cdsn!"
+	proposal := must(repairer.Propose(typed))
+	fmt.Println(proposal.Text) // Привіт, світ!
+
+	confirmed := proposal.Edits[1:]
+	edited := must(relayout.Apply(typed, confirmed))
+	fmt.Println(edited)                                 // Ghbdsn? світ!
+	fmt.Println(must(relayout.Undo(edited, confirmed))) // Ghbdsn? cdsn!
+}
+```
+
+- Make one `Repairer`, and share it among goroutines.
+- `Propose` takes two options. `Protect(spans...)` adds spans that mustn't change, and `SwitchPenalty(n)` sets what a change of layout costs. The default is 50, where 10 is one step of a word's commonness.
+- Positions count bytes of the original text, which needn't be valid UTF-8.
+- An edit names the layout that it assumes. `IsGuess` marks a word that isn't in the Ukrainian list, and was judged by its spelling.
+- A megabyte of text takes about a second. So does loading a list of two million words, which takes about 300 MB.
+
+## Layout tables and word lists
+Both are UTF-8. Blank lines, and lines that begin with `#`, are skipped.
+
+**A layout** has a line for each key: its name, and then what it types alone, with Shift, with AltGr and with both, as in `KeyQ й Й`. Write `none` for a gap. A key needs the same name in every table. layouts/ has Ukrainian, US, German and Russian. Dead keys that combine with the next letter, as on a French keyboard, aren't supported.
+
+**A word list** has a word on each line, and then perhaps its commonness from 1 to 8, as in `мама 5`. That's its Zipf value: the logarithm of its uses in a billion words, so `і` is 7 and a rare word is 1 or 2. The default is 4. Case doesn't matter, and each inflected form needs its own line.
+
+**The lists in words/ are only samples.** Supply real ones, with commonness if you can, since without it a short word that's in two lists is always a tie. Supply one for each language that pupils write. In particular, the Russian layout without a Russian list makes real Russian look mistyped.
+
+## How it decides
+Each word gets a cost as typed, and a cost as Ukrainian under each layout. A listed word costs less the more common it is, and an unlisted one is judged by its runs of three letters. The cheapest reading of the whole text wins, counting the penalty for each change of layout. NOTES.md has the finer rules.
+
+## What's proved
+- Each character of a replacement comes from the same key press as the character that it replaces, under the Ukrainian table and the supplied table that the edit names. Reading the tables, which includes working out Caps Lock, is only tested.
+- No edit touches a protected span, whether you gave it or the library found it, and every byte outside the edits stays as it was. Finding links and formulas is only tested.
+- A replacement always scores strictly better than what it replaces, so a tie stays as typed. A word that's scored as listed is only replaced by one that's scored as listed Ukrainian. The scores themselves are only tested.
+- `Apply` accepts exactly the lists of edits that are in order and quote the text. `Undo` then succeeds, and returns the original bytes. It does so for a proposal's text and edits too. That a proposal's edits fit its text is checked on every call.
+
+## What's only tested
+- That mistyped words are repaired at all, and into the right words.
+- That the cheapest reading is found, by comparing with a search of every reading.
+- The Go package, including calls from several goroutines, megabyte texts and a million-word list.
+
+It was also measured once by hand, on translated software messages, with rated lists of 5,000 to 7,500 words taken from other messages. Of 38,000 words mistyped under the US layout, it recovered 97.7%, left 2.2% and made 0.1% wrong changes. It changed none of 177,000 properly typed Ukrainian, English and German words, and 17 of 58,500 Russian ones. It hasn't been tried on real homework.
