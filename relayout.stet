@@ -117,9 +117,6 @@ export fn Repairer.propose(
   var changes = List<Edit>()
   for index, word in open_words {
     invariant every change in changes { @is_retyping(change) and @is_likelier(change) }
-    invariant every change in changes {
-      spans.are_clear_of(protected, change.start, change.before.size)
-    }
 
     if @edit_for(word, states[index]) is some(change) { changes.push(change) }
   }

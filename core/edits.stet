@@ -56,6 +56,8 @@ export fn apply(text: [u8], edits: [Edit]) -> List<u8> fails Mismatch {
   var edited = List<u8>(), copied = 0
   for index, change in edits {
     invariant fit(text, edits[..index]) and copied == end_of(edits[..index])
+
+    // This is what `undo` relies on: the output so far is the earlier edits' part of the result.
     invariant edited == edited_part(text, edits[..index])
 
     end = change.start + change.before.size

@@ -40,15 +40,7 @@ pub fn open_words(text_size: Size, text_words: [Word], protected: [Span]) -> Lis
   covered = spans.covered_bytes(text_size, protected)
   var found = List<Word>()
   for word in text_words {
-    own = covered[word.start..word.end()]
-    if own.has(true) { continue }
-    prove every span in protected {
-      if max(word.start, span.start) < min(word.end(), span.end) {
-        own[max(span.start - word.start, 0)]
-      }
-    }
-
-    found.push(word)
+    if not covered[word.start..word.end()].has(true) { found.push(word) }
   }
 
   found

@@ -129,8 +129,4 @@ fn read_part(
 proof fn same_codes_same_chars(a: [Char], b: [Char]) {
   require a.map(c => Int(u32(c))) == b.map(c => Int(u32(c)))
   claim a == b
-
-  prove every i in 0..a.size {
-    a.map(c => Int(u32(c)))[i] == b.map(c => Int(u32(c)))[i] and a[i] == b[i]
-  }
 }

@@ -21,7 +21,6 @@ pub fn covered_bytes(size: Size, spans: [Span]) -> List<Bool> {
   // Marking each span's bytes in turn would take quadratic time if they overlap.
   var furthest_end = List.filled(size + 1, 0)
   for index, span in spans {
-    invariant furthest_end.size == size + 1
     invariant every done in spans[..index] { done.end <= furthest_end[done.start] }
 
     furthest_end[span.start] = max(furthest_end[span.start], span.end)
