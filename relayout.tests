@@ -1,3 +1,5 @@
+import unicode
+import ./core/keyboards { Keyboard }
 import ./core/samples
 
 const uk = Source { name: "uk", text: samples.uk_table }
@@ -158,21 +160,6 @@ test "a bad source is refused by its name and line" {
   expect Repairer(uk, empty, [us, us], []) fails SetupError { source: "us", line: 0, .. }
 }
 
-// What each key types, written out apart from the tables in layouts/.
-const us_keys = "`qwertyuiop[]\\asdfghjkl;'zxcvbnm,./~QWERTYUIOP\{}|ASDFGHJKL:\"ZXCVBNM<>?1234567890-=!@#$%^&*()_+"
-
-const uk_keys =
-  "'йцукенгшщзхїґфівапролджєячсмитьбю.₴ЙЦУКЕНГШЩЗХЇҐФІВАПРОЛДЖЄЯЧСМИТЬБЮ,1234567890-=!\"№;%:?*()_+"
-
-fn mistyped(meant: Str) -> Text {
-  typed = meant.char_list().map(symbol => match uk_keys.char_list().find(symbol) {
-    some(key) => us_keys.char_list()[key]
-    none => symbol
-  })
-
-  Text.from_chars(typed)
-}
-
 test "every sample word of four letters or more is recovered, with any punctuation after it" {
   // `here` is the one English sample that's more common than its Ukrainian reading.
   repairer = with_words(samples.uk_words, samples.en_words.replace("\nhere 6\n", "\n"))
@@ -181,7 +168,19 @@ test "every sample word of four letters or more is recovered, with any punctuati
     (word, _) = line.cut(' ')
     if word.char_count() < 4 { continue }
     meant = "привіт {word}{mark} світ"
-    expect repairer.fixed(mistyped(meant)) == meant
+    expect repairer.fixed(Keyboard.us.mistyped(meant)) == meant
+  }
+}
+
+test "every sample word of five letters or more is recovered from a German keyboard" {
+  repairer = sample()
+  caps_lock = each(false, true)
+  for line in samples.uk_words.lines()[1..] {
+    (word, _) = line.cut(' ')
+    if word.char_count() < 5 { continue }
+    phrase = "життя {word}, хліб."
+    meant = if caps_lock { unicode.upper(phrase) } else { phrase }
+    expect repairer.fixed(Keyboard.de.mistyped(meant, caps_lock)) == meant
   }
 }
 

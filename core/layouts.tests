@@ -1,7 +1,40 @@
+import ./keyboards { Keyboard }
 import ./samples { de, ru, uk, us }
 
 fn retyped(wrong: Layout, typed: Str, caps_lock: Bool = false) -> Text? {
   Text.from_chars(try Mapping(wrong, uk()).retype(typed.char_list(), caps_lock))
+}
+
+table supplied(keyboard: Keyboard) -> Str {
+  :us => samples.us_table
+  :de => samples.de_table
+  :ru => samples.ru_table
+  :uk => samples.uk_table
+}
+
+test "each supplied table has its keyboard's presses, and no others" {
+  keyboard = each(Keyboard.all)
+  keys = keyboards.key_names.words().list()
+  var expected = Map<Press, Char>()
+  for caps_lock in [false, true] {
+    for index, symbol in keyboard.symbols(caps_lock) {
+      key = keys[index % keys.size]
+      expected[Press { key, shift: index >= keys.size, alt_gr: false, caps_lock }] = symbol
+    }
+
+    if keyboard == :de {
+      expected[Press { key: "KeyQ", shift: false, alt_gr: true, caps_lock }] = '@'
+      expected[Press { key: "KeyE", shift: false, alt_gr: true, caps_lock }] = '€'
+    }
+  }
+
+  expect Layout.parse(keyboard.name, supplied(keyboard)).symbols == expected
+}
+
+test "every press is retyped as the Ukrainian keyboard has it" {
+  (keyboard, caps_lock) = (each(Keyboard.us, :de, :ru), each(false, true))
+  mapping = Mapping(Layout.parse(keyboard.name, supplied(keyboard)), uk())
+  expect mapping.retype(keyboard.symbols(caps_lock), caps_lock) == Keyboard.uk.symbols(caps_lock)
 }
 
 test "each layout gives back the whole alphabet" {
