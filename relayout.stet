@@ -47,8 +47,8 @@ export fn Repairer.new(
 ) -> Repairer fails SetupError {
   claim if succeeds {
     result.mappings.size == other_layouts.size and every index, mapping in result.mappings {
-      identical(mapping.wrong, read_layout(other_layouts[index]))
-        and identical(mapping.right, read_layout(ukrainian_layout))
+      identical(mapping.wrong, Layout.parse(other_layouts[index].name, other_layouts[index].text))
+        and identical(mapping.right, Layout.parse(ukrainian_layout.name, ukrainian_layout.text))
     }
   }
 

@@ -19,8 +19,30 @@ pub data BadTable { layout: Text, line: Int, fault: Fault }
 // Reads a table that has a line for each key: its name, and then what it types alone, with Shift,
 // with AltGr and with both. A symbol that's missing is written `none`, or left off the end.
 pub fn Layout.parse(name: Str, table_text: Str) -> Layout fails BadTable {
+  claim if succeeds { result.name == name }
+
+  // Whatever a press types, a line of the table says so.
+  claim if succeeds {
+    every press, symbol in result.symbols {
+      any line in table_text.lines() { symbol_on(line, press) == symbol }
+    }
+  }
+
+  // And nothing that a line says is lost.
+  claim if succeeds {
+    every line in table_text.lines() { is_read_into(result, line) }
+  }
+
   var layout = Layout { name, symbols: Map() }, seen = Set<Text>()
   for index, line in table_text.lines() {
+    invariant layout.name == name
+    invariant every press, symbol in layout.symbols {
+      any earlier in table_text.lines() { symbol_on(earlier, press) == symbol }
+    }
+
+    invariant every press, _ in layout.symbols { seen.has(press.key) }
+    invariant every earlier in table_text.lines()[..index] { is_read_into(layout, earlier) }
+
     fields = line.words().list()
     key = fields.first() else continue
     if key.starts_with("#") { continue }
@@ -41,11 +63,47 @@ pub fn Layout.parse(name: Str, table_text: Str) -> Layout fails BadTable {
   layout
 }
 
+// What a line of a table says that the press types.
+spec fn symbol_on(line: Str, press: Press) -> Char? {
+  fields = line.words().list()
+  if fields.is_empty() or fields[0] != press.key or fields[0].starts_with("#") { return none }
+  first = if press.alt_gr { 2 } else { 0 }
+  chosen_by(press, symbol_in(fields[1..], first), symbol_in(fields[1..], first + 1))
+}
+
+spec fn is_read_into(layout: Layout, line: Str) -> Bool {
+  every press: Press {
+    if symbol_on(line, press) is some(symbol) { layout.symbols.get(press) == symbol }
+  }
+}
+
+spec fn symbol_in(columns: [Str], level: Int) -> Char? {
+  column = try columns.get(level)
+  if column == "none" { none } else { column.chars.remaining().first() }
+}
+
+// Which of a key's two symbols Shift and Caps Lock choose.
+spec fn chosen_by(press: Press, plain: Char?, shifted: Char?) -> Char? {
+  if press.caps_lock and plain is some(letter) and shifted == unicode.upper_char(letter) {
+    if press.shift { plain } else { shifted }
+  } else {
+    if press.shift { shifted } else { plain }
+  }
+}
+
 fn parse_symbols(columns: [Str]) -> [Char?; 4] fails Fault {
+  claim if succeeds {
+    every level in 0..4 { result[level] == symbol_in(columns, level) }
+  }
+
   if not (1 <= columns.size <= 4) { fail :wrong_column_count }
 
   var symbols: [Char?; 4] = [none; 4]
   for level, column in columns {
+    invariant every done in 0..4 {
+      symbols[done] == if done < level { symbol_in(columns, done) } else { none }
+    }
+
     if column == "none" { continue }
     [symbol] = column.char_list() else fail :not_one_character
     symbols[level] = symbol
@@ -56,6 +114,13 @@ fn parse_symbols(columns: [Str]) -> [Char?; 4] fails Fault {
 
 // Caps Lock reverses Shift, but only on a key that types the two cases of one letter.
 fn Layout.add_key(edit self, key: Str, alt_gr: Bool, plain: Char?, shifted: Char?) {
+  claim @name == old @name
+  claim every press: Press {
+    is_this_key = press.key == key and press.alt_gr == alt_gr
+    added = if is_this_key { chosen_by(press, plain, shifted) } else { none }
+    @symbols.get(press) == (added else (old @symbols).get(press))
+  }
+
   is_letter_key = plain is some(letter) and shifted == unicode.upper_char(letter)
   for caps_lock in [false, true] {
     for shift in [false, true] {
