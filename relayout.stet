@@ -52,6 +52,15 @@ export fn Repairer.new(
     }
   }
 
+  // Every word list is kept.
+  claim if succeeds {
+    result.lexicons.size == 1 + foreign_words.size
+      and identical(result.lexicons[0], Lexicon.parse(ukrainian_words.name, ukrainian_words.text))
+      and every index, source in foreign_words {
+        identical(result.lexicons[1 + index], Lexicon.parse(source.name, source.text))
+      }
+  }
+
   ukrainian = read_layout(ukrainian_layout)
   var mappings = List<Mapping>()
   for source in other_layouts {
@@ -95,6 +104,10 @@ export fn Repairer.propose(
   }
 
   claim if succeeds {
+    every change in result.edits { @respects_lists(change) }
+  }
+
+  claim if succeeds {
     result.protected == protect + protection.find(text, words.split(text))
   }
 
@@ -117,6 +130,7 @@ export fn Repairer.propose(
   var changes = List<Edit>()
   for index, word in open_words {
     invariant every change in changes { @is_retyping(change) and @is_likelier(change) }
+    invariant every change in changes { @respects_lists(change) }
 
     if @edit_for(word, states[index]) is some(change) { changes.push(change) }
   }
@@ -135,6 +149,11 @@ fn Repairer.is_likelier(self, change: Edit) -> Bool {
   typed = @score_as_typed(change.before)
   meant = @score_as_ukrainian(change.after)
   meant.cost < typed.cost and (typed.standing != :listed or meant.standing == :listed)
+}
+
+// Whether the new text is in the Ukrainian list, if the old one is in any list at all.
+spec fn Repairer.respects_lists(self, change: Edit) -> Bool {
+  not scoring.is_listed(change.before, @lexicons) or scoring.is_listed(change.after, @lexicons[..1])
 }
 
 // What the word costs as typed, and then as mistyped under each layout.
@@ -159,6 +178,8 @@ fn Repairer.edit_for(self, word: Word, states: [Size]) -> Edit? {
   claim if result is some(change) {
     @is_retyping(change) and readings.is_inside(change, word) and @is_likelier(change)
   }
+
+  claim if result is some(change) { @respects_lists(change) }
 
   change = try @edit_in(word, states[0])
   for state in states[1..] {

@@ -7,17 +7,19 @@ const us = Source { name: "us", text: samples.us_table }
 const de = Source { name: "de", text: samples.de_table }
 const ru = Source { name: "ru", text: samples.ru_table }
 
-fn with_words(ukrainian: Str, foreign: Str) -> Repairer {
+fn with_lists(ukrainian: Str, foreign: [Str]) -> Repairer {
   Repairer(
     uk,
     Source { name: "uk words", text: ukrainian },
     [us, de, ru],
-    [Source { name: "foreign", text: foreign }],
+    foreign.map(list => Source { name: "foreign", text: list }),
   )
 }
 
+fn with_words(ukrainian: Str, foreign: Str) -> Repairer { with_lists(ukrainian, [foreign]) }
+
 fn sample() -> Repairer {
-  with_words(samples.uk_words, samples.en_words + samples.ru_words)
+  with_lists(samples.uk_words, [samples.en_words, samples.ru_words])
 }
 
 fn Repairer.fixed(self, text: Str) -> Text { @propose(text).text.utf8_lossy() }
@@ -86,6 +88,37 @@ test "a word that's equally plausible both ways stays, even in a mistyped passag
   expect with_words("привіт\nсвіт\nруку", "here").fixed(text) == "привіт here світ"
   expect with_words("привіт\nсвіт\nруку 5", "here 5").fixed(text) == "привіт here світ"
   expect with_words("привіт\nсвіт\nруку 6", "here 5").fixed(text) == "привіт руку світ"
+}
+
+test "a word is kept by whichever foreign list has it" {
+  // `here` ties with a listed word, and `xbnfkf` would be a guess.
+  text = "ghbdsn here xbnfkf cdsn"
+  var lists: List<Str> = ["hello", "hallo", "witaj"]
+  expect with_lists(samples.uk_words, lists).fixed(text) == "привіт руку читала світ"
+
+  lists[each(0..3)] = "here 5\nxbnfkf 1"
+  expect with_lists(samples.uk_words, lists).fixed(text) == "привіт here xbnfkf світ"
+}
+
+test "a word that's in several foreign lists has the highest of its ratings" {
+  var lists: List<Str> = ["here 4", "here 4", "here 4"]
+  expect with_lists(samples.uk_words, lists).fixed("ghbdsn here cdsn") == "привіт руку світ"
+
+  lists[each(0..3)] = "here 5"
+  expect with_lists(samples.uk_words, lists).fixed("ghbdsn here cdsn") == "привіт here світ"
+}
+
+test "an unlisted word is kept by whichever foreign list it's spelled like" {
+  var lists: List<Str> = ["hello", "hallo", "witaj"]
+  expect with_lists(samples.uk_words, lists).fixed("ghbdsn xbnfkf") == "привіт читала"
+
+  lists[each(0..3)] = "xbnfkfs\naxbnfkf"
+  expect with_lists(samples.uk_words, lists).fixed("ghbdsn xbnfkf") == "привіт xbnfkf"
+}
+
+test "a word in a foreign list is no replacement, even if it's in Cyrillic" {
+  repairer = with_lists("привіт", ["hello", "руку 8"])
+  expect repairer.fixed("ghbdsn here") == "привіт here"
 }
 
 test "a word stays if two layouts make different words of it, equally well" {

@@ -51,8 +51,17 @@ fn parse_line(line: Str) -> (Str, Commonness)? {
   }
 }
 
+// How common the list says that a normalized word is, or 0 if it doesn't have it.
+pub spec fn Lexicon.rating(self, word: Str) -> Int {
+  listed: Int = @words.get(word) else 0
+  if word.char_count() == 1 { max(listed, 3) } else { listed }
+}
+
 // Takes a normalized word, and returns none if it isn't listed. Every lone letter is.
 pub fn Lexicon.listed_cost(self, word: Str) -> Cost? {
+  claim (result is none) == (@rating(word) == 0)
+  claim if result is some(cost) { cost == 90 - 10 * @rating(word) }
+
   var commonness = @words.get(word)
   if word.char_count() == 1 {
     commonness = max(commonness else lone_letter_commonness, lone_letter_commonness)

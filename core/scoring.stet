@@ -26,13 +26,26 @@ pub type Standing = listed | guessed | gibberish
 // A word has the standing of its worst run of letters.
 pub data Score { cost: Cost, standing: Standing }
 
+// Whether each of the word's runs of letters is in one of the lists.
+pub spec fn is_listed(word: Str, lexicons: [Lexicon]) -> Bool {
+  every run in letters.runs(word) { run.kind != :letters or is_in_a_list(run.text, lexicons) }
+}
+
+spec fn is_in_a_list(run: Str, lexicons: [Lexicon]) -> Bool {
+  any known in lexicons { known.rating(letters.normalize(run)) > 0 }
+}
+
 // Each run of letters is judged by the lexicon that likes it best.
 pub fn score(word: Str, lexicons: [Lexicon]) -> Score {
   require not lexicons.is_empty()
+  claim (result.standing == :listed) == is_listed(word, lexicons)
 
   runs = letters.runs(word)
   var cost = 0, standing = Standing.listed
   for index, run in runs {
+    invariant (standing == :listed)
+      == every done in runs[..index] { done.kind != :letters or is_in_a_list(done.text, lexicons) }
+
     match run.kind {
       :digits => {}
       :punctuation => cost += punctuation_cost(runs, index)
@@ -57,6 +70,8 @@ pub fn is_improvement(typed: Score, meant: Score) -> Bool {
 }
 
 fn score_letters(run: Str, lexicons: [Lexicon]) -> Score {
+  claim (result.standing == :listed) == is_in_a_list(run, lexicons)
+
   word = letters.normalize(run)
   is_odd = has_odd_case(run)
   case_cost = if is_odd { oddity_cost } else { 0 }

@@ -62,6 +62,23 @@ func TestProposeConfirmAndUndo(t *testing.T) {
 	}
 }
 
+func TestEveryForeignListCounts(t *testing.T) {
+	config := sampleConfig(t)
+	config.ForeignWords = nil
+	for _, step := range []struct{ added, want string }{
+		{"hello", "привіт руку читала ті"},
+		{"here 6", "привіт here читала ті"},
+		{"xbnfkf", "привіт here xbnfkf ті"},
+		{"ты 6", "привіт here xbnfkf ты"},
+	} {
+		config.ForeignWords = append(config.ForeignWords, relayout.Source{Name: step.added, Text: step.added})
+		proposal, err := open(t, config).Propose("ghbdsn here xbnfkf ты", relayout.SwitchPenalty(0))
+		if err != nil || proposal.Text != step.want {
+			t.Errorf("adding %q gave %q, %v", step.added, proposal.Text, err)
+		}
+	}
+}
+
 func TestEmptyInputs(t *testing.T) {
 	if proposal, err := open(t, relayout.Config{}).Propose(""); err != nil || proposal.Text != "" {
 		t.Errorf("Propose gave %+v, %v", proposal, err)
