@@ -23,23 +23,89 @@ pub type Lexicon { words: Map<Text, Commonness>, spelling: Spelling }
 
 // Reads a list that has a word on each line, perhaps followed by its commonness.
 pub fn Lexicon.parse(name: Str, list: Str) -> Lexicon fails BadWordList {
+  // No word is lost, or rated lower than any of its lines says.
+  claim if succeeds {
+    every line in list.lines() { is_read_into(result.words, line) }
+  }
+
+  // No word is made up, or rated higher than all of its lines say.
+  claim if succeeds {
+    every word, commonness in result.words {
+      any line in list.lines() { is_listed_on(line, word, commonness) }
+    }
+  }
+
   var words = Map<Text, Commonness>()
   for index, line in list.lines() {
+    invariant every earlier in list.lines()[..index] { is_read_into(words, earlier) }
+    invariant every word, commonness in words {
+      any earlier in list.lines() { is_listed_on(earlier, word, commonness) }
+    }
+
     if line.is_blank() or line.trim().starts_with("#") { continue }
     (entry, commonness) = parse_line(line) else fail BadWordList { list: name, line: index + 1 }
 
-    // A text is looked up a run of letters at a time, so `будь-який` counts as two words.
-    composed = unicode.nfc(entry)
-    for run in letters.runs(composed) {
-      if run.kind != :letters { continue }
-      edit known = words.get_or_insert(letters.normalize(run.text), commonness)
-      known = max(known, commonness)
-    }
+    add_entry(edit words, entry, commonness)
   }
 
   var tally = Tally()
   for word, _ in words { tally.add(word) }
   Lexicon { words, spelling: Spelling(tally) }
+}
+
+spec fn is_read_into(words: Map<Text, Commonness>, line: Str) -> Bool {
+  (entry, commonness) = entry_on(line) else return true
+  every word: Text {
+    not is_part_of(entry, word) or (words.get(word) else 0) >= commonness
+  }
+}
+
+spec fn is_listed_on(line: Str, word: Str, commonness: Int) -> Bool {
+  entry_on(line) is some((entry, given)) and given == commonness and is_part_of(entry, word)
+}
+
+spec fn entry_on(line: Str) -> (Str, Commonness)? {
+  if line.is_blank() or line.trim().starts_with("#") { none } else { parse_line(line) }
+}
+
+// Whether the word is one of the entry's runs of letters, once that's normalized.
+spec fn is_part_of(entry: Str, word: Str) -> Bool {
+  any run in letters.runs(unicode.nfc(entry)) {
+    run.kind == :letters and letters.normalize(run.text) == word
+  }
+}
+
+// A text is looked up a run of letters at a time, so `будь-який` counts as two words.
+fn add_entry(edit words: Map<Text, Commonness>, entry: Str, commonness: Commonness) {
+  claim every word: Text {
+    words.get(word)
+      == if is_part_of(entry, word) {
+        max((old words).get(word) else 1, commonness)
+      } else {
+        (old words).get(word)
+      }
+  }
+
+  composed = unicode.nfc(entry)
+  runs = letters.runs(composed)
+  for index, run in runs {
+    invariant every word: Text {
+      is_done = any done in runs[..index] {
+        done.kind == :letters and letters.normalize(done.text) == word
+      }
+
+      words.get(word)
+        == if is_done {
+          max((old words).get(word) else 1, commonness)
+        } else {
+          (old words).get(word)
+        }
+    }
+
+    if run.kind != :letters { continue }
+    edit known = words.get_or_insert(letters.normalize(run.text), commonness)
+    known = max(known, commonness)
+  }
 }
 
 fn parse_line(line: Str) -> (Str, Commonness)? {
