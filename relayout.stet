@@ -104,7 +104,7 @@ export fn Repairer.propose(
   }
 
   claim if succeeds {
-    every change in result.edits { @respects_lists(change) }
+    every change in result.edits { @respects_lists(change) and @is_commoner(change) }
   }
 
   claim if succeeds {
@@ -130,7 +130,7 @@ export fn Repairer.propose(
   var changes = List<Edit>()
   for index, word in open_words {
     invariant every change in changes { @is_retyping(change) and @is_likelier(change) }
-    invariant every change in changes { @respects_lists(change) }
+    invariant every change in changes { @respects_lists(change) and @is_commoner(change) }
 
     if @edit_for(word, states[index]) is some(change) { changes.push(change) }
   }
@@ -156,6 +156,19 @@ spec fn Repairer.respects_lists(self, change: Edit) -> Bool {
   not scoring.is_listed(change.before, @lexicons) or scoring.is_listed(change.after, @lexicons[..1])
 }
 
+// The rule about ties, without the scores. If the old text is a listed word that's written in the
+// ordinary way, the Ukrainian list has to rate the new one higher than any list rates the old.
+spec fn Repairer.is_commoner(self, change: Edit) -> Bool {
+  every index, typed in letters.runs(change.before) {
+    rating = scoring.best_rating(typed.text, @lexicons)
+    if rating > 0 and scoring.is_ordinary(letters.runs(change.before), index) {
+      every meant in letters.runs(change.after) {
+        meant.kind != :letters or @lexicons[0].rating(letters.normalize(meant.text)) > rating
+      }
+    }
+  }
+}
+
 // What the word costs as typed, and then as mistyped under each layout.
 fn Repairer.costs_of(self, word: Word) -> Costs {
   typed = @score_as_typed(word.text).cost
@@ -179,7 +192,7 @@ fn Repairer.edit_for(self, word: Word, states: [Size]) -> Edit? {
     @is_retyping(change) and readings.is_inside(change, word) and @is_likelier(change)
   }
 
-  claim if result is some(change) { @respects_lists(change) }
+  claim if result is some(change) { @respects_lists(change) and @is_commoner(change) }
 
   change = try @edit_in(word, states[0])
   for state in states[1..] {

@@ -15,10 +15,10 @@ const dash_cost = 20
 // Spelling is rough evidence, so a guess that wins by no more than this is a tie.
 const guess_margin = 20
 
-const openers = "([\"'«„“‘№-"
-const closers = ".,!?:;)]\"'»“”’…%"
-const dashes = "-–—"
-const digit_separators = ".,:/"
+const openers: List<Char> = "([\"'«„“‘№-".char_list()
+const closers: List<Char> = ".,!?:;)]\"'»“”’…%".char_list()
+const dashes: List<Char> = "-–—".char_list()
+const digit_separators: List<Char> = ".,:/".char_list()
 
 // How well a reading's letters are vouched for, best first.
 pub type Standing = listed | guessed | gibberish
@@ -28,11 +28,40 @@ pub data Score { cost: Cost, standing: Standing }
 
 // Whether each of the word's runs of letters is in one of the lists.
 pub spec fn is_listed(word: Str, lexicons: [Lexicon]) -> Bool {
-  every run in letters.runs(word) { run.kind != :letters or is_in_a_list(run.text, lexicons) }
+  every run in letters.runs(word) { run.kind != :letters or best_rating(run.text, lexicons) > 0 }
 }
 
-spec fn is_in_a_list(run: Str, lexicons: [Lexicon]) -> Bool {
-  any known in lexicons { known.rating(letters.normalize(run)) > 0 }
+// Whether these runs are a word as it's ordinarily written, and the one at this index is its
+// letters.
+pub spec fn is_ordinary(runs: [Run], index: Int) -> Bool {
+  0 <= index <= 1
+    and index < runs.size <= index + 2
+    and runs[index].kind == :letters
+    and not has_odd_case(runs[index].text)
+    and (index == 0 or is_opening(runs[0]))
+    and (runs.size == index + 1 or is_closing(runs[index + 1]))
+}
+
+spec fn is_opening(run: Run) -> Bool {
+  run.kind == :punctuation and every mark in run.text.char_list() {
+    mark is '(' | '[' | '"' | '\'' | '«' | '„' | '“' | '‘'
+  }
+}
+
+spec fn is_closing(run: Run) -> Bool {
+  run.kind == :punctuation and every mark in run.text.char_list() {
+    mark is '.' | ',' | '!' | '?' | ':' | ';' | '…' | ')' | ']' | '"' | '\'' | '»' | '“' | '”' | '’'
+  }
+}
+
+// The highest rating that any of the lists gives a run of letters.
+pub spec fn best_rating(run: Str, lexicons: [Lexicon]) -> Int {
+  claim result >= 0
+  claim every known in lexicons { known.rating(letters.normalize(run)) <= result }
+  claim result == 0 or any known in lexicons { known.rating(letters.normalize(run)) == result }
+
+  last = lexicons.last() else return 0
+  max(best_rating(run, lexicons[..lexicons.size - 1]), last.rating(letters.normalize(run)))
 }
 
 // Each run of letters is judged by the lexicon that likes it best.
@@ -40,11 +69,42 @@ pub fn score(word: Str, lexicons: [Lexicon]) -> Score {
   require not lexicons.is_empty()
   claim (result.standing == :listed) == is_listed(word, lexicons)
 
+  // A listed word costs at least what each of its parts is rated at.
+  claim if result.standing == :listed {
+    every run in letters.runs(word) {
+      if run.kind == :letters { result.cost >= 90 - 10 * best_rating(run.text, lexicons) }
+    }
+  }
+
+  // It costs no more than that, if it's written in the ordinary way.
+  claim if result.standing == :listed {
+    every index, run in letters.runs(word) {
+      if is_ordinary(letters.runs(word), index) {
+        result.cost == 90 - 10 * best_rating(run.text, lexicons)
+      }
+    }
+  }
+
   runs = letters.runs(word)
   var cost = 0, standing = Standing.listed
   for index, run in runs {
-    invariant (standing == :listed)
-      == every done in runs[..index] { done.kind != :letters or is_in_a_list(done.text, lexicons) }
+    invariant (standing == :listed) == every done in runs[..index] {
+      done.kind != :letters or best_rating(done.text, lexicons) > 0
+    }
+
+    invariant if standing == :listed {
+      cost >= 0 and every done in runs[..index] {
+        if done.kind == :letters { cost >= 90 - 10 * best_rating(done.text, lexicons) }
+      }
+    }
+
+    invariant if standing == :listed {
+      every at, only in runs {
+        if is_ordinary(runs, at) {
+          cost == if at < index { 90 - 10 * best_rating(only.text, lexicons) } else { 0 }
+        }
+      }
+    }
 
     match run.kind {
       :digits => {}
@@ -70,7 +130,12 @@ pub fn is_improvement(typed: Score, meant: Score) -> Bool {
 }
 
 fn score_letters(run: Str, lexicons: [Lexicon]) -> Score {
-  claim (result.standing == :listed) == is_in_a_list(run, lexicons)
+  claim (result.standing == :listed) == (best_rating(run, lexicons) > 0)
+  claim if result.standing == :listed {
+    result.cost >= 0
+      and result.cost
+        == 90 - 10 * best_rating(run, lexicons) + if has_odd_case(run) { oddity_cost } else { 0 }
+  }
 
   word = letters.normalize(run)
   is_odd = has_odd_case(run)
@@ -101,6 +166,10 @@ fn has_odd_case(word: Str) -> Bool {
 }
 
 fn punctuation_cost(runs: [Run], index: Size) -> Cost {
+  claim result >= 0
+  claim if runs.size > 1 and index == 0 and is_opening(runs[index]) { result == 0 }
+  claim if runs.size > 1 and index == runs.size - 1 and is_closing(runs[index]) { result == 0 }
+
   marks = runs[index].text
   is_first = index == 0
   is_last = index == runs.size - 1
@@ -117,6 +186,6 @@ fn punctuation_cost(runs: [Run], index: Size) -> Cost {
   if is_usual { base } else { base + oddity_cost }
 }
 
-fn is_made_of(marks: Str, allowed: Str) -> Bool {
-  marks.char_list().all(mark => allowed.contains("{mark}"))
+fn is_made_of(marks: Str, allowed: [Char]) -> Bool {
+  marks.char_list().all(mark => allowed.has(mark))
 }
