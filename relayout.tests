@@ -246,6 +246,107 @@ test "any listed foreign word stays unless it's listed Ukrainian too" (
     .all(change => change.start != 7)
 }
 
+type Wrong = Keyboard where it != :uk
+type Stroke = Int where 0 <= it < 33
+type Strokes = List<(Stroke, Bool)> where 2 <= it.size <= 8
+
+// A word of letters on the wrong keyboard, from a key and whether Shift is down for each, and what
+// the same presses type in Ukrainian.
+fn lookalikes(keyboard: Wrong, strokes: Strokes, caps_lock: Bool) -> (Text, Text) {
+  (wrong, right) = (keyboard.symbols(caps_lock), Keyboard.uk.symbols(caps_lock))
+  key_count = wrong.size / 2
+  keys = List
+    .filled_by(key_count, key => key)
+    .filter(key => unicode.is_letter(wrong[key]) and unicode.is_letter(right[key]))
+  presses =
+    strokes.map(((pick, shift)) => keys[pick % keys.size] + if shift { key_count } else { 0 })
+  (Text.from_chars(presses.map(at => wrong[at])), Text.from_chars(presses.map(at => right[at])))
+}
+
+// The word as it comes out of a passage that was mistyped on this keyboard.
+fn Repairer.fixed_among(self, keyboard: Wrong, word: Str, penalty: u32) -> Text {
+  around = keyboard.mistyped("її привіт")
+  repaired = @propose("{around}\n{word}\n{around}", [], penalty).text.utf8_lossy()
+  repaired.lines()[1]
+}
+
+const edge_marks: List<(Text, Text)> = [
+  ("", ""),
+  ("", "."),
+  ("", ","),
+  ("", "?"),
+  ("", "!"),
+  ("", ":"),
+  ("", ";"),
+  ("", "..."),
+  ("", "?!"),
+  ("(", "),"),
+  ("[", "]"),
+  ("\"", "\"."),
+  ("'", "'"),
+  ("«", "»"),
+  ("„", "“"),
+  ("\"", ""),
+]
+
+test "a tie stays on any keyboard, in any capitals, and with any ordinary punctuation" (
+  keyboard: Wrong,
+  strokes: Strokes,
+  caps_lock: Bool,
+  rating: Rating,
+  penalty: u8,
+) {
+  (typed, meant) = lookalikes(keyboard, strokes, caps_lock)
+  repairer = with_lists("її 1\nпривіт 1\n{meant} {rating}", ["{typed} 1", "{typed} {rating}", ""])
+  for (opening, closing) in edge_marks {
+    word = "{opening}{typed}{closing}"
+    expect repairer.fixed_among(keyboard, word, penalty) == word
+  }
+}
+
+test "a word in both lists is replaced exactly if the Ukrainian one rates it higher" (
+  keyboard: Wrong,
+  strokes: Strokes,
+  caps_lock: Bool,
+  ukrainian: Rating,
+  foreign: Rating,
+) {
+  (typed, meant) = lookalikes(keyboard, strokes, caps_lock)
+  repairer = with_lists("{meant} {ukrainian}", ["", "{typed} {foreign}"])
+
+  // Some words are formulas, such as `tg`.
+  proposal = repairer.propose(typed, [], 0)
+  is_replaced = ukrainian > foreign and proposal.protected.is_empty()
+  expect proposal.text.utf8_lossy() == if is_replaced { meant } else { typed }
+}
+
+test "a tie stays when a mark on one side is a letter on the other" {
+  (typed, entry, meant) = each(
+    ("vs.", "vs", "мію"),
+    ("Dr.", "dr", "Вкю"),
+    ("[kb", "kb", "хли"),
+    ("it's", "it’s", "шеєі"),
+    ("cä,", "cä", "сєб"),
+  )
+
+  expect with_words("{meant} 5", "{entry} 5").propose(typed, [], 0).edits == []
+  expect with_words("{meant} 6", "{entry} 5").propose(typed, [], 0).text == meant.bytes
+}
+
+test "a listed foreign word is never guessed at, whatever marks are around it" {
+  (keyboard, caps_lock) = (each(Keyboard.us, :de, :ru), each(false, true))
+  meant = if caps_lock { "ЧИТАЛІ" } else { "Читалі" }
+  typed = keyboard.mistyped(meant, caps_lock)
+  expect with_words(samples.uk_words, "").fixed_among(keyboard, typed, 0) == meant
+
+  repairer = with_lists(samples.uk_words, [samples.en_words, "{unicode.lower(typed)} 1"])
+  for mark in keyboard.symbols().filter(symbol => not unicode.is_letter(symbol)) {
+    for word in ["{mark}{typed}", "{typed}{mark}", "{mark}{typed}{mark}"] {
+      expect repairer.fixed_among(keyboard, word, 0) == word
+    }
+  }
+}
+
 type Piece =
   | mistyped_word
   | short_word
