@@ -45,9 +45,17 @@ pub fn Keyboard.symbols(self, caps_lock: Bool = false) -> List<Char> {
 
 // What comes out on this keyboard when a pupil types as if it were the Ukrainian one.
 pub fn Keyboard.mistyped(self, meant: Str, caps_lock: Bool = false) -> Text {
-  (wrong, right) = (@symbols(caps_lock), Keyboard.uk.symbols(caps_lock))
-  Text.from_chars(meant.char_list().map(symbol => match right.find(symbol) {
-    some(press) => wrong[press]
+  retyped(meant, Keyboard.uk.symbols(caps_lock), @symbols(caps_lock))
+}
+
+// What the presses that type a text on this keyboard would type on the Ukrainian one.
+pub fn Keyboard.meant(self, typed: Str, caps_lock: Bool = false) -> Text {
+  retyped(typed, @symbols(caps_lock), Keyboard.uk.symbols(caps_lock))
+}
+
+fn retyped(text: Str, source: [Char], target: [Char]) -> Text {
+  Text.from_chars(text.char_list().map(symbol => match source.find(symbol) {
+    some(press) => target[press]
     none => symbol
   }))
 }

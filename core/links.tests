@@ -8,6 +8,11 @@ test is_link {
   "yfvfuf.cz"                          => false
   "@ghbdsn@"                           => false
   ""                                   => false
+  "ftp://vfvf"                         => true
+  "t.me/2"                             => true
+  "vfvf@nfnj"                          => true
+  "vfvf,com"                           => false
+  "vfvf.comf"                          => false
 }
 
 test may_be_link {
@@ -15,4 +20,5 @@ test may_be_link {
   "main.py,"  => true
   "k.,k."     => false
   "3.14"      => false
+  "cdj.z"     => false
 }
