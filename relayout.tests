@@ -187,6 +187,29 @@ test "a formula in a mistyped passage stays, though its letters would be words" 
   expect fixed("ajhvekf {formula} ljhsdy.'") == "формула {formula} дорівнює"
 }
 
+// A formula has to come through a mistyped passage whole, and not take the words around it along.
+fn keeps(formula: Str) -> Bool {
+  fixed("ajhvekf {formula} ljhsdy.'") == "формула {formula} дорівнює"
+}
+
+test "variables stay on both sides of any operator" {
+  operator = each("+ - – * / : · ^ < > = == <= >= != -> × ÷ − ± ≤ ≥ ≠ ≈ → ∈".words().list())
+  expect keeps(each("z {operator} f", "z {operator} 5", "5 {operator} z", "(z {operator} f)"))
+}
+
+test "variables stay when an operator joins them without spaces" {
+  expect keeps("z{each("+", "-", "*", "/", "^", "_", "|", "<", ">", "=", "<=", "->", "×")}f")
+}
+
+test "a function keeps its argument" {
+  name = each("sin cos tan tg ctg cot arcsin arccos arctg log ln lg exp sqrt lim".words().list())
+  expect keeps(each("{name} z", "z - {name}(f)"))
+}
+
+test "variables stay in any brackets" {
+  expect keeps(each("(z, f, d)", "[z, f, d]", `{z, f, d}`, "|z, f, d|", "(z, f, d]"))
+}
+
 test "a formula doesn't reach into the next line" {
   expect fixed("ajhvekf f =\nz k.,k.") == "формула f =\nя люблю"
 }
