@@ -193,7 +193,9 @@ fn keeps(formula: Str) -> Bool {
 }
 
 test "variables stay on both sides of any operator" {
-  operator = each("+ - – * / : · ^ < > = == <= >= != -> × ÷ − ± ≤ ≥ ≠ ≈ → ∈".words().list())
+  plain = "+ - – — * / : · • ^ < > | = × ÷ − ± ≤ ≥ ≠ ≈ → ∈"
+  compound = "== <= >= != => <=> := += -= *= /= ^= |= ~= <> << >> ** || +- +/- -> --> <- <->"
+  operator = each("{plain} {compound}".words().list())
   expect keeps(each("z {operator} f", "z {operator} 5", "5 {operator} z", "(z {operator} f)"))
 }
 
@@ -201,8 +203,26 @@ test "variables stay when an operator joins them without spaces" {
   expect keeps("z{each("+", "-", "*", "/", "^", "_", "|", "<", ">", "=", "<=", "->", "×")}f")
 }
 
+test "variables stay when an operator is spaced unevenly" {
+  either_side = "+ * < > = <= >= != => := ≤ × →"
+  expect keeps("z {each("{either_side} - / ^".words().list())}{each("f", "5")}")
+  expect keeps("z{each(either_side.words().list())} f")
+}
+
+test "a chain of differences stays, whichever end shows that it's a formula" {
+  expect keeps(each("0 = dc - yf - pf - z", "z - pf - yf - dc = 0"))
+}
+
+test "a mark after a lone letter isn't taken for an operator" {
+  expect fixed("ghbdsn z/ F cdsn z^ f ghbdsn") == "привіт я. А світ я: а привіт"
+  expect fixed("öbnny y- F üks,") == "життя я. А хліб"
+  expect fixed("ghbdsn =) wt z") == "привіт =) це я"
+  expect fixed("gkjof 5 v² yf ghbdsn") == "площа 5 v² на привіт"
+}
+
 test "a function keeps its argument" {
-  name = each("sin cos tan tg ctg cot arcsin arccos arctg log ln lg exp sqrt lim".words().list())
+  names = "sin cos tan tg ctg cot arcsin arccos arctg arcctg log ln lg exp sqrt lim"
+  name = each(names.words().list())
   expect keeps(each("{name} z", "z - {name}(f)"))
 }
 

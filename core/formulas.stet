@@ -8,14 +8,25 @@ import ./letters { Run }
 import ./words { Word }
 
 const functions: List<Text> = [
-  "sin", "cos", "tan", "tg", "ctg", "cot", "arcsin", "arccos", "arctg", "log", "ln", "lg", "exp",
-  "sqrt", "lim",
+  "sin", "cos", "tan", "tg", "ctg", "cot", "arcsin", "arccos", "arctg", "arcctg", "log", "ln", "lg",
+  "exp", "sqrt", "lim",
 ]
 
-const operators: List<Text> = ["+", "*", "/", "<", ">", "^", "<=", ">=", "!=", "->", "·"]
+// Those that have `=` or another mathematical sign needn't be listed.
+const operators: List<Text> = [
+  "+", "*", "/", "<", ">", "^", "|", "·", "•", "<>", "<<", ">>", "**", "||", "+-", "+/-", "->",
+  "-->", "<-", "<->",
+]
 
 // These are as often punctuation as they are operators.
-const weak_operators: List<Text> = ["-", "–", ":"]
+const weak_operators: List<Text> = ["-", "–", "—", ":"]
+
+// What may be joined to a mathematical sign, as in `<=>` and `:=`.
+const sign_modifiers = ascii_set("+-*/<>!:^~|")
+
+// After a letter, the others end a clause: `z/` is `я.`, and so is `y-` on a German keyboard.
+const leading_operators = ascii_set("+-*/^<>")
+const trailing_operators = ascii_set("+*<>")
 
 const inner_operators = ascii_set(`+*/^<>(){}|_`)
 const opening_brackets = ascii_set(`([{|`)
@@ -28,7 +39,7 @@ const longest_product = 3
 pub fn find_in_line(line: [Word]) -> List<Bool> {
   var found = line.map(word => is_formula(word.text))
   mark_operands(line, edit found)
-  mark_uneven_sums(line, edit found)
+  mark_uneven_operators(line, edit found)
   mark_bracketed(line, edit found)
   mark_weak_operators(line, edit found)
   found
@@ -38,11 +49,11 @@ fn mark_operands(line: [Word], edit found: [Bool]) {
   for index, word in line {
     // A line may begin with an operator as a bullet.
     is_infix = is_operator(word.text) and (index > 0 or word.text.contains("="))
-    if (is_infix or word.text.starts_with("=")) and index > 0 {
+    if (is_infix or starts_with_sign(word.text)) and index > 0 {
       if is_term(line[index - 1].text, longest_product) { found[index - 1] = true }
     }
 
-    binds_next = is_infix or word.text.ends_with("=") or is_function(word.text)
+    binds_next = is_infix or ends_with_sign(word.text) or is_function(word.text)
     if binds_next and line.get(index + 1) is some(next) and is_term(next.text, longest_product) {
       found[index + 1] = true
     }
@@ -50,10 +61,11 @@ fn mark_operands(line: [Word], edit found: [Bool]) {
 }
 
 // Finds `a +b` and `a+ b`. The letters have to be in ASCII, since `y +ü` is `я їх`.
-fn mark_uneven_sums(line: [Word], edit found: [Bool]) {
+fn mark_uneven_operators(line: [Word], edit found: [Bool]) {
   for index in 1..line.size {
     sides = [line[index - 1].text, line[index].text]
-    is_joined = sides[0].ends_with("+") or sides[1].starts_with("+")
+    is_joined =
+      trailing_operators.has(sides[0][sides[0].size - 1]) or leading_operators.has(sides[1][0])
     if is_joined and sides.all(side => is_variable_or_number(side)) {
       found[index - 1..=index].fill(true)
     }
@@ -77,13 +89,17 @@ fn mark_bracketed(line: [Word], edit found: [Bool]) {
   }
 }
 
+// It goes both ways, since a chain such as `ab - cd - ef` may join a formula at either end.
 fn mark_weak_operators(line: [Word], edit found: [Bool]) {
-  for index in 1..line.size - 1 {
-    if not weak_operators.has(line[index].text) { continue }
-    longest = if found[index - 1] or found[index + 1] { 2 } else { 1 }
-    if [index - 1, index + 1].all(side => found[side] or is_term(line[side].text, longest)) {
-      found[index - 1..=index + 1].fill(true)
-    }
+  for index in 1..line.size - 1 { mark_weak_operator(line, index, edit found) }
+  for index in reverse 1..line.size - 1 { mark_weak_operator(line, index, edit found) }
+}
+
+fn mark_weak_operator(line: [Word], index: Size, edit found: [Bool]) {
+  if not weak_operators.has(line[index].text) { return }
+  longest = if found[index - 1] or found[index + 1] { 2 } else { 1 }
+  if [index - 1, index + 1].all(side => found[side] or is_term(line[side].text, longest)) {
+    found[index - 1..=index + 1].fill(true)
   }
 }
 
@@ -133,7 +149,26 @@ fn is_variable_or_number(word: Str) -> Bool {
 
 fn is_function(word: Str) -> Bool { functions.has(word) }
 
-fn is_operator(word: Str) -> Bool { operators.has(word) or word.char_list().all(is_mathematical) }
+fn is_operator(word: Str) -> Bool {
+  operators.has(word) or (word.chars.all(is_operator_part) and word.chars.any(is_mathematical))
+}
+
+fn starts_with_sign(word: Str) -> Bool {
+  unicode.split_prefix_where(word, is_operator_part).0.chars.any(is_sign)
+}
+
+fn ends_with_sign(word: Str) -> Bool {
+  unicode.split_suffix_where(word, is_operator_part).1.chars.any(is_sign)
+}
+
+fn is_operator_part(symbol: Char) -> Bool {
+  is_mathematical(symbol) or (Int(symbol) < 128 and sign_modifiers.has(u8(Int(symbol))))
+}
+
+// A power or a fraction, such as ² or ½, needs no operand.
+fn is_sign(symbol: Char) -> Bool {
+  is_mathematical(symbol) and unicode.category(symbol) == :math_symbol
+}
 
 // The other operators in ASCII are on keys that type Ukrainian letters or punctuation.
 fn is_mathematical(symbol: Char) -> Bool {
