@@ -230,6 +230,48 @@ test "variables stay in any brackets" {
   expect keeps(each("(z, f, d)", "[z, f, d]", `{z, f, d}`, "|z, f, d|", "(z, f, d]"))
 }
 
+const latex_body: Str = `f \cdot z \, d`
+
+test "LaTeX stays between any of its delimiters" {
+  (open, close): (Str, Str) = each(
+    ("$", "$"),
+    ("$ ", " $"),
+    ("($ ", " $)"),
+    ("$$ ", " $$"),
+    ("$$\n", "\n$$"),
+    (`\( `, ` \)`),
+    (`\[ `, ` \]`),
+  )
+
+  expect keeps("{open}{latex_body}{close}")
+}
+
+test "LaTeX stays in an environment for mathematics" {
+  name = each("equation align align* gather multline eqnarray displaymath math".words().list())
+  expect keeps("\\begin\{{name}}\n{latex_body}\n\\end\{{name}}")
+}
+
+test "LaTeX stays when a mark comes just before its dollar sign" {
+  before = each("\"", "«", "[", "\u{a0}", "$z$,", "$z$-", "1)")
+  expect keeps("{before}${each("", `\`, "(", `{`, "|", "2", "α")}{latex_body}$")
+}
+
+test "LaTeX stays when a price comes before it on the line" {
+  formula = "{each("$", "$ ", "$-")}{latex_body} $"
+  expect keeps("{each("$5", "5 $")}, {formula}")
+
+  // These signs open nothing, so they're read as semicolons, as in a list of answers.
+  expect fixed("ajhvekf $ 5 $5, {formula}") == "формула ; 5 $5, {formula}"
+  expect fixed("ajhvekf 5$ {formula}") == "формула 5; {formula}"
+}
+
+test "LaTeX stays after a stray dollar sign" { expect keeps("$, ${latex_body}$") }
+
+test "the words between two formulas are repaired" {
+  formula = each("$z$", "$ z $", "$2z$", "$$z$$", `\( z \)`)
+  expect fixed("{formula} ghbdsn cdsn$ {formula}") == "{formula} привіт світ; {formula}"
+}
+
 test "a formula doesn't reach into the next line" {
   expect fixed("ajhvekf f =\nz k.,k.") == "формула f =\nя люблю"
 }

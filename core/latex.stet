@@ -1,15 +1,21 @@
 // Finds mathematics between LaTeX's delimiters.
 
+import ./letters
 import ./spans { Span }
 
-// A dollar sign can only open a formula after one of these, since `cdsn$` is `світ;`.
 const before_dollar = ascii_set(" \t\r\n(")
 
+// Other environments, such as `itemize`, hold prose.
+const environments: List<Text> = [
+  "equation", "align", "gather", "multline", "eqnarray", "displaymath", "math",
+]
+
 pub fn find(text: [u8]) -> List<Span> {
-  between(text, "$", "$")
+  between_dollars(text)
     + between(text, "$$", "$$")
     + between(text, `\(`, `\)`)
     + between(text, `\[`, `\]`)
+    + environments.flat_map(name => between(text, `\begin{` + name, `\end{` + name))
 }
 
 fn between(text: [u8], open: Str, close: Str) -> List<Span> {
@@ -17,18 +23,41 @@ fn between(text: [u8], open: Str, close: Str) -> List<Span> {
   while text[at..].find_bytes(open) is some(offset) {
     start = at + offset
     at = start + open.size
-    if open == "$" and start > 0 and not before_dollar.has(text[start - 1]) { continue }
-
     size = text[at..].find_bytes(close) else break
-    end = at + size + close.size
-
-    // Prices aren't a formula.
-    is_before_digit = text.get(end) is some(next) and next.is_digit()
-    if open == "$" and (is_before_digit or text[at..end].has('\n')) { continue }
-
-    found.push(Span { start, end })
-    at = end
+    at += size + close.size
+    found.push(Span { start, end: at })
   }
 
   found
 }
+
+// A dollar sign may also be a price's, or stand for a semicolon: `cdsn$` is `світ;`.
+fn between_dollars(text: [u8]) -> List<Span> {
+  var found = List<Span>(), at = 0
+  while text[at..].find('$') is some(offset) {
+    open = at + offset
+    at = open + 1
+    if open > 0 and not before_dollar.has(text[open - 1]) and not starts_term(text[at..]) {
+      continue
+    }
+
+    close = at + (text[at..].find('$') else break)
+    after = text[close + 1..]
+    if starts_with_digit(after) or text[at..close].has('\n') { continue }
+    found.push(Span { start: open, end: close + 1 })
+
+    // If the first sign may be a stray one, the second gets its own chance to open a formula.
+    may_be_price = starts_with_digit(text[at..]) or ends_with_digit(text[..open].trim_end())
+    at = if may_be_price or starts_term(after) { close } else { close + 1 }
+  }
+
+  found
+}
+
+fn starts_term(text: [u8]) -> Bool {
+  (first, _) = text.decode_char(0) else return false
+  letters.is_letter(first) or first.is_digit() or first is '\\' | '(' | '{' | '|'
+}
+
+fn starts_with_digit(text: [u8]) -> Bool { text.first() is some(byte) and byte.is_digit() }
+fn ends_with_digit(text: [u8]) -> Bool { text.last() is some(byte) and byte.is_digit() }

@@ -20,6 +20,9 @@ func TestMegabyteTexts(t *testing.T) {
 		"(":                               "(",
 		`\( `:                             `\( `,
 		"$1\n":                            "$1\n",
+		"$1 $ ":                           "$1 $ ",
+		`\begin{math} `:                   `\begin{math} `,
+		"ab - ":                           "ab - ",
 		"\xff":                            "\xff",
 	} {
 		t.Run(fmt.Sprintf("%q", typed), func(t *testing.T) {
