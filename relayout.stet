@@ -221,3 +221,24 @@ pub proof fn proposal_is_reversible(repairer: Repairer, text: [u8], protect: [Sp
     edits.undo(proposal.text, proposal.edits) == text
   }
 }
+
+// Whichever of a proposal's edits are confirmed, applying them succeeds, and so does undoing them.
+pub proof fn confirmed_edits_are_reversible(
+  repairer: Repairer,
+  text: [u8],
+  protect: [Span],
+  penalty: u32,
+  confirmed: [Edit],
+) {
+  claim if repairer.propose(text, protect, penalty) returns proposal {
+    if edits.is_selection(confirmed, proposal.edits) {
+      edits.undo(edits.apply(text, confirmed), confirmed) == text
+    }
+  }
+
+  if repairer.propose(text, protect, penalty) returns proposal {
+    if edits.is_selection(confirmed, proposal.edits) {
+      edits.selection_fits(text, proposal.edits, confirmed)
+    }
+  }
+}

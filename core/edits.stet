@@ -117,6 +117,29 @@ pub proof fn undo_restores(text: [u8], edits: [Edit]) {
   claim if apply(text, edits) returns edited { undo(edited, edits) == text }
 }
 
+// Whether `chosen` is what's left of the edits after leaving out any of them.
+pub spec fn is_selection(chosen: [Edit], edits: [Edit]) -> Bool {
+  last_chosen = chosen.last() else return true
+  last = edits.last() else return false
+  earlier = edits[..edits.size - 1]
+  is_selection(chosen, earlier)
+    or (last_chosen == last and is_selection(chosen[..chosen.size - 1], earlier))
+}
+
+pub proof fn selection_fits(text: [u8], edits: [Edit], chosen: [Edit]) {
+  require fit(text, edits), is_selection(chosen, edits)
+  claim fit(text, chosen) and end_of(chosen) <= end_of(edits)
+
+  if not chosen.is_empty() {
+    earlier = edits[..edits.size - 1]
+    if is_selection(chosen, earlier) {
+      selection_fits(text, earlier, chosen)
+    } else {
+      selection_fits(text, earlier, chosen[..chosen.size - 1])
+    }
+  }
+}
+
 proof fn earlier_edits_come_first(text: [u8], edits: [Edit], count: Int) {
   require fit(text, edits), 0 <= count <= edits.size
   claim fit(text, edits[..count])
