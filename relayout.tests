@@ -486,3 +486,26 @@ test "any jumble keeps its links and formulas, and can be undone" (
       == pieces.count(piece => piece == kept)
   }
 }
+
+// The claims speak of an edit's own text. This checks that it's a whole word, and was really typed.
+test "each edit of a jumble is a whole word, retyped as the real keyboards have it" (
+  keyboard: Wrong,
+  pieces: List<Piece>,
+  caps_lock: Bool,
+) {
+  text = pieces.flat_map(piece => match piece {
+    :mistyped_word => copy keyboard.mistyped(if caps_lock { "ЇХ" } else { "Їх" }, caps_lock).bytes
+    :short_word => copy keyboard.mistyped(" читалі", caps_lock).bytes
+    else => piece.bytes()
+  })
+
+  for change in sample().propose(text, [], 0).edits {
+    named = Keyboard.from_name(change.layout) else panic("it's a supplied layout")
+    expect [false, true].any(lock => named.meant(change.before, lock) == change.after)
+
+    end = change.start + change.before.size
+    word = words.split(text).first_where(word => word.end() >= end) else panic("it's in a word")
+    kept = concat([text[word.start..change.start], text[end..word.end()]]).utf8_lossy()
+    expect not kept.chars.any(symbol => unicode.is_letter(symbol) or symbol.is_digit())
+  }
+}
