@@ -123,7 +123,7 @@ export fn Repairer.propose(
 
   all_words = words.split(text)
   protected = protect + protection.find(text, all_words)
-  open_words = protection.open_words(text.size, all_words, protected)
+  open_words = protection.open_words(text, all_words, protected)
   costs = open_words.map(word => @costs_of(word))
   states = switching.prefer_proven_layouts(switching.best_states(costs, switch_penalty))
 
@@ -131,10 +131,14 @@ export fn Repairer.propose(
   for index, word in open_words {
     invariant every change in changes { @is_retyping(change) and @is_likelier(change) }
     invariant every change in changes { @respects_lists(change) and @is_commoner(change) }
+    invariant edits.fit(text, changes)
+    invariant every later in open_words[index..] { edits.end_of(changes) <= later.start }
 
     if @edit_for(word, states[index]) is some(change) { changes.push(change) }
   }
 
+  // So the panic can't happen.
+  prove edits.fit(text, changes)
   repaired = edits.apply(text, changes) catch _ { panic("each edit quotes its own word") }
   Proposal { text: repaired, edits: changes, protected }
 }

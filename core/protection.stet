@@ -34,12 +34,20 @@ fn find_in_line(line: [Word]) -> List<Span> {
 }
 
 // Returns the words that have no byte in a protected span.
-pub fn open_words(text_size: Size, text_words: [Word], protected: [Span]) -> List<Word> {
+pub fn open_words(text: [u8], text_words: [Word], protected: [Span]) -> List<Word> {
   claim every word in result { spans.are_clear_of(protected, word.start, word.text.size) }
+  claim if words.are_in_order(text, text_words) { words.are_in_order(text, result) }
 
-  covered = spans.covered_bytes(text_size, protected)
+  covered = spans.covered_bytes(text.size, protected)
   var found = List<Word>()
-  for word in text_words {
+  for index, word in text_words {
+    invariant every open in found { spans.are_clear_of(protected, open.start, open.text.size) }
+    invariant if words.are_in_order(text, text_words) {
+      words.are_in_order(text, found) and every open in found {
+        every later in text_words[index..] { open.start + open.text.size <= later.start }
+      }
+    }
+
     if not covered[word.start..word.end()].has(true) { found.push(word) }
   }
 

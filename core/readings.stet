@@ -33,9 +33,11 @@ pub spec fn is_retyping(change: Edit, mapping: Mapping) -> Bool {
   }
 }
 
-// Whether the edit only touches the word's own bytes.
+// Whether the edit only touches the word's own bytes, and quotes them.
 pub spec fn is_inside(change: Edit, word: Word) -> Bool {
-  word.start <= change.start and change.start + change.before.size <= word.start + word.text.size
+  offset = change.start - word.start
+  0 <= offset <= word.text.size - change.before.size
+    and word.text.bytes[offset..offset + change.before.size] == change.before.bytes
 }
 
 // Returns none if the word can't have been typed under the mapping's wrong layout.

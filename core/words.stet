@@ -7,10 +7,29 @@ pub data Word { start: Size, text: Str }
 
 pub fn Word.end(self) -> Int { @start + @text.size }
 
+// Whether the word is what the text has at its position.
+pub spec fn is_in(text: [u8], word: Word) -> Bool {
+  word.start + word.text.size <= text.size
+    and text[word.start..word.start + word.text.size] == word.text.bytes
+}
+
+// Whether the words are the text's, in its order, and don't overlap.
+pub spec fn are_in_order(text: [u8], words: [Word]) -> Bool {
+  every index, word in words {
+    is_in(text, word)
+      and every earlier in words[..index] { earlier.start + earlier.text.size <= word.start }
+  }
+}
+
 // Leaves out any word that isn't valid UTF-8, since no key can have typed it.
 pub fn split(text: [u8]) -> List<Word> {
+  claim are_in_order(text, result)
+
   var words = List<Word>(), at = 0
   while at < text.size {
+    invariant are_in_order(text, words)
+    invariant every word in words { word.start + word.text.size <= at }
+
     start = skip_run(text, at, true)
     at = skip_run(text, start, false)
     if start < at and text[start..at].utf8() is some(word) {
