@@ -47,8 +47,11 @@ pub fn find_in_line(line: [Word]) -> List<Bool> {
 
 fn mark_operands(line: [Word], edit found: [Bool]) {
   for index, word in line {
+    is_infix = is_operator(word.text)
+
     // A line may begin with an operator as a bullet.
-    is_infix = is_operator(word.text) and (index > 0 or word.text.contains("="))
+    if is_infix and index == 0 and not word.text.contains("=") { continue }
+
     if (is_infix or starts_with_sign(word.text)) and index > 0 {
       if is_term(line[index - 1].text, longest_product) { found[index - 1] = true }
     }
@@ -149,9 +152,7 @@ fn is_variable_or_number(word: Str) -> Bool {
 
 fn is_function(word: Str) -> Bool { functions.has(word) }
 
-fn is_operator(word: Str) -> Bool {
-  operators.has(word) or (word.chars.all(is_operator_part) and word.chars.any(is_mathematical))
-}
+fn is_operator(word: Str) -> Bool { operators.has(word) or word.chars.all(is_mathematical) }
 
 fn starts_with_sign(word: Str) -> Bool {
   unicode.split_prefix_where(word, is_operator_part).0.chars.any(is_sign)

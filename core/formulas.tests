@@ -46,6 +46,8 @@ test formula_in {
   "(z k.,k. vfve d)"      => ""
   "vb - wt"               => ""
   "* z k.,k."             => "*"
+  "→ z k.,k."             => "→"
+  "=> vt"                 => "=> vt"
   "= vt"                  => "= vt"
   "Rb+d sv^y ++"          => ""
   ",elm-kfcrf nfr^ 2024/" => ""
