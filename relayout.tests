@@ -141,6 +141,15 @@ test "a symbol that no key types doesn't interrupt a passage" {
   expect fixed("ghbdsn 🙂 z") == "привіт 🙂 я"
 }
 
+test "a properly typed word does interrupt a passage" {
+  word = each("світ", "світ,")
+  expect fixed("ghbdsn {word} z") == "привіт {word} z"
+}
+
+test "a repairer needs no foreign lists" {
+  expect with_lists("привіт", []).fixed("ghbdsn") == "привіт"
+}
+
 test "bytes that aren't UTF-8 are carried through" {
   text = concat(["ghbdsn ", [0xff, 0xd0], " cdsn"])
   expect sample().propose(text).text == concat(["привіт ", [0xff, 0xd0], " світ"])

@@ -21,6 +21,8 @@ test "a formula is found whole, and the words around it aren't" {
     "sin(z)/cos(z)",
     "3/4",
     "H2SO4",
+    "z2",
+    `z{f}d`,
     "z²",
     "z = f + d",
     "z= f",

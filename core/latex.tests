@@ -10,3 +10,7 @@ test math_in {
 }
 
 expect math_in("$$\nz f\n$$").has("$$\nz f\n$$")
+
+test "a spaced formula may begin a line, or follow a tab" {
+  expect math_in("cdsn{each("\n", "\r", "\t")}$ z f $") == ["$ z f $"]
+}

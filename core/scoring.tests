@@ -15,6 +15,8 @@ test cost_of {
   ",cat"     => 80
   "мама-cat" => 90
   "мама,cat" => 130
+  "3,cat"    => 80
+  "cat/,"    => 80
   "3,14"     => 0
   "3?14"     => 40
   "—"        => 20

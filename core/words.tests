@@ -5,3 +5,4 @@ fn listed(text: [u8]) -> Text {
 expect listed("") == ""
 expect listed(" a,b\r\n\tя\u{a0}c ") == "1:a,b 7:я 11:c"
 expect listed(['a', ' ', 'b', 0xff, ' ', 'c']) == "0:a 5:c"
+expect listed("a\u{2028}b\u{2029}c\u{85}d") == "0:a 4:b 8:c 11:d"
