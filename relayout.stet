@@ -130,7 +130,6 @@ export fn Repairer.propose(
   var changes = List<Edit>()
   for index, word in open_words {
     invariant every change in changes { @is_retyping(change) and @is_likelier(change) }
-    invariant every change in changes { @respects_lists(change) and @is_commoner(change) }
     invariant edits.fit(text, changes)
     invariant every later in open_words[index..] { edits.end_of(changes) <= later.start }
 

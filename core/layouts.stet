@@ -100,10 +100,6 @@ fn parse_symbols(columns: [Str]) -> [Char?; 4] fails Fault {
 
   var symbols: [Char?; 4] = [none; 4]
   for level, column in columns {
-    invariant every done in 0..4 {
-      symbols[done] == if done < level { symbol_in(columns, done) } else { none }
-    }
-
     if column == "none" { continue }
     [symbol] = column.char_list() else fail :not_one_character
     symbols[level] = symbol

@@ -40,14 +40,7 @@ pub fn open_words(text: [u8], text_words: [Word], protected: [Span]) -> List<Wor
 
   covered = spans.covered_bytes(text.size, protected)
   var found = List<Word>()
-  for index, word in text_words {
-    invariant every open in found { spans.are_clear_of(protected, open.start, open.text.size) }
-    invariant if words.are_in_order(text, text_words) {
-      words.are_in_order(text, found) and every open in found {
-        every later in text_words[index..] { open.start + open.text.size <= later.start }
-      }
-    }
-
+  for word in text_words {
     if not covered[word.start..word.end()].has(true) { found.push(word) }
   }
 

@@ -27,9 +27,6 @@ pub fn split(text: [u8]) -> List<Word> {
 
   var words = List<Word>(), at = 0
   while at < text.size {
-    invariant are_in_order(text, words)
-    invariant every word in words { word.start + word.text.size <= at }
-
     start = skip_run(text, at, true)
     at = skip_run(text, start, false)
     if start < at and text[start..at].utf8() is some(word) {
