@@ -31,15 +31,13 @@ fn between(text: [u8], open: Str, close: Str) -> List<Span> {
   found
 }
 
-// A dollar sign may also be a price's, or stand for a semicolon: `cdsn$` is `світ;`.
+// A dollar sign may also be a price's.
 fn between_dollars(text: [u8]) -> List<Span> {
   var found = List<Span>(), at = 0
   while text[at..].find('$') is some(offset) {
     open = at + offset
     at = open + 1
-    if open > 0 and not before_dollar.has(text[open - 1]) and not starts_term(text[at..]) {
-      continue
-    }
+    if not may_open(text, open) { continue }
 
     close = at + (text[at..].find('$') else break)
     after = text[close + 1..]
@@ -52,6 +50,13 @@ fn between_dollars(text: [u8]) -> List<Span> {
   }
 
   found
+}
+
+// The key also types a semicolon: `cdsn$` is `світ;`, and `[ks,$` is `хліб;`.
+fn may_open(text: [u8], dollar: Size) -> Bool {
+  before = text[..dollar].last() else return true
+  if before.is_letter() or before.is_digit() { return false }
+  before_dollar.has(before) or starts_term(text[dollar + 1..])
 }
 
 fn starts_term(text: [u8]) -> Bool {

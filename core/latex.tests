@@ -4,6 +4,9 @@ test math_in {
   "$z f$ cdsn ($ d $)" => ["$z f$", "$ d $"]
   `\( z f \) \[ d \]`  => [`\( z f \)`, `\[ d \]`]
   "ghbdsn$ cdsn$"      => []
+  "vfvf$nfnj s z$nb"   => []
+  "1$f s 2$d"          => []
+  "[ks,$ s [ks,$"      => []
   "$5 cdsn $6"         => []
   "$z\nf$"             => []
   `\( z`               => []
