@@ -2,6 +2,8 @@
 
 ## Open questions about the spec
 - **Does a word that's equally plausible both ways stay, even in the middle of a mistyped passage?** We say yes. The words around a word can stop its repair, but can't cause one. So `her` (`рук`) stays if both word lists have it and rate it alike.
+- **Is a foreign word still kept when it's joined to an unlisted one without a space?** We say no, since the mark between them may be a letter. So `herf,xbnfkf` can become a guess even if `herf` is listed.
+- **Is `@name` or `#tag` a link?** We say no, since those keys type `"` and `№`. So `@vfvf` becomes `"мама`, unless the caller protects it.
 - **Should English that was typed under the Ukrainian layout (`руддщ`) be repaired too?** The spec only speaks of recovering Ukrainian, so it isn't.
 - **Who says what's protected?** Both sides do. The library finds links and formulas, and the caller can add spans.
 

@@ -80,14 +80,20 @@ Both are UTF-8. Blank lines, and lines that begin with `#`, are skipped.
 Each word gets a cost as typed, and a cost as Ukrainian under each layout. A listed word costs less the more common it is, and an unlisted one is judged by its runs of three letters. The cheapest reading of the whole text wins, counting the penalty for each change of layout. NOTES.md has the finer rules.
 
 ## What's proved
-- Each character of a replacement comes from the same key press as the character that it replaces, under the Ukrainian table and the supplied table that the edit names. Reading the tables, which includes working out Caps Lock, is only tested.
-- No edit touches a protected span, whether you gave it or the library found it, and every byte outside the edits stays as it was. Finding links and formulas is only tested.
-- A replacement always scores strictly better than what it replaces, so a tie stays as typed. A word that's scored as listed is only replaced by one that's scored as listed Ukrainian. The scores themselves are only tested.
-- `Apply` accepts exactly the lists of edits that are in order and quote the text. `Undo` then succeeds, and returns the original bytes. It does so for a proposal's text and edits too. That a proposal's edits fit its text is checked on every call.
+- **Key presses.** Each character of a replacement comes from the same key press as the character that it replaces, under the Ukrainian table and the supplied table that the edit names. A layout has exactly the presses that its table's lines give, with Caps Lock reversing Shift on letters. Whether a table matches a real keyboard can't be proved. The four in layouts/ are tested key by key.
+- **Protected spans.** No edit touches one, whether you gave it or the library found it, and every byte outside the edits stays as it was. Finding links and formulas is only tested.
+- **Word lists.** Every list that you supply is used, and has exactly the words of its lines, each with the highest rating that a line gives it. Splitting a line into its word and its rating is only tested.
+- **Foreign words.** If every run of letters that an edit replaces is in some list, then every run of letters in the replacement is in the Ukrainian list. A lone letter counts as listed. This doesn't cover a listed word that's joined to an unlisted one.
+- **Ties.** If an edit replaces a listed word that has ordinary capitals, and at most quotes, brackets and sentence marks in their usual places, then the Ukrainian list rates each word of the replacement higher than any list rates the original. Other ties, such as between unlisted words, rest on the library's own scores. A replacement always scores strictly better, but that those scores are sensible is only tested.
+- **Undo.** `Apply` accepts exactly the lists of edits that are in order and quote the text. `Undo` then succeeds, and returns the original bytes. A proposal's edits always form such a list, and so does any selection from them.
+
+The claims about lists and ties share three helpers with the code, which are only tested: finding runs of letters, ignoring case, and telling ordinary capitals from odd ones. They speak of the text that an edit replaces, and it's only tested that this is a whole word, apart from marks at its edges. All of the claims are about calls that return, and a library that never proposed an edit would meet them.
 
 ## What's only tested
-- That mistyped words are repaired at all, and into the right words.
+- That mistyped words are repaired at all, and into the right words, and that `IsGuess` marks the right edits.
+- That links and formulas are found: each common ending, operator, function and LaTeX delimiter, in a mistyped passage. These are rules of thumb, which NOTES.md lists, so protect any span that you know of.
+- That ties stay in mixed capitals, with generated words under the US, German and Russian layouts.
 - That the cheapest reading is found, by comparing with a search of every reading.
 - The Go package, including calls from several goroutines, megabyte texts and a million-word list.
 
-It was also measured once by hand, on translated software messages, with rated lists of 5,000 to 7,500 words taken from other messages. Of 38,000 words mistyped under the US layout, it recovered 97.7%, left 2.2% and made 0.1% wrong changes. It changed none of 177,000 properly typed Ukrainian, English and German words, and 17 of 58,500 Russian ones. It hasn't been tried on real homework.
+It was also measured once by hand, before the rules for formulas were last widened, on translated software messages, with rated lists of 5,000 to 7,500 words taken from other messages. Of 38,000 words mistyped under the US layout, it recovered 97.7%, left 2.2% and made 0.1% wrong changes. It changed none of 177,000 properly typed Ukrainian, English and German words, and 17 of 58,500 Russian ones. It hasn't been tried on real homework.
