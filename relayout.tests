@@ -70,6 +70,18 @@ test "text that was typed properly stays" {
   expect sample().propose(text).edits == []
 }
 
+test "answers, labels, prices and smileys don't make a properly typed text look mistyped" {
+  text = each(
+    "Відповіді: 1) D 2) D 3) B",
+    "Точки D E F лежать на прямій",
+    "The letters are c d e f",
+    "Prices are 5$ 10$ 20$ today",
+    "Дякую :) :)",
+  )
+
+  expect fixed(text) == text
+}
+
 test "the decision is made word by word" {
   expect fixed("Z dbdxf. Python d irjks") == "Я вивчаю Python в школі"
   expect fixed("Моя vfvf каже hello") == "Моя мама каже hello"
