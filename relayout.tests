@@ -364,6 +364,46 @@ test "any listed foreign word stays unless it's listed Ukrainian too" (
     .all(change => change.start != 7)
 }
 
+type AsciiMark = Int where 0 <= it < 32
+
+// What a properly typed text may have, in any order.
+type Token =
+  | ukrainian
+  | english
+  | letter(Letter, Bool)
+  | label(Letter, Bool)
+  | numbered(u8)
+  | price(u8)
+  | rank(u8)
+  | lone_mark(AsciiMark)
+  | smiley
+
+fn Token.written(self) -> Text {
+  match self {
+    :ukrainian => "мама"
+    :english => "hello"
+    :letter(pick, is_capital) =>
+      spelled([pick], if is_capital { latin.upper_ascii() } else { latin })
+    :label(pick, is_capital) => "{Token.letter(pick, is_capital).written()})"
+    :numbered(number) => "{number})"
+    :price(number) => "{number}$"
+    :rank(number) => "#{number}"
+    :lone_mark(pick) => "{Keyboard.us.symbols().filter(letters.is_punctuation)[pick]}"
+    :smiley => ":)"
+  }
+}
+
+test "a text with no mistyped word stays, whatever lone letters, numbers and marks it has" (
+  tokens: List<Token>,
+  has_lines: Bool,
+) {
+  text = tokens.map(token => token.written()).join(if has_lines { "\n" } else { " " })
+  expect fixed(text) == text
+
+  // Nor does a mistyped passage elsewhere make them suspect.
+  expect fixed("ghbdsn cdsn\nПривіт світ\n{text}") == "привіт світ\nПривіт світ\n{text}"
+}
+
 type Wrong = Keyboard where it != :uk
 type Stroke = Int where 0 <= it < 33
 type Strokes = List<(Stroke, Bool)> where 2 <= it.size <= 8
