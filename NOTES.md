@@ -17,6 +17,7 @@
 ## Other rules
 - A word is whatever lies between white space. It stays if any of its bytes is protected or isn't UTF-8, or if the layout changed partway through it.
 - A text is taken to begin properly typed, so a lone `z` or `D` stays.
+- Lone Latin letters, numbers and marks don't add up to a mistyped passage, so `1) D 2) D` stays too. Unless a longer word in their passage is repaired, each is judged as if it stood alone.
 - Every lone letter counts as a listed word, with a commonness of at least 3. So in a mistyped passage, a variable that stands alone can be taken for a common word, as `z` is for `я`.
 - A list's entry with a hyphen or a dot lists each of its parts. If a word is listed twice, the higher commonness counts.
 - A guess has to be spelled more like Ukrainian than random letters are, have ordinary capitals, and win by more than 20.

@@ -124,8 +124,7 @@ export fn Repairer.propose(
   all_words = words.split(text)
   protected = protect + protection.find(text, all_words)
   open_words = protection.open_words(text, all_words, protected)
-  costs = open_words.map(word => @costs_of(word))
-  states = switching.prefer_proven_layouts(switching.best_states(costs, switch_penalty))
+  states = @states_of(open_words, switch_penalty)
 
   var changes = List<Edit>()
   for index, word in open_words {
@@ -170,6 +169,26 @@ spec fn Repairer.is_commoner(self, change: Edit) -> Bool {
       }
     }
   }
+}
+
+// For each word, the states that it may be in, given the words around it.
+fn Repairer.states_of(self, open_words: [Word], switch_penalty: u32) -> List<List<Size>> {
+  costs = open_words.map(word => @costs_of(word))
+  best = switching.prefer_proven_layouts(switching.best_states(costs, switch_penalty))
+  switching.require_witnesses(
+    best,
+    costs,
+    switch_penalty,
+    (index, states) => @is_witness(open_words[index], states),
+  )
+}
+
+// Whether the word shows that its passage was mistyped. A lone Latin letter, a number or a mark
+// doesn't, since a properly typed text may have many in a row, as in `1) D 2) D`.
+fn Repairer.is_witness(self, word: Word, states: [Size]) -> Bool {
+  typed_letters = word.text.char_list().filter(letters.is_letter)
+  (typed_letters.size >= 2 or typed_letters.any(letter => Int(letter) >= 128))
+    and @edit_for(word, states) is not none
 }
 
 // What the word costs as typed, and then as mistyped under each layout.

@@ -82,6 +82,15 @@ test "answers, labels, prices and smileys don't make a properly typed text look 
   expect fixed(text) == text
 }
 
+test "one mistyped word is enough for the lone letters in its passage" {
+  expect fixed("F z d irjks") == "А я в школі"
+  expect fixed("Dslgjdslm^ 1) D 2) D") == "Відповідь: 1) В 2) В"
+}
+
+test "a lone letter that isn't Latin is no variable, and counts as a mistyped word" {
+  expect fixed("мама ы тато ы брат") == "мама і тато і брат"
+}
+
 test "the decision is made word by word" {
   expect fixed("Z dbdxf. Python d irjks") == "Я вивчаю Python в школі"
   expect fixed("Моя vfvf каже hello") == "Моя мама каже hello"

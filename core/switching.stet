@@ -60,6 +60,38 @@ pub fn prefer_proven_layouts(best: [List<Size>]) -> List<List<Size>> {
   })
 }
 
+// A passage is a run of words that no cheapest reading takes as typed. Small gains only add up in
+// one that has a witness. In any other, a word stays unless it would pay for a switch by itself.
+pub fn require_witnesses(
+  take best: List<List<Size>>,
+  words: [Costs],
+  switch_penalty: u32,
+  is_witness: fn(Size, [Size]) -> Bool,
+) -> List<List<Size>> {
+  var start = 0
+  while start < best.size {
+    var end = start, has_witness = false
+    while end < best.size and not best[end].has(as_typed) {
+      has_witness = has_witness or is_witness(end, best[end])
+      end += 1
+    }
+
+    for index in start..end {
+      if not has_witness and not pays_for_switch(words[index], switch_penalty) {
+        best[index] = [as_typed]
+      }
+    }
+
+    start = end + 1
+  }
+
+  best
+}
+
+fn pays_for_switch(costs: Costs, switch_penalty: u32) -> Bool {
+  costs[as_typed] is some(typed) and least_of(costs) + switch_penalty < typed
+}
+
 // From the least that it costs to reach a word in each state, works out the same for its neighbor.
 fn step(reached: [Cost], costs: Costs, switch_penalty: u32) -> List<Cost> {
   passed = List.filled_by(costs.size, state => costs[state].map(own => reached[state] + own))
