@@ -260,6 +260,29 @@ test "variables stay in any brackets" {
   expect keeps(each("(z, f, d)", "[z, f, d]", `{z, f, d}`, "|z, f, d|", "(z, f, d]"))
 }
 
+test "variables stay in a function's brackets, and in nested or spaced ones" {
+  expect keeps(
+    each(
+      "f(x, y, z)",
+      "A(d; f)",
+      "max(z, f)",
+      "((z, f), d)",
+      "( z, f )",
+      "(z + 1; f)",
+      "(-∞; z)",
+      `{d, e, …, z}`,
+    )
+  )
+}
+
+test "a function keeps its argument when it has a power, a base or something before it" {
+  expect keeps("{each("sin^2", "sin²", "log_2", "log2", "2sin", "y=sin", "-cos", "Sin")} z")
+}
+
+test "a variable stays when an operator or a comma joins it to a longer term" {
+  expect keeps(each("x² +z", "z +2ab", "2ab+ z", "z -x²", "d, e, z ∈ R"))
+}
+
 const latex_body: Str = `f \cdot z \, d`
 
 test "LaTeX stays between any of its delimiters" {
