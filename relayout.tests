@@ -283,6 +283,83 @@ test "a variable stays when an operator or a comma joins it to a longer term" {
   expect keeps(each("x² +z", "z +2ab", "2ab+ z", "z -x²", "d, e, z ∈ R"))
 }
 
+// Each of these builds a larger formula around a smaller one.
+type Growth =
+  | operation(Operator, Spacing, Atom, Bool)
+  | pair(Bracket, Separator, Atom, Bool)
+  | function(Function)
+
+table Atom | written: Str {
+  variable | "z"
+  capital  | "D"
+  negated  | "-f"
+  number   | "12"
+  greek    | "π"
+  squared  | "e²"
+  multiple | "2ab"
+}
+
+table Operator | written: Str {
+  plus         | "+"
+  times        | "*"
+  less         | "<"
+  equals       | "="
+  at_most      | "≤"
+}
+
+table Spacing | before: Str | after: Str {
+  tight       | ""          | ""
+  loose       | " "         | " "
+  left_only   | " "         | ""
+  right_only  | ""          | " "
+}
+
+table Bracket | open: Str | close: Str {
+  round       | "("       | ")"
+  spaced      | "( "      | " )"
+  square      | "["       | "]"
+  curly       | `{`       | `}`
+  call        | "f("      | ")"
+  named_call  | "max("    | ")"
+}
+
+table Separator | written: Str {
+  comma         | ", "
+  semicolon     | "; "
+  ellipsis      | ", …, "
+}
+
+table Function | written: Str {
+  bare         | "sin"
+  powered      | "cos^2"
+  squared      | "tg²"
+  based        | "log_2"
+  multiplied   | "3ln"
+}
+
+fn Growth.around(self, inner: Str) -> Text {
+  match self {
+    :operation(operator, spacing, atom, is_first) => {
+      infix = "{spacing.before}{operator.written}{spacing.after}"
+      if is_first { "{atom.written}{infix}{inner}" } else { "{inner}{infix}{atom.written}" }
+    }
+    :pair(bracket, separator, atom, is_first) => {
+      items: List<Str> = if is_first { [atom.written, inner] } else { [inner, atom.written] }
+      "{bracket.open}{items.join(separator.written)}{bracket.close}"
+    }
+    :function(function) => "{function.written} {inner}"
+  }
+}
+
+test "any formula of operators, brackets and functions stays" (atom: Atom, steps: List<Growth>) {
+  repairer = sample()
+  var formula: Text = atom.written
+  for step in steps.first_items(8) {
+    formula = step.around(formula)
+    expect repairer.fixed("ajhvekf {formula} ljhsdy.'") == "формула {formula} дорівнює"
+  }
+}
+
 const latex_body: Str = `f \cdot z \, d`
 
 test "LaTeX stays between any of its delimiters" {
