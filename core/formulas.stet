@@ -5,6 +5,7 @@
 
 import unicode
 import ./letters { Run }
+import ./spans { Span }
 import ./words { Word }
 
 const functions: List<Text> = [
@@ -29,7 +30,7 @@ const leading_operators = ascii_set("+-*/^<>")
 const trailing_operators = ascii_set("+*<>")
 
 const inner_operators = ascii_set(`+*/^<>(){}|_`)
-const opening_brackets = ascii_set(`([{|`)
+const before_bracket = ascii_set(`+-*/^<>([{`)
 const closing_brackets = ascii_set(`)]}|`)
 
 // The most letters in a row that are taken for a product of variables, such as `mgh`.
@@ -39,9 +40,10 @@ const longest_product = 3
 pub fn find_in_line(line: [Word]) -> List<Bool> {
   var found = line.map(word => is_formula(word.text))
   mark_operands(line, edit found)
-  mark_uneven_operators(line, edit found)
   mark_bracketed(line, edit found)
+  mark_uneven_operators(line, edit found)
   mark_weak_operators(line, edit found)
+  mark_listed_variables(line, edit found)
   found
 }
 
@@ -56,38 +58,79 @@ fn mark_operands(line: [Word], edit found: [Bool]) {
       if is_term(line[index - 1].text, longest_product) { found[index - 1] = true }
     }
 
-    binds_next = is_infix or ends_with_sign(word.text) or is_function(word.text)
+    binds_next = is_infix or ends_with_sign(word.text) or ends_with_function(word.text)
     if binds_next and line.get(index + 1) is some(next) and is_term(next.text, longest_product) {
       found[index + 1] = true
     }
   }
 }
 
-// Finds `a +b` and `a+ b`. The letters have to be in ASCII, since `y +ü` is `я їх`.
+// Finds terms in brackets, such as `(x; y)`, `max(x + 1, y)` and `|x|`.
+fn mark_bracketed(line: [Word], edit found: [Bool]) {
+  var opened = List<Size>(), groups = List<Span>()
+  for index, word in line {
+    if not found[index] and not may_be_bracketed(line, index) {
+      opened.clear()
+      continue
+    }
+
+    for at, byte in word.text.bytes {
+      if opens_bracket(word.text, at, found[index]) {
+        opened.push(index)
+      } else if closing_brackets.has(byte) and opened.pop() is some(start) {
+        groups.push(Span { start, end: index + 1 })
+      }
+    }
+  }
+
+  // These spans count words, and may be nested to any depth.
+  for index, is_inside in spans.covered_bytes(line.size, groups) {
+    if is_inside { found[index] = true }
+  }
+}
+
+// Several letters may be a short word, unless they name a function or are an item of a list.
+fn may_be_bracketed(line: [Word], index: Size) -> Bool {
+  word = line[index].text
+  is_item = ends_item(word) or (index > 0 and ends_item(line[index - 1].text))
+  opens_call = word.bytes[1..].has('(') and not word.has(')')
+  is_term(word, if is_item or opens_call { longest_product } else { 1 })
+}
+
+fn ends_item(word: Str) -> Bool { word.ends_with(",") or word.ends_with(";") }
+
+// After a letter, only a round bracket is surely one: `yb[ s ]]` is `них і її`.
+fn opens_bracket(word: Str, at: Size, is_in_formula: Bool) -> Bool {
+  match word[at] {
+    '(' => true
+    '[' | '{' => at == 0 or is_in_formula or before_bracket.has(word[at - 1])
+    '|' => at == 0
+    else => false
+  }
+}
+
+// Finds `a +b` and `a+ b`.
 fn mark_uneven_operators(line: [Word], edit found: [Bool]) {
   for index in 1..line.size {
-    sides = [line[index - 1].text, line[index].text]
-    is_joined =
-      trailing_operators.has(sides[0][sides[0].size - 1]) or leading_operators.has(sides[1][0])
-    if is_joined and sides.all(side => is_variable_or_number(side)) {
+    (left, right) = (line[index - 1].text, line[index].text)
+    is_joined = trailing_operators.has(left[left.size - 1]) or leading_operators.has(right[0])
+    if is_joined and [index - 1, index].all(side => is_operand(line[side].text, found[side])) {
       found[index - 1..=index].fill(true)
     }
   }
 }
 
-// Finds variables and numbers in brackets, such as `(x; y)` and `|x|`.
-fn mark_bracketed(line: [Word], edit found: [Bool]) {
-  var opened: Size? = none
-  for index, word in line {
-    if not is_variable_or_number(word.text) {
-      opened = none
-      continue
-    }
+fn is_operand(word: Str, is_in_formula: Bool) -> Bool {
+  is_variable_or_number(word) or (is_in_formula and not is_operator(word))
+}
 
-    if opening_brackets.has(word.text[0]) { opened = index }
-    if opened is some(start) and word.text[1..].find_in(closing_brackets) is not none {
-      found[start..=index].fill(true)
-      opened = none
+// Finds the first variables of `x, y, z > 0`. A number doesn't follow one: `j, 11-q` is `об 11-й`.
+fn mark_listed_variables(line: [Word], edit found: [Bool]) {
+  for index in reverse 1..line.size {
+    item = line[index - 1].text
+    is_followed = found[index] and line[index].text[0].is_letter()
+    if is_followed and item.ends_with(",") and is_variable_or_number(item) {
+      found[index - 1] = true
     }
   }
 }
@@ -108,7 +151,9 @@ fn mark_weak_operator(line: [Word], index: Size, edit found: [Bool]) {
 
 // Whether a word is a formula, or part of one, whatever is around it.
 fn is_formula(word: Str) -> Bool {
-  if is_operator(word) or is_function(word) or word.char_list().any(is_mathematical) { return true }
+  if is_operator(word) or ends_with_function(word) or word.chars.any(is_mathematical) {
+    return true
+  }
 
   runs = letters.runs(word)
   for index in 1..runs.size {
@@ -144,13 +189,24 @@ fn is_term(word: Str, longest: Int) -> Bool {
     .all(run => run.kind != :letters or run.text.char_count() <= longest or is_function(run.text))
 }
 
+// A variable is in ASCII or Greek, since `y +ü` is `я їх`.
 fn is_variable_or_number(word: Str) -> Bool {
-  word.bytes.is_ascii()
-    and word.bytes.any(byte => byte.is_letter() or byte.is_digit())
+  word.chars.all(symbol => Int(symbol) < 128 or symbol is 'Α'..='ω')
+    and not word.chars.all(letters.is_punctuation)
     and is_term(word, 1)
 }
 
-fn is_function(word: Str) -> Bool { functions.has(word) }
+fn is_function(word: Str) -> Bool { functions.any(name => name.equals_no_case_ascii(word)) }
+
+// Whether the word's last function has yet to get its argument, as in `y=sin`, `cos^2` and `log2`.
+fn ends_with_function(word: Str) -> Bool {
+  runs = letters.runs(word)
+  function = runs.find_last_where(run => is_function(run.text)) else return false
+  next = runs.get(function + 1) else return true
+  has_index =
+    next.kind == :digits or next.text[0] is '^' | '_' or next.text.chars.all(is_mathematical)
+  has_index and not runs[function + 1..].any(run => run.text.has('('))
+}
 
 fn is_operator(word: Str) -> Bool { operators.has(word) or word.chars.all(is_mathematical) }
 

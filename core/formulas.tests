@@ -37,6 +37,7 @@ test "a formula is found whole, and the words around it aren't" {
     "(z; f),",
     "[z, 5]",
     "|z|",
+    "( 2 *[π, 1], z )",
   )
 
   expect formula_in("ghbdsn {formula} cdsn") == formula
@@ -46,6 +47,13 @@ test formula_in {
   "z - extym"             => ""
   "y +ü"                  => ""
   "(z k.,k. vfve d)"      => ""
+  "(nf z)"                => ""
+  "jcj,f(b)"              => ""
+  "yb[ s ]]"              => ""
+  "(z ghbdsn f)"          => ""
+  "j, 11-q"               => "11-q"
+  "sin(x) s"              => "sin(x)"
+  "sin^2(x) s"            => "sin^2(x)"
   "vb - wt"               => ""
   "* z k.,k."             => "*"
   "→ z k.,k."             => "→"

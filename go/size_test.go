@@ -39,6 +39,14 @@ func TestMegabyteTexts(t *testing.T) {
 	}
 }
 
+func TestDeeplyNestedBrackets(t *testing.T) {
+	text := strings.Repeat("( z, ", 200_000) + strings.Repeat(") ", 200_000) + "ghbdsn"
+	proposal, err := open(t, sampleConfig(t)).Propose(text)
+	if err != nil || len(proposal.Edits) != 1 {
+		t.Fatalf("got %d edits, %v", len(proposal.Edits), err)
+	}
+}
+
 func TestManyOverlappingSpans(t *testing.T) {
 	text := strings.Repeat("ghbdsn ", 150_000)
 	spans := make([]relayout.Span, 500_000)
