@@ -212,6 +212,10 @@ test "what may be a link only becomes a listed word" {
   expect fixed("z xbnf.cz xbnfnb") == "я xbnf.cz читати"
 }
 
+test "what may be a formula doesn't become two words with its operator between them" {
+  expect keeps(each("wt+f", "z*yt", "db/dz"))
+}
+
 test "a formula in a mistyped passage stays, though its letters would be words" {
   formula = each("z = f + d", "f(z)", "E=mc^2", "z - e", `$f \cdot z \, d$`)
   expect fixed("ajhvekf {formula} ljhsdy.'") == "формула {formula} дорівнює"
