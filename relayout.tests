@@ -477,6 +477,19 @@ test "any listed foreign word stays unless it's listed Ukrainian too" (
     .all(change => change.start != 7)
 }
 
+type Product = List<Letter> where 1 <= it.size <= 3
+
+test "any two products with an operator between them stay, even if both spell listed words" (
+  left: Product,
+  right: Product,
+) {
+  repairer = with_lists("привіт\n{spelled(left, cyrillic)} 8\n{spelled(right, cyrillic)} 8", [])
+  for operator in "+*/^_".chars {
+    formula = "{spelled(left, latin)}{operator}{spelled(right, latin)}"
+    expect repairer.fixed("ghbdsn {formula} ghbdsn") == "привіт {formula} привіт"
+  }
+}
+
 type AsciiMark = Int where 0 <= it < 32
 
 // What a properly typed text may have, in any order.
