@@ -224,7 +224,7 @@ fn Repairer.edit_for(self, word: Word, states: [Size]) -> Edit? {
     }
   }
 
-  if change.is_guess and protection.is_doubtful(word.text) { return none }
+  if not protection.allows(word.text, change) { return none }
   typed = @score_as_typed(change.before)
   if scoring.is_improvement(typed, @score_as_ukrainian(change.after)) { change } else { none }
 }

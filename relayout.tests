@@ -216,6 +216,11 @@ test "what may be a formula doesn't become two words with its operator between t
   expect keeps(each("wt+f", "z*yt", "db/dz"))
 }
 
+test "what may be a formula can become one listed word" {
+  expect fixed("öbnny Rb+d") == "життя Київ"
+  expect with_words("ґав-ґав", "").fixed(`\fd-\fd`) == "ґав-ґав"
+}
+
 test "a formula in a mistyped passage stays, though its letters would be words" {
   formula = each("z = f + d", "f(z)", "E=mc^2", "z - e", `$f \cdot z \, d$`)
   expect fixed("ajhvekf {formula} ljhsdy.'") == "формула {formula} дорівнює"

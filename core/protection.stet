@@ -1,7 +1,9 @@
 // Finds the parts of a text that aren't prose.
 
+import ./edits { Edit }
 import ./formulas
 import ./latex
+import ./letters
 import ./links
 import ./spans { Span }
 import ./words { Word }
@@ -47,5 +49,13 @@ pub fn open_words(text: [u8], text_words: [Word], protected: [Span]) -> List<Wor
   found
 }
 
-// Whether a word looks enough like a link or a formula that only a listed word may replace it.
-pub fn is_doubtful(word: Str) -> Bool { links.may_be_link(word) or formulas.may_be_formula(word) }
+// What only might be a link or a formula is never replaced by a guess. And a formula's operators
+// have to turn out to be part of one word, as in `Rb+d`, since `wt+f` would be `це+а`.
+pub fn allows(word: Str, change: Edit) -> Bool {
+  if formulas.may_be_formula(word) { return not change.is_guess and is_one_word(change.after) }
+  not (change.is_guess and links.may_be_link(word))
+}
+
+fn is_one_word(text: Str) -> Bool {
+  letters.runs(text.replace("-", "")).count(run => run.kind == :letters) == 1
+}
