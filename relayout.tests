@@ -390,6 +390,16 @@ test "LaTeX stays in an environment for mathematics" {
   expect keeps("\\begin\{{name}}\n{latex_body}\n\\end\{{name}}")
 }
 
+test "LaTeX stays in a system of equations, in a matrix, and after a nested environment" {
+  expect keeps(
+    each(
+      `\begin{cases} z & f \\ d & e \end{cases}`,
+      `\begin{pmatrix} z & f \\ d & e \end{pmatrix}`,
+      `\begin{align} \begin{aligned} z \end{aligned} f \cdot d \end{align}`,
+    )
+  )
+}
+
 test "LaTeX stays when a mark comes just before its dollar sign" {
   before = each("\"", "«", "[", "\u{a0}", "$z$,", "$z$-", "1)")
   expect keeps("{before}${each("", `\`, "(", `{`, "|", "2", "α")}{latex_body}$")
