@@ -400,6 +400,25 @@ test "LaTeX stays in a system of equations, in a matrix, and after a nested envi
   )
 }
 
+// Those of LaTeX itself, and of the package amsmath.
+const math_environments: List<Str> = """
+  math displaymath equation equation* eqnarray eqnarray* array
+  align align* alignat alignat* aligned alignedat flalign flalign* gather gather* gathered
+  multline multline* split cases subarray
+  matrix pmatrix bmatrix Bmatrix vmatrix Vmatrix smallmatrix
+  """.words()
+  .list()
+
+test "LaTeX stays in any environments for mathematics, however they're nested" (picks: List<u8>) {
+  var formula: Text = latex_body
+  for pick in picks {
+    name = math_environments[pick % math_environments.size]
+    formula = "\\begin\{{name}} {latex_body} {formula} {latex_body} \\end\{{name}}"
+  }
+
+  if not picks.is_empty() { expect keeps(formula) }
+}
+
 test "LaTeX stays when a mark comes just before its dollar sign" {
   before = each("\"", "«", "[", "\u{a0}", "$z$,", "$z$-", "1)")
   expect keeps("{before}${each("", `\`, "(", `{`, "|", "2", "α")}{latex_body}$")
