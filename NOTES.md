@@ -30,5 +30,5 @@
 - A formula is what's between LaTeX's delimiters, a word with `=` or a mathematical sign, letters joined to digits, a function such as `sin^2` with its argument, or variables that are joined by operators, are in brackets or are listed as in `x, y, z > 0`. A short word beside one may be taken for part of it, as `wt` is in `E = mc^2 - wt`.
 - An operator may have several marks, as in `<=>`, or a space on one side only, as in `z <5`. But `z/ f`, `z^ f` and `z- f` are prose, since those keys end a clause. A variable that only a space joins to a formula, like the `f` in `f (z)`, isn't part of it.
 - An operator that begins a line is a bullet, unless it has `=`.
-- LaTeX's delimiters are `$`, `$$`, `\(`, `\[` and the environments for mathematics, such as `equation` and `align`. A single `$` has to be closed on its line, and only opens a formula after a space or `(`, or between another mark and a term, since `cdsn$` is `світ;`. The words between a price and a later formula on its line may stay too.
+- LaTeX's delimiters are `$`, `$$`, `\(`, `\[` and the environments for mathematics, such as `equation`, `cases` and `pmatrix`. A single `$` has to be closed on its line, and only opens a formula after a space or `(`, or between another mark and a term, since `cdsn$` is `світ;`. The words between a price and a later formula on its line may stay too.
 - A word that only might be a link or a formula, such as `seznam.cz` or `ab+cd`, can become a listed word, but never a guess. What might be a formula can't become two words, so `wt+f` stays.

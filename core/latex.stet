@@ -5,9 +5,11 @@ import ./spans { Span }
 
 const before_dollar = ascii_set(" \t\r\n(")
 
-// Other environments, such as `itemize`, hold prose.
+// Each stands for the names that begin with it. Other environments, such as `itemize`, hold prose.
 const environments: List<Text> = [
-  "equation", "align", "gather", "multline", "eqnarray", "displaymath", "math",
+  "equation", "align", "flalign", "gather", "multline", "eqnarray", "displaymath", "math", "split",
+  "cases", "array", "subarray", "matrix", "pmatrix", "bmatrix", "Bmatrix", "vmatrix", "Vmatrix",
+  "smallmatrix",
 ]
 
 pub fn find(text: [u8]) -> List<Span> {
@@ -15,7 +17,7 @@ pub fn find(text: [u8]) -> List<Span> {
     + between(text, "$$", "$$")
     + between(text, `\(`, `\)`)
     + between(text, `\[`, `\]`)
-    + environments.flat_map(name => between(text, `\begin{` + name, `\end{` + name))
+    + environments.flat_map(name => between_nested(text, `\begin{` + name, `\end{` + name))
 }
 
 fn between(text: [u8], open: Str, close: Str) -> List<Span> {
@@ -26,6 +28,22 @@ fn between(text: [u8], open: Str, close: Str) -> List<Span> {
     size = text[at..].find_bytes(close) else break
     at += size + close.size
     found.push(Span { start, end: at })
+  }
+
+  found
+}
+
+// Pairs each closing command with the latest opening one that has no partner yet.
+fn between_nested(text: [u8], open: Str, close: Str) -> List<Span> {
+  var found = List<Span>(), opened = List<Size>(), at = 0
+  while text[at..].find('\\') is some(offset) {
+    command = at + offset
+    at = command + 1
+    if text[command..].starts_with(open) {
+      opened.push(command)
+    } else if text[command..].starts_with(close) and opened.pop() is some(start) {
+      found.push(Span { start, end: command + close.size })
+    }
   }
 
   found
