@@ -49,6 +49,10 @@ test "capitals are recovered whether they came from Shift or Caps Lock" {
   expect fixed("LJVFIYZ HJ,JNF/ [KS,") == "ДОМАШНЯ РОБОТА. ХЛІБ"
 }
 
+test "Caps Lock is recognized when only one of a word's keys is a letter on the wrong layout" {
+  expect fixed("WT ];F? ,J WT [KS,") == "ЦЕ ЇЖА, БО ЦЕ ХЛІБ"
+}
+
 test "each supplied layout is recognized" {
   expect fixed("Y k.,k. Erhf+ze_ öbnny s üks,-") == "Я люблю Україну, життя і хліб."
   expect fixed("Привыт, свыт! Це Украъна.") == "Привіт, світ! Це Україна."
