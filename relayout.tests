@@ -585,6 +585,25 @@ fn lookalikes(keyboard: Wrong, strokes: Strokes, caps_lock: Bool) -> (Text, Text
   (Text.from_chars(presses.map(at => wrong[at])), Text.from_chars(presses.map(at => right[at])))
 }
 
+type Capitals = List<Stroke> where 2 <= it.size <= 4
+
+test "a listed word that shows Caps Lock comes back in capitals" (
+  keyboard: Wrong,
+  picks: Capitals,
+) {
+  alphabet = Keyboard.uk.symbols().filter(unicode.is_upper)
+  meant = Text.from_chars(picks.map(pick => alphabet[pick]))
+  typed = keyboard.mistyped(meant, caps_lock: true)
+  layout = [us, de, ru][Int(keyboard)]
+  proposal =
+    Repairer(uk, Source { name: "words", text: "{meant} 8" }, [layout], []).propose(typed, [], 0)
+
+  // A capital at the start may have come from Shift, and some words are formulas.
+  if typed.char_list()[1..].any(unicode.is_upper) and proposal.protected.is_empty() {
+    expect proposal.text.utf8_lossy() == meant
+  }
+}
+
 // The word as it comes out of a passage that was mistyped on this keyboard.
 fn Repairer.fixed_among(self, keyboard: Wrong, word: Str, penalty: u32) -> Text {
   around = keyboard.mistyped("її привіт")
