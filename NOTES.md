@@ -25,7 +25,7 @@
 - Punctuation is evidence too. `her` may be a tie while `her/` becomes `рук.`.
 - If two wrong layouts fit equally well, the one that fits more of the text wins. If they still tie, the word stays, unless they only differ in punctuation. Then the first that was supplied wins.
 - If a layout has a character on two keys, it's read as the first that the Ukrainian layout has too.
-- Caps Lock is only considered for a word with two capitals or more.
+- Caps Lock is only considered for a word with two capitals or more, or with one and no small letter. Each word has to show it by itself, so `ЇЇ` comes back as `її`, and `ЦЮ` as `Цю`.
 - A link has `://`, `www.`, an `@` inside it, a path after a domain, or a common ending such as `.com` or `.ua`.
 - A formula is what's between LaTeX's delimiters, a word with `=` or a mathematical sign, letters joined to digits, a function such as `sin^2` with its argument, or variables that are joined by operators, are in brackets or are listed as in `x, y, z > 0`. A short word beside one may be taken for part of it, as `wt` is in `E = mc^2 - wt`.
 - An operator may have several marks, as in `<=>`, or a space on one side only, as in `z <5`. But `z/ f`, `z^ f` and `z- f` are prose, since those keys end a clause. A variable that only a space joins to a formula, like the `f` in `f (z)`, isn't part of it.

@@ -53,8 +53,10 @@ pub fn best_reading(word: Word, mapping: Mapping, ukrainian: [Lexicon]) -> Readi
   heads = kept_sizes(if rest.is_empty() { [] } else { opening.char_list() })
   tails = kept_sizes(closing.char_list().reversed())
 
-  // One capital is just the start of a sentence or a name.
-  may_have_caps_lock = word.text.char_list().count(unicode.is_upper) >= 2
+  // One capital among small letters is just the start of a sentence or a name.
+  capitals = word.text.char_list().count(unicode.is_upper)
+  may_have_caps_lock =
+    capitals >= 2 or (capitals == 1 and not word.text.chars.any(unicode.is_lower))
 
   var best: Reading? = none
   for caps_lock in [false, true] {

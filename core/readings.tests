@@ -6,8 +6,9 @@ fn converted(word: Str, list: Str) -> Text? {
   best_reading(Word { start: 0, text: word }, Mapping(us(), uk()), ukrainian)?.change.after
 }
 
-test "Caps Lock is only considered for a word with two capitals" {
-  expect converted(";B", "жи 8") == "жИ"
+test "Caps Lock is only considered for a word with two capitals, or one and no small letter" {
+  expect converted(";B", "жи 8") == "ЖИ"
+  expect converted("Hj<j", "робо 8") == "РоБо"
   expect converted(";BN", "жит 8") == "ЖИТ"
 }
 
