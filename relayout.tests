@@ -166,6 +166,11 @@ test "a symbol that no key types doesn't interrupt a passage" {
   expect fixed("ghbdsn 🙂 z") == "привіт 🙂 я"
 }
 
+test "a red heart is a symbol too, though it's written with a variation selector" {
+  expect fixed("ghbdsn ❤\u{fe0f} z") == "привіт ❤\u{fe0f} я"
+  expect fixed("vfvf❤\u{fe0f}") == "мама❤\u{fe0f}"
+}
+
 test "a properly typed word does interrupt a passage" {
   word = each("світ", "світ,")
   expect fixed("ghbdsn {word} z") == "привіт {word} z"
