@@ -171,6 +171,21 @@ test "a red heart is a symbol too, though it's written with a variation selector
   expect fixed("vfvf❤\u{fe0f}") == "мама❤\u{fe0f}"
 }
 
+test "no emoji stops a repair, however it's composed" (pick: u16, on_first_plane: Bool) {
+  symbol = Char.of(
+    if on_first_plane { 0x2600 + u32(pick % 256) } else { 0x1f400 + u32(pick % 256) }
+  ) else panic("both blocks are valid")
+
+  // A few of these are mathematical signs, and so make a formula.
+  if unicode.category(symbol) == :math_symbol { return }
+
+  // The styles for text and for a picture, a skin tone, a keycap, and a joined sign.
+  for ending in ["", "\u{fe0e}", "\u{fe0f}", "\u{1f3fd}", "\u{fe0f}\u{20e3}", "\u{200d}♀\u{fe0f}"] {
+    emoji = "{symbol}{ending}"
+    expect fixed("{emoji}ghbdsn vfvf{emoji} {emoji} z") == "{emoji}привіт мама{emoji} {emoji} я"
+  }
+}
+
 test "a properly typed word does interrupt a passage" {
   word = each("світ", "світ,")
   expect fixed("ghbdsn {word} z") == "привіт {word} z"
