@@ -5,6 +5,9 @@ import unicode
 // An accent counts as a letter, so that it's never parted from the one that it's on.
 pub fn is_letter(symbol: Char) -> Bool {
   if Int(symbol) < 128 { return symbol is 'a'..='z' | 'A'..='Z' }
+
+  // A variation selector is classed with the accents, but belongs to an emoji.
+  if symbol is '\u{fe00}'..='\u{fe0f}' { return false }
   unicode.is_letter(symbol) or unicode.category(symbol) is :nonspacing_mark | :spacing_mark
 }
 
