@@ -64,6 +64,7 @@ func main() {
 - Make one `Repairer`, and share it among goroutines.
 - `Propose` takes two options. `Protect(spans...)` adds spans that mustn't change, and `SwitchPenalty(n)` sets what a change of layout costs. The default is 50, where 10 is one step of a word's commonness.
 - Positions count bytes of the original text, which needn't be valid UTF-8.
+- Give `Undo` exactly the edits that were applied. It can't always tell if some are missing, and may then undo the wrong word. To take back one edit, `Apply` the others to the original.
 - An edit names the layout that it assumes. `IsGuess` marks a word that isn't in the Ukrainian list, and was judged by its spelling.
 - A megabyte of text takes about a second. So does loading a list of two million words, which takes about 300 MB.
 
@@ -91,9 +92,10 @@ The claims about lists and ties share three helpers with the code, which are onl
 
 ## What's only tested
 - That mistyped words are repaired at all, and into the right words, and that `IsGuess` marks the right edits.
-- That links and formulas are found: each common ending, operator, function and LaTeX delimiter, in a mistyped passage. These are rules of thumb, which NOTES.md lists, so protect any span that you know of.
+- That links and formulas are found: each common ending, operator, function and LaTeX delimiter, and generated formulas that combine them, in a mistyped passage. These are rules of thumb, which NOTES.md lists, so protect any span that you know of.
+- That a properly typed text stays, with any lone letters, numbers and marks between its words.
 - That ties stay in mixed capitals, with generated words under the US, German and Russian layouts.
 - That the cheapest reading is found, by comparing with a search of every reading.
 - The Go package, including calls from several goroutines, megabyte texts and a million-word list.
 
-It was also measured once by hand, before the rules for formulas were last widened, on translated software messages, with rated lists of 5,000 to 7,500 words taken from other messages. Of 38,000 words mistyped under the US layout, it recovered 97.7%, left 2.2% and made 0.1% wrong changes. It changed none of 177,000 properly typed Ukrainian, English and German words, and 17 of 58,500 Russian ones. It hasn't been tried on real homework.
+It was also measured by hand on translated software messages, with rated lists of 5,600 to 9,300 words taken from other messages. Of 30,000 words mistyped under the US layout, it recovered 98.2%, left 1.3% and made 0.4% wrong changes. It recovered 96.7% under the German layout, and 94% under the Russian one. It changed 4 of 30,000 properly typed Ukrainian, English and German messages, and 12 of 10,000 Russian ones. It hasn't been tried on real homework.

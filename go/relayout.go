@@ -131,6 +131,7 @@ func Apply(original string, edits []Edit) (string, error) {
 }
 
 // Undo returns the original text, given the edited one and the edits that were applied to it.
+// It needs all of them. To take back just one, Apply the others to the original.
 func Undo(edited string, edits []Edit) (string, error) {
 	return rewrite(undoEdits, edited, edits)
 }
