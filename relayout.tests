@@ -393,6 +393,60 @@ test "any formula of operators, brackets and functions stays" (atom: Atom, steps
   }
 }
 
+// What a text becomes in the middle of a mistyped passage.
+fn Repairer.in_passage(self, text: Str) -> Text {
+  whole = @fixed("Ghbdsn vfvf {text} ghbdsn cdsn")
+  whole.strip_prefix("Привіт мама ")?.strip_suffix(" привіт світ")
+    else panic("the passage wasn't repaired: {whole}")
+}
+
+fn in_passage(text: Str) -> Text { sample().in_passage(text) }
+
+test "an equation or an inequality keeps the variables that stand apart" {
+  text = each(
+    "f (z) = 5",
+    "S = d e f",
+    "t = 5 s",
+    "z > 2 f",
+    "z = 5 s f = 3",
+    "d f (z, e) = 5",
+    "f’ (z) = 5",
+    "S = d e f?",
+    "(S = d e f)",
+    "$z = 5$ s",
+    `s \( z \le 5 \)`,
+  )
+
+  expect in_passage(text) == text
+}
+
+test "a percent sign after a variable is an operator" {
+  text = each("z % 2 = 0", "z % f", "z %2", "z% f", "z%f", "(z + 1) % f", "z % f % d")
+  expect in_passage(text) == text
+}
+
+test "a lone letter is repaired if it's parted from an equation, or is beside anything else" {
+  (typed, meant) = each(
+    ("z = 5? f nfnj", "z = 5? а тато"),
+    ("z = 5\nf nfnj", "z = 5\nа тато"),
+    ("z = 5 f? z nfnj", "z = 5 f? я тато"),
+    ("f) z = 5", "а) z = 5"),
+    ("z = 5 (f nfnj)", "z = 5 (а тато)"),
+    ("z = 5 ,j nfnj", "z = 5 бо тато"),
+    ("j 8^30 s nfnj", "о 8^30 і тато"),
+    ("j 8^30, z = 5", "о 8^30, z = 5"),
+    ("z + f s nfnj", "z + f і тато"),
+    ("z -> f s nfnj", "z -> f і тато"),
+    ("$z$ s nfnj", "$z$ і тато"),
+    ("=) z", "=) я"),
+    ("nfnj\n> z k.,k.", "тато\n> я люблю"),
+    ("71 % d", "71 % в"),
+    ("71% d", "71% в"),
+  )
+
+  expect in_passage(typed) == meant
+}
+
 const latex_body: Str = `f \cdot z \, d`
 
 test "LaTeX stays between any of its delimiters" {
