@@ -447,6 +447,55 @@ test "a lone letter is repaired if it's parted from an equation, or is beside an
   expect in_passage(typed) == meant
 }
 
+table Relation     | written: Str {
+  equals           | "="
+  less             | "<"
+  greater          | ">"
+  at_most          | "≤"
+  at_least         | ">="
+  slanted          | "⩾"
+  unequal          | "≠"
+  unequal_in_ascii | "<>"
+  about            | "≈"
+}
+
+// One side of an equation: a formula, with variables standing apart on each side of it.
+type Side { before: Variables, atom: Atom, steps: Steps, after: Variables }
+type Variables = List<(Letter, Bool)> where it.size <= 3
+type Steps = List<Growth> where it.size <= 3
+
+fn Side.written(self) -> Text {
+  var formula: Text = @atom.written
+  for step in @steps { formula = step.around(formula) }
+  (apart(@before) + [formula] + apart(@after)).join(" ")
+}
+
+fn apart(variables: Variables) -> List<Text> {
+  variables.map(((pick, is_capital)) => Token.letter(pick, is_capital).written())
+}
+
+test "any equation stays whole, and reaches no further than its clause" (
+  left: Side,
+  relation: Relation,
+  right: Side,
+) {
+  repairer = sample()
+  equation = "{left.written()} {relation.written} {right.written()}"
+  expect repairer.in_passage(equation) == equation
+  expect repairer.in_passage("z\n{equation}\nz") == "я\n{equation}\nя"
+
+  // A mark may be meant as it appears, or be what its key types on either keyboard.
+  for mark in ".,;:!?…".char_list()
+      + (Keyboard.us.mistyped(".,;:?") + Keyboard.de.mistyped(".,?")).char_list() {
+    expect repairer.in_passage("{equation}{mark} z nfnj") == "{equation}{mark} я тато"
+  }
+}
+
+test "any remainder of a variable stays" (pick: Letter, spacing: Spacing, divisor: Atom) {
+  formula = "{spelled([pick], latin)}{spacing.before}%{spacing.after}{divisor.written}"
+  expect in_passage(formula) == formula
+}
+
 const latex_body: Str = `f \cdot z \, d`
 
 test "LaTeX stays between any of its delimiters" {
