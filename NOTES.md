@@ -2,7 +2,6 @@
 
 ## Open questions about the spec
 - **Are the four letters of a word that closes a German bracket counted as typed, or as repaired?** We say as repaired, so `)üks,=` becomes `(хліб)`. Counting as typed would leave the short words that have б, ю or ї.
-- **Is a lone letter part of the formula beside it, if only a space or a line break joins them?** We say no, so that `z = 5 s f = 3` gets its `і`. But then, in a mistyped passage, `z = 2 f` becomes `z = 2 а`, and `f (z)` becomes `а (z)`. `z % 2` loses its variable too. The alternative is to leave every lone letter beside a formula as typed.
 - **Is a smiley in a mistyped passage meant as it appears?** We say no, so `:)` becomes `Ж)`, which is what those keys type.
 
 ## Rules that must always hold
@@ -18,7 +17,7 @@
 - A word is whatever lies between white space. It stays if any of its bytes is protected or isn't UTF-8, or if the layout changed partway through it.
 - A text is taken to begin properly typed, so a lone `z` or `D` stays.
 - Lone Latin letters, numbers and marks don't add up to a mistyped passage, so `1) D 2) D` stays too. Unless a longer word in their passage is repaired, each is judged as if it stood alone.
-- Every lone letter counts as a listed word, with a commonness of at least 3. So in a mistyped passage, a variable that stands alone can be taken for a common word, as `z` is for `я`.
+- Every lone letter counts as a listed word, with a commonness of at least 3. So in a mistyped passage, a variable that stands alone, away from any equation, can be taken for a common word, as `z` is for `я`.
 - A list's entry with a hyphen or a dot lists each of its parts. If a word is listed twice, the higher commonness counts.
 - A guess has to be spelled more like Ukrainian than random letters are, have ordinary capitals, and win by more than 20.
 - A listed foreign word that's joined to an unlisted one, as in `herf,xbnfkf`, may become a guess, since the mark between them may be a letter.
@@ -30,6 +29,9 @@
 - Caps Lock is only considered for a word with two capitals or more, or with one and no small letter. Each word has to show it by itself, so `ЇЇ` comes back as `її`, and `ЦЮ` as `Цю`.
 - A link has `://`, `www.`, an `@` inside it, a path after a domain, or a common ending such as `.com` or `.ua`. `@name` and `#tag` aren't links, since those keys type `"` and `№`.
 - A formula is what's between LaTeX's delimiters, a word with `=` or a mathematical sign, letters joined to digits, a function such as `sin^2` with its argument, or variables that are joined by operators, are in brackets or are listed as in `x, y, z > 0`. A short word beside one may be taken for part of it, as `wt` is in `E = mc^2 - wt`.
+- A lone Latin letter stays if only spaces, or other lone Latin or Greek letters, part it from an equation or an inequality on its line, as in `S = d e f` or `$z \le 5$ s`. It may have a prime, and any marks on its far side, but `f) z = 5` has a label. Beside anything else, such as `8^30`, an arrow or a number that no operator joins to the equation, it's repaired. Formulas that only spaces and such letters part count as one.
+- A line break parts a letter from an equation, and so does a mark that ends a clause. That's any of `. , ; : ! ? …`, or of `/ $ ^ & - _`, which their keys type.
+- `%` after a variable is an operator, as in `z % 2`. After a number it isn't, so `71 % d` becomes `71 % в`.
 - A German keyboard types `)` and `=` for round brackets. Once a word has begun with `)`, an `=` that ends that word or a later one on its line may close the bracket, also before sentence marks. That word is then no formula, so long as it has four letters or more and becomes a listed word. Every other `=` is a formula's, so the labels `f=` and `1=` stay.
 - An operator may have several marks, as in `<=>`, or a space on one side only, as in `z <5`. But `z/ f`, `z^ f` and `z- f` are prose, since those keys end a clause.
 - An operator that begins a line is a bullet, unless it has `=`.

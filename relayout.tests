@@ -272,6 +272,10 @@ test "variables stay when an operator is spaced unevenly" {
   expect keeps("z{each(either_side.words().list())} f")
 }
 
+test "a variable stays beside an uneven operator, whatever marks it has" {
+  expect keeps(each("e² <D…", "z’ +f", "«z +f»"))
+}
+
 test "a chain of differences stays, whichever end shows that it's a formula" {
   expect keeps(each("0 = dc - yf - pf - z", "z - pf - yf - dc = 0"))
 }
@@ -412,6 +416,7 @@ test "an equation or an inequality keeps the variables that stand apart" {
     "d f (z, e) = 5",
     "f’ (z) = 5",
     "S = d e f?",
+    "w = 2 π f",
     "(S = d e f)",
     "$z = 5$ s",
     `s \( z \le 5 \)`,
@@ -421,7 +426,7 @@ test "an equation or an inequality keeps the variables that stand apart" {
 }
 
 test "a percent sign after a variable is an operator" {
-  text = each("z % 2 = 0", "z % f", "z %2", "z% f", "z%f", "(z + 1) % f", "z % f % d")
+  text = each("z % 2 = 0", "z % f", "z %2", "z% f", "z%f", "(z + 1) % f", "|z| % f", "z % f % d")
   expect in_passage(text) == text
 }
 
@@ -435,6 +440,7 @@ test "a lone letter is repaired if it's parted from an equation, or is beside an
     ("z = 5 ,j nfnj", "z = 5 бо тато"),
     ("j 8^30 s nfnj", "о 8^30 і тато"),
     ("j 8^30, z = 5", "о 8^30, z = 5"),
+    ("z = 5 s 7 d nfnj", "z = 5 s 7 в тато"),
     ("z + f s nfnj", "z + f і тато"),
     ("z -> f s nfnj", "z -> f і тато"),
     ("$z$ s nfnj", "$z$ і тато"),
@@ -467,6 +473,12 @@ type Steps = List<Growth> where it.size <= 3
 fn Side.written(self) -> Text {
   var formula: Text = @atom.written
   for step in @steps { formula = step.around(formula) }
+
+  // A bare number between letters is neither a formula nor a letter, so it would part them.
+  if @atom == :number and @steps.is_empty() and not (@before + @after).is_empty() {
+    formula = "12z"
+  }
+
   (apart(@before) + [formula] + apart(@after)).join(" ")
 }
 

@@ -41,6 +41,7 @@ pub fn find_in_line(line: [Word]) -> List<Bool> {
   var found = line.map(word => is_formula(word.text))
   mark_operands(line, edit found)
   mark_bracketed(line, edit found)
+  mark_remainders(line, edit found)
   mark_uneven_operators(line, edit found)
   mark_weak_operators(line, edit found)
   mark_listed_variables(line, edit found)
@@ -107,6 +108,35 @@ fn opens_bracket(word: Str, at: Size, is_in_formula: Bool) -> Bool {
     '|' => at == 0
     else => false
   }
+}
+
+// Finds `z % 2`, `z %2` and `z% 2`. After a number, as in `71 % d`, it's a percent sign.
+fn mark_remainders(line: [Word], edit found: [Bool]) {
+  for index, word in line {
+    follows_variable = index > 0
+      and word.text.starts_with("%")
+      and ends_with_variable(line[index - 1].text, found[index - 1])
+    if follows_variable { found[index - 1..=index].fill(true) }
+
+    (dividend, divisor) = word.text.cut('%')
+    if divisor is none or not is_term(word.text, longest_product) { continue }
+    if not (follows_variable or ends_with_variable(dividend, found[index])) { continue }
+
+    found[index] = true
+    longest = if dividend.is_empty() { longest_product } else { 1 }
+    if divisor == "" and line.get(index + 1) is some(next) and is_term(next.text, longest) {
+      found[index + 1] = true
+    }
+  }
+}
+
+// A formula such as `2z` or `(z + 1)` counts too.
+fn ends_with_variable(word: Str, is_in_formula: Bool) -> Bool {
+  last = word.char_list().last() else return false
+  if is_in_formula and closing_brackets.has(word[word.size - 1]) { return true }
+  is_operand(word, is_in_formula)
+    and word.chars.any(letters.is_letter)
+    and (is_mathematical(last) or not letters.is_punctuation(last))
 }
 
 // Finds `a +b` and `a+ b`.
@@ -191,7 +221,7 @@ fn is_term(word: Str, longest: Int) -> Bool {
 
 // A variable is in ASCII or Greek, since `y +ü` is `я їх`.
 fn is_variable_or_number(word: Str) -> Bool {
-  word.chars.all(symbol => Int(symbol) < 128 or symbol is 'Α'..='ω')
+  letters.without_punctuation(word).all(symbol => Int(symbol) < 128 or symbol is 'Α'..='ω')
     and not word.chars.all(letters.is_punctuation)
     and is_term(word, 1)
 }
@@ -207,6 +237,9 @@ fn ends_with_function(word: Str) -> Bool {
     next.kind == :digits or next.text[0] is '^' | '_' or next.text.chars.all(is_mathematical)
   has_index and not runs[function + 1..].any(run => run.text.has('('))
 }
+
+// Whether the word stands between two terms, when it's in a formula.
+pub fn is_between_terms(word: Str) -> Bool { is_operator(word) or weak_operators.has(word) }
 
 fn is_operator(word: Str) -> Bool { operators.has(word) or word.chars.all(is_mathematical) }
 

@@ -13,6 +13,12 @@ pub fn is_letter(symbol: Char) -> Bool {
 
 pub fn is_punctuation(symbol: Char) -> Bool { not is_letter(symbol) and not symbol.is_digit() }
 
+// Whether a mark ends a clause as it appears, or is typed by the key of one that does. The US keys
+// for `.;:?` type `/$^&`, and the German ones for `.,` type `-_`.
+pub fn may_end_clause(mark: Char) -> Bool {
+  mark is '.' | ',' | ';' | ':' | '!' | '?' | '…' | '/' | '$' | '^' | '&' | '-' | '_'
+}
+
 fn is_apostrophe(symbol: Char) -> Bool { symbol is '\'' | '’' | 'ʼ' }
 
 pub type Kind = letters | digits | punctuation

@@ -1,6 +1,7 @@
 // Finds the parts of a text that aren't prose.
 
 import ./edits { Edit }
+import ./equations
 import ./formulas
 import ./latex
 import ./letters
@@ -11,23 +12,25 @@ import ./words { Word }
 // Returns the spans that must not change, given a text and its words.
 pub fn find(text: [u8], text_words: [Word]) -> List<Span> {
   var found = latex.find(text), line_start = 0
+  in_latex = spans.covered_bytes(text.size, found)
   for index, word in text_words {
     if text_words.get(index + 1) is some(next) and not text[word.end()..next.start].has('\n') {
       continue
     }
 
-    found.append(find_in_line(text_words[line_start..=index]))
+    found.append(find_in_line(text_words[line_start..=index], in_latex))
     line_start = index + 1
   }
 
   found
 }
 
-fn find_in_line(line: [Word]) -> List<Span> {
+fn find_in_line(line: [Word], in_latex: [Bool]) -> List<Span> {
   in_formula = formulas.find_in_line(line)
+  is_variable = equations.find_variables(line, in_formula, in_latex)
   var found = List<Span>()
   for index, word in line {
-    if in_formula[index] or links.is_link(word.text) {
+    if in_formula[index] or is_variable[index] or links.is_link(word.text) {
       found.push(Span { start: word.start, end: word.end() })
     }
   }
