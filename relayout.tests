@@ -574,6 +574,23 @@ test "LaTeX stays when a price comes before it on the line" {
 
 test "LaTeX stays after a stray dollar sign" { expect keeps("$, ${latex_body}$") }
 
+test "inline LaTeX stays when it holds an escaped dollar or runs over a line break" {
+  text = each(`$f \$ z$`, "$z\nf d$", "$z\r\nf d$", "5\n$z\nf d$")
+  expect in_passage(text) == text
+}
+
+test "a dollar sign doesn't reach over a blank line, or over any line break if it may be a price" {
+  (typed, meant) = each(
+    ("$z vfvf\n\nnfnj$", ";я мама\n\nтато;"),
+    ("$z vfvf\r\n \t\u{a0}\r\nnfnj$", ";я мама\r\n \t\u{a0}\r\nтато;"),
+    ("$5 vfvf\nnfnj$", "$5 мама\nтато;"),
+    ("$ 5 vfvf\nnfnj$", "; 5 мама\nтато;"),
+    ("5 $ vfvf\nnfnj$", "5 ; мама\nтато;"),
+  )
+
+  expect in_passage(typed) == meant
+}
+
 test "the words between two formulas are repaired" {
   formula = each("$z$", "$ z $", "$2z$", "$$z$$", `\( z \)`)
   expect fixed("{formula} ghbdsn cdsn$ {formula}") == "{formula} привіт світ; {formula}"
