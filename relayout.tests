@@ -591,6 +591,55 @@ test "a dollar sign doesn't reach over a blank line, or over any line break if i
   expect in_passage(typed) == meant
 }
 
+// What may come between two variables in LaTeX.
+table Joint      | written: Str {
+  space          | " "
+  dollar         | ` \$ `
+  row_and_dollar | ` \\\$ `
+  line           | "\n"
+  indented_line  | "\r\n  "
+}
+
+// How a formula is delimited. A formula that's numbered or begins with a digit may be a price.
+table Dollars  | open: Str | close: Str | may_wrap: Bool {
+  tight        | "$"       | "$"        | true
+  spaced       | "$ "      | " $"       | true
+  after_dollar | "$"       | ` \$$`     | true
+  after_row    | "$"       | ` \\$`     | true
+  doubled      | "$$ "     | " $$"      | true
+  numbered     | "1 $ "    | " $"       | false
+  multiplied   | "$2 "     | " $"       | false
+}
+
+table Prose   | written: Str {
+  word        | " vfvf "
+  line        | "\n"
+  semicolon   | " cdsn$ "
+  price_first | " $5, "
+  price_last  | " 5 $, "
+}
+
+type Joints = List<Joint> where it.size <= 4
+
+test "any LaTeX between dollars stays, whatever formulas and prices are around it" (
+  parts: List<(Prose, Dollars, Joints)>,
+) {
+  var text = "ghbdsn", written = List<Span>()
+  for (prose, dollars, joints) in parts {
+    body = joints.map(joint => "{joint.written}z").join("")
+    if body.has('\n') and not dollars.may_wrap { continue }
+    text.add("{prose.written}{dollars.open}")
+    start = text.size
+    text.add("z{body}")
+    written.push(Span { start, end: text.size })
+    text.add(dollars.close)
+  }
+
+  for change in sample().propose("{text} ghbdsn").edits {
+    expect written.all(span => change.start < span.start or change.start >= span.end)
+  }
+}
+
 test "the words between two formulas are repaired" {
   formula = each("$z$", "$ z $", "$2z$", "$$z$$", `\( z \)`)
   expect fixed("{formula} ghbdsn cdsn$ {formula}") == "{formula} привіт світ; {formula}"
