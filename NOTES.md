@@ -35,5 +35,6 @@
 - A German keyboard types `)` and `=` for round brackets. Once a word has begun with `)`, an `=` that ends that word or a later one on its line may close the bracket, also before sentence marks. That word is then no formula, so long as it has four letters or more and becomes a listed word. Every other `=` is a formula's, so the labels `f=` and `1=` stay.
 - An operator may have several marks, as in `<=>`, or a space on one side only, as in `z <5`. But `z/ f`, `z^ f` and `z- f` are prose, since those keys end a clause.
 - An operator that begins a line is a bullet, unless it has `=`.
-- LaTeX's delimiters are `$`, `$$`, `\(`, `\[` and the environments for mathematics, such as `equation`, `cases` and `pmatrix`. A single `$` has to be closed on its line, and only opens a formula after a space or `(`, or between another mark and a term, since `cdsn$` is `світ;`. The words between a price and a later formula on its line may stay too.
+- LaTeX's delimiters are `$`, `$$`, `\(`, `\[` and the environments for mathematics, such as `equation`, `cases` and `pmatrix`. An escaped `\$` neither opens nor closes a formula. A single `$` only opens a formula after a space or `(`, or between another mark and a term, since `cdsn$` is `світ;`.
+- A formula between single `$`s may run over line breaks, but not over a blank line. A `$` that only spaces part from a number may be a price, so it has to be closed on its line, even in `$2z`. Where it's unclear which signs pair up, as after a price, the words between the formulas of that paragraph may stay too.
 - A word that only might be a link or a formula, such as `seznam.cz` or `ab+cd`, can become a listed word, but never a guess. What might be a formula can't become two words, so `wt+f` stays, and so does `xfc(b)` for `час(и)`.

@@ -572,6 +572,14 @@ test "LaTeX stays when a price comes before it on the line" {
   expect fixed("ajhvekf 5$ {formula}") == "формула 5; {formula}"
 }
 
+test "LaTeX stays after a formula that might have been a price" {
+  expect keeps("{each("$2 z $", "5 $ z $")}, $ {latex_body} $")
+}
+
+test "LaTeX stays after a stray dollar sign on an earlier line" {
+  expect keeps("$ ,\n$ {latex_body} $")
+}
+
 test "LaTeX stays after a stray dollar sign" { expect keeps("$, ${latex_body}$") }
 
 test "inline LaTeX stays when it holds an escaped dollar or runs over a line break" {
@@ -641,7 +649,7 @@ test "any LaTeX between dollars stays, whatever formulas and prices are around i
 }
 
 test "the words between two formulas are repaired" {
-  formula = each("$z$", "$ z $", "$2z$", "$$z$$", `\( z \)`)
+  formula = each("$z$", "$ z $", "$z\nf$", `$z \$$`, "$2z$", "$$z$$", `\( z \)`)
   expect fixed("{formula} ghbdsn cdsn$ {formula}") == "{formula} привіт світ; {formula}"
 }
 

@@ -1,8 +1,10 @@
 // Finds mathematics between LaTeX's delimiters.
 
+import unicode
 import ./letters
 import ./spans { Span }
 
+const blanks = ascii_set(" \t")
 const before_dollar = ascii_set(" \t\r\n(")
 
 // Each stands for the names that begin with it. Other environments, such as `itemize`, hold prose.
@@ -13,7 +15,7 @@ const environments: List<Text> = [
 ]
 
 pub fn find(text: [u8]) -> List<Span> {
-  between_dollars(text)
+  inline_formulas(text)
     + between(text, "$$", "$$")
     + between(text, `\(`, `\)`)
     + between(text, `\[`, `\]`)
@@ -22,15 +24,29 @@ pub fn find(text: [u8]) -> List<Span> {
 
 fn between(text: [u8], open: Str, close: Str) -> List<Span> {
   var found = List<Span>(), at = 0
-  while text[at..].find_bytes(open) is some(offset) {
-    start = at + offset
-    at = start + open.size
-    size = text[at..].find_bytes(close) else break
-    at += size + close.size
+  while find_delimiter(text, at, open) is some(start) {
+    at = close.size + (find_delimiter(text, start + open.size, close) else break)
     found.push(Span { start, end: at })
   }
 
   found
+}
+
+// Returns where the delimiter next is. An escaped dollar sign isn't one.
+fn find_delimiter(text: [u8], start: Size, delimiter: Str) -> Size? {
+  var at = start
+  loop {
+    at += try text[at..].find_bytes(delimiter)
+    if text[at] != '$' or not is_escaped(text, at) { return at }
+    at += 1
+  }
+}
+
+// Two backslashes are a command of their own.
+fn is_escaped(text: [u8], at: Size) -> Bool {
+  var start = at
+  while start > 0 and text[start - 1] == '\\' { start -= 1 }
+  (at - start) % 2 == 1
 }
 
 // Pairs each closing command with the latest opening one that has no partner yet.
@@ -49,25 +65,50 @@ fn between_nested(text: [u8], open: Str, close: Str) -> List<Span> {
   found
 }
 
-// A dollar sign may also be a price's.
-fn between_dollars(text: [u8]) -> List<Span> {
-  var found = List<Span>(), at = 0
-  while text[at..].find('$') is some(offset) {
-    open = at + offset
+// The lines are also read one at a time, or a stray sign could take the opening one from a formula
+// on a later line.
+fn inline_formulas(text: [u8]) -> List<Span> {
+  var found = between_dollars(text, may_wrap: false) + between_dollars(text, may_wrap: true)
+  found.sort_by(span => span.start)
+  found.dedup()
+  found
+}
+
+fn between_dollars(text: [u8], may_wrap: Bool) -> List<Span> {
+  var found = List<Span>(), at = 0, doubtful: Size? = none
+  while find_delimiter(text, at, "$") is some(open) {
     at = open + 1
     if not may_open(text, open) { continue }
 
-    close = at + (text[at..].find('$') else break)
-    after = text[close + 1..]
-    if starts_with_digit(after) or text[at..close].has('\n') { continue }
+    close = find_delimiter(text, at, "$") else break
+    (before, inside, after) = (text[..open], text[at..close], text[close + 1..])
+    if starts_with_digit(after) or has_blank_line(inside) { continue }
+
+    // A sign that's beside a number may be a price's, so it has to be closed on its line.
+    follows_number = ends_with_digit(before.trim_chars(blanks))
+    is_beside_number = follows_number or starts_with_digit(inside.trim_chars(blanks))
+    if inside.has('\n') and (is_beside_number or not may_wrap) { continue }
     found.push(Span { start: open, end: close + 1 })
 
     // If the first sign may be a stray one, the second gets its own chance to open a formula.
-    may_be_price = starts_with_digit(text[at..]) or ends_with_digit(text[..open].trim_end())
-    at = if may_be_price or starts_term(after) { close } else { close + 1 }
+    // Unless a term shows that it does, the doubt passes on to the next pair.
+    if starts_term(after) {
+      at = close
+    } else if follows_number or starts_with_digit(inside) or doubtful == open {
+      at = close
+      doubtful = close
+    } else {
+      at = close + 1
+    }
   }
 
   found
+}
+
+fn has_blank_line(inside: [u8]) -> Bool {
+  lines = inside.split('\n').list()
+  lines.size > 2
+    and lines[1..lines.size - 1].any(line => unicode.trim(line.utf8_lossy()).is_empty())
 }
 
 // The key also types a semicolon: `cdsn$` is `світ;`, and `[ks,$` is `хліб;`.

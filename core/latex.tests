@@ -8,7 +8,11 @@ test math_in {
   "1$f s 2$d"          => []
   "[ks,$ s [ks,$"      => []
   "$5 cdsn $6"         => []
-  "$z\nf$"             => []
+  "$z\nf$"             => ["$z\nf$"]
+  "$z\n\nf$"           => []
+  `$z \$ f$`           => [`$z \$ f$`]
+  `$z \\$ f$`          => [`$z \\$`]
+  `\$z f$`             => []
   `\( z`               => []
 }
 
