@@ -186,6 +186,17 @@ test "no emoji stops a repair, however it's composed" (pick: u16, on_first_plane
   }
 }
 
+test "a smiley stays, and doesn't interrupt a passage" {
+  expect in_passage("vfvf :) z") == "мама :) я"
+  expect in_passage(";)") == ";)"
+  expect in_passage("<3") == "<3"
+}
+
+test "a smiley's keys are read as usual in any other word" {
+  (typed, meant) = each(("^)", ":)"), ("(nt;)", "(теж)"), (":bnnz", "Життя"), ("z <3", "z <3"))
+  expect with_words("{samples.uk_words}теж", "").in_passage(typed) == meant
+}
+
 test "a properly typed word does interrupt a passage" {
   word = each("світ", "світ,")
   expect fixed("ghbdsn {word} z") == "привіт {word} z"
