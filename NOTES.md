@@ -2,7 +2,6 @@
 
 ## Open questions about the spec
 - **Are the four letters of a word that closes a German bracket counted as typed, or as repaired?** We say as repaired, so `)üks,=` becomes `(хліб)`. Counting as typed would leave the short words that have б, ю or ї.
-- **Is a smiley in a mistyped passage meant as it appears?** We say no, so `:)` becomes `Ж)`, which is what those keys type.
 
 ## Rules that must always hold
 1. A replacement is what my key presses would have typed under the Ukrainian layout, by the tables that were supplied.
@@ -27,6 +26,7 @@
 - If two wrong layouts fit equally well, the one that fits more of the text wins. If they still tie, the word stays, unless they only differ in punctuation. Then the first that was supplied wins.
 - If a layout has a character on two keys, it's read as the first that the Ukrainian layout has too.
 - Caps Lock is only considered for a word with two capitals or more, or with one and no small letter. Each word has to show it by itself, so `ЇЇ` comes back as `її`, and `ЦЮ` as `Цю`.
+- The smileys `:)` `:(` `;)` `:-)` `:-(` `;-)` `:D` `:P` `<3` stay when they stand alone, and are reported as protected. They don't cut their passage in two. But `z <3` is an inequality, so its `z` stays.
 - A link has `://`, `www.`, an `@` inside it, a path after a domain, or a common ending such as `.com` or `.ua`. `@name` and `#tag` aren't links, since those keys type `"` and `№`.
 - A formula is what's between LaTeX's delimiters, a word with `=` or a mathematical sign, letters joined to digits, a function such as `sin^2` with its argument, or variables that are joined by operators, are in brackets or are listed as in `x, y, z > 0`. A short word beside one may be taken for part of it, as `wt` is in `E = mc^2 - wt`.
 - A lone Latin letter stays if only spaces, or other lone Latin or Greek letters, part it from an equation or an inequality on its line, as in `S = d e f` or `$z \le 5$ s`. It may have a prime, and any marks on its far side, but `f) z = 5` has a label. Beside anything else, such as `8^30`, an arrow or a number that no operator joins to the equation, it's repaired. Formulas that only spaces and such letters part count as one.

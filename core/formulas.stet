@@ -5,6 +5,7 @@
 
 import unicode
 import ./letters { Run }
+import ./smileys { is_smiley }
 import ./spans { Span }
 import ./words { Word }
 
@@ -79,7 +80,9 @@ fn mark_bracketed(line: [Word], edit found: [Bool]) {
       if opens_bracket(word.text, at, found[index]) {
         opened.push(index)
       } else if closing_brackets.has(byte) and opened.pop() is some(start) {
-        groups.push(Span { start, end: index + 1 })
+        if not are_smileys(line[start].text, word.text) {
+          groups.push(Span { start, end: index + 1 })
+        }
       }
     }
   }
@@ -89,6 +92,9 @@ fn mark_bracketed(line: [Word], edit found: [Bool]) {
     if is_inside { found[index] = true }
   }
 }
+
+// Two smileys make no formula, as in `:( z :)` and `<3 <3`. One may be part of one, as in `z <3`.
+fn are_smileys(left: Str, right: Str) -> Bool { is_smiley(left) and is_smiley(right) }
 
 // Several letters may be a short word, unless they name a function or are an item of a list.
 fn may_be_bracketed(line: [Word], index: Size) -> Bool {
@@ -143,6 +149,7 @@ fn ends_with_variable(word: Str, is_in_formula: Bool) -> Bool {
 fn mark_uneven_operators(line: [Word], edit found: [Bool]) {
   for index in 1..line.size {
     (left, right) = (line[index - 1].text, line[index].text)
+    if are_smileys(left, right) { continue }
     is_joined = trailing_operators.has(left[left.size - 1]) or leading_operators.has(right[0])
     if is_joined and [index - 1, index].all(side => is_operand(line[side].text, found[side])) {
       found[index - 1..=index].fill(true)

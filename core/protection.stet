@@ -6,6 +6,7 @@ import ./formulas
 import ./latex
 import ./letters
 import ./links
+import ./smileys { is_smiley }
 import ./spans { Span }
 import ./words { Word }
 
@@ -30,7 +31,7 @@ fn find_in_line(line: [Word], in_latex: [Bool]) -> List<Span> {
   is_variable = equations.find_variables(line, in_formula, in_latex)
   var found = List<Span>()
   for index, word in line {
-    if in_formula[index] or is_variable[index] or links.is_link(word.text) {
+    if in_formula[index] or is_variable[index] or links.is_link(word.text) or is_smiley(word.text) {
       found.push(Span { start: word.start, end: word.end() })
     }
   }
