@@ -33,6 +33,7 @@
 - A line break parts a letter from an equation, and so does a mark that ends a clause. That's any of `. , ; : ! ? …`, or of `/ $ ^ & - _`, which their keys type.
 - `%` after a variable is an operator, as in `z % 2`. After a number it isn't, so `71 % d` becomes `71 % в`.
 - A German keyboard types `)` and `=` for round brackets. Once a word has begun with `)`, an `=` that ends that word or a later one on its line may close the bracket, also before sentence marks. That word is then no formula, so long as it has four letters or more and becomes a listed word. Every other `=` is a formula's, so the labels `f=` and `1=` stay.
+- Each German bracket is closed only once, and the `)` in `( z + f )` opens none. If the word isn't repaired after all, say because its passage isn't German, its `=` is a formula's.
 - An operator may have several marks, as in `<=>`, or a space on one side only, as in `z <5`. But `z/ f`, `z^ f` and `z- f` are prose, since those keys end a clause.
 - An operator that begins a line is a bullet, unless it has `=`.
 - LaTeX's delimiters are `$`, `$$`, `\(`, `\[` and the environments for mathematics, such as `equation`, `cases` and `pmatrix`. An escaped `\$` neither opens nor closes a formula. A single `$` only opens a formula after a space or `(`, or between another mark and a term, since `cdsn$` is `світ;`.

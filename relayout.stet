@@ -1,5 +1,6 @@
 // Recovers Ukrainian text that was typed under the wrong keyboard layout.
 
+import ./core/brackets
 import ./core/edits { Edit }
 import ./core/layouts { Layout, Mapping }
 import ./core/letters
@@ -107,8 +108,13 @@ export fn Repairer.propose(
     every change in result.edits { @respects_lists(change) and @is_commoner(change) }
   }
 
+  // The caller's spans are protected, and so is everything that the library finds. Only a word that
+  // may close a German bracket can be left out of the search for formulas.
   claim if succeeds {
-    result.protected == protect + protection.find(text, words.split(text))
+    any closers: Set<Size> {
+      result.protected == protect + protection.find(text, words.split(text), closers)
+        and every start in closers { @possible_closers(text, words.split(text)).has(start) }
+    }
   }
 
   claim if succeeds {
@@ -122,16 +128,31 @@ export fn Repairer.propose(
   }
 
   all_words = words.split(text)
-  protected = protect + protection.find(text, all_words)
+  possible = @possible_closers(text, all_words)
+  var protected = protect + protection.find(text, all_words, possible)
   open_words = protection.open_words(text, all_words, protected)
   states = @states_of(open_words, switch_penalty)
+
+  // An `=` that doesn't become a bracket after all is a formula's, and keeps its operands.
+  closers = @repaired_among(possible, open_words, states)
+  if closers.size < possible.size {
+    protected = protect + protection.find(text, all_words, closers)
+  }
+
+  covered = spans.covered_bytes(text.size, protected)
 
   var changes = List<Edit>()
   for index, word in open_words {
     invariant every change in changes { @is_retyping(change) and @is_likelier(change) }
+    invariant every change in changes {
+      spans.are_clear_of(protected, change.start, change.before.size)
+    }
+
     invariant edits.fit(text, changes)
     invariant every later in open_words[index..] { edits.end_of(changes) <= later.start }
 
+    if covered[word.start..word.end()].has(true) { continue }
+    prove spans.are_clear_of(protected, word.start, word.text.size)
     if @edit_for(word, states[index]) is some(change) { changes.push(change) }
   }
 
@@ -169,6 +190,35 @@ spec fn Repairer.is_commoner(self, change: Edit) -> Bool {
       }
     }
   }
+}
+
+// The starts of the words whose `=` may close a German bracket, going by their own evidence.
+fn Repairer.possible_closers(self, text: [u8], all_words: [Word]) -> Set<Size> {
+  states = List.filled_by(@mappings.size, index => index + 1)
+  brackets.find_closers(
+    text,
+    all_words,
+    word => states.any(state => @edit_for(word, [state]) is not none),
+  )
+}
+
+// Those of the starts whose words are repaired, given the words around them.
+fn Repairer.repaired_among(
+  self,
+  starts: Set<Size>,
+  open_words: [Word],
+  states: [List<Size>],
+) -> Set<Size> {
+  claim every start in result { starts.has(start) }
+
+  var repaired = Set<Size>()
+  for index, word in open_words {
+    if starts.has(word.start) and @edit_for(word, states[index]) is not none {
+      repaired.add(word.start)
+    }
+  }
+
+  repaired
 }
 
 // For each word, the states that it may be in, given the words around it.

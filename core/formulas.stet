@@ -187,7 +187,7 @@ fn mark_weak_operator(line: [Word], index: Size, edit found: [Bool]) {
 }
 
 // Whether a word is a formula, or part of one, whatever is around it.
-fn is_formula(word: Str) -> Bool {
+pub fn is_formula(word: Str) -> Bool {
   if is_operator(word) or ends_with_function(word) or word.chars.any(is_mathematical) {
     return true
   }
@@ -221,7 +221,7 @@ fn has_inner(runs: [Run], matches: fn(Str) -> Bool) -> Bool {
 fn has_operator_in(marks: Str) -> Bool { marks.find_in(inner_operators) is not none }
 
 // Whether the word's only letters are functions, and products of at most this many variables.
-fn is_term(word: Str, longest: Int) -> Bool {
+pub fn is_term(word: Str, longest: Int) -> Bool {
   letters.runs(word)
     .all(run => run.kind != :letters or run.text.char_count() <= longest or is_function(run.text))
 }

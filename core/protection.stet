@@ -1,5 +1,6 @@
 // Finds the parts of a text that aren't prose.
 
+import ./brackets
 import ./edits { Edit }
 import ./equations
 import ./formulas
@@ -10,25 +11,27 @@ import ./smileys { is_smiley }
 import ./spans { Span }
 import ./words { Word }
 
-// Returns the spans that must not change, given a text and its words.
-pub fn find(text: [u8], text_words: [Word]) -> List<Span> {
+// Returns the spans that must not change, given a text, its words, and the starts of those whose
+// `=` closes a bracket.
+pub fn find(text: [u8], text_words: [Word], closers: Set<Size>) -> List<Span> {
   var found = latex.find(text), line_start = 0
   in_latex = spans.covered_bytes(text.size, found)
-  for index, word in text_words {
-    if text_words.get(index + 1) is some(next) and not text[word.end()..next.start].has('\n') {
-      continue
-    }
-
-    found.append(find_in_line(text_words[line_start..=index], in_latex))
+  for index in 0..text_words.size {
+    if not words.ends_line(text, text_words, index) { continue }
+    found.append(find_in_line(text_words[line_start..=index], in_latex, closers))
     line_start = index + 1
   }
 
   found
 }
 
-fn find_in_line(line: [Word], in_latex: [Bool]) -> List<Span> {
-  in_formula = formulas.find_in_line(line)
-  is_variable = equations.find_variables(line, in_formula, in_latex)
+fn find_in_line(line: [Word], in_latex: [Bool], closers: Set<Size>) -> List<Span> {
+  // A word that closes a bracket is prose, so the search for formulas sees a plain one in its
+  // place.
+  seen =
+    line.map(word => if closers.has(word.start) { Word { ..word, text: "word" } } else { word })
+  in_formula = formulas.find_in_line(seen)
+  is_variable = equations.find_variables(seen, in_formula, in_latex)
   var found = List<Span>()
   for index, word in line {
     if in_formula[index] or is_variable[index] or links.is_link(word.text) or is_smiley(word.text) {
@@ -54,9 +57,14 @@ pub fn open_words(text: [u8], text_words: [Word], protected: [Span]) -> List<Wor
 }
 
 // What only might be a link or a formula is never replaced by a guess. And a formula's operators
-// have to turn out to be part of one word, as in `Rb+d`, since `wt+f` would be `це+а`.
+// have to turn out to be part of one word, as in `Rb+d`, since `wt+f` would be `це+а`. An `=` has
+// to turn out to be a bracket.
 pub fn allows(word: Str, change: Edit) -> Bool {
-  if formulas.may_be_formula(word) { return not change.is_guess and is_one_word(change.after) }
+  if word.has('=') and not brackets.is_closed_by(change) { return false }
+  if word.has('=') or formulas.may_be_formula(word) {
+    return not change.is_guess and is_one_word(change.after)
+  }
+
   not (change.is_guess and links.may_be_link(word))
 }
 

@@ -37,6 +37,12 @@ pub fn split(text: [u8]) -> List<Word> {
   words
 }
 
+// Whether the word at this index is the last on its line.
+pub fn ends_line(text: [u8], words: [Word], index: Size) -> Bool {
+  next = words.get(index + 1) else return true
+  text[words[index].end()..next.start].has('\n')
+}
+
 // Returns where a run of white space ends, or a run of anything else.
 fn skip_run(text: [u8], start: Size, of_space: Bool) -> Size {
   require start <= text.size
