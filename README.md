@@ -73,6 +73,8 @@ Both are UTF-8. Blank lines, and lines that begin with `#`, are skipped.
 
 **A layout** has a line for each key: its name, and then what it types alone, with Shift, with AltGr and with both, as in `KeyQ й Й`. Write `none` for a gap. A key needs the same name in every table. layouts/ has Ukrainian, US, German and Russian. Dead keys that combine with the next letter, as on a French keyboard, aren't supported.
 
+A line such as `’ means '` says that a word processor may put the first character in place of the second, so it's read as that key. The US table says so for the four curled quotes. If you keep your own copy of that table, add those lines to it.
+
 **A word list** has a word on each line, and then perhaps its commonness from 1 to 8, as in `мама 5`. That's its Zipf value: the logarithm of its uses in a billion words, so `і` is 7 and a rare word is 1 or 2. The default is 4. Case doesn't matter, and each inflected form needs its own line.
 
 **The lists in words/ are only samples.** Supply real ones, with commonness if you can, since without it a short word that's in two lists is always a tie. Supply one for each language that pupils write. In particular, the Russian layout without a Russian list makes real Russian look mistyped.

@@ -44,6 +44,28 @@ test "a bracket or a quote only stays if it has a partner" {
   expect fixed("ghbdsn vfvf[") == "привіт мамах"
 }
 
+test "a curled quote is read as the US key for є, and undoing gives it back" {
+  repairer = with_lists("{samples.uk_words}європа 5", [samples.en_words, samples.ru_words])
+  typed = "Ghbdsn dbdxf’vj vj’ ‘ “dhjgf cdsn"
+  proposal = repairer.propose(typed)
+  expect proposal.text == "Привіт вивчаємо моє є Європа світ".bytes
+  expect edits.undo(proposal.text, proposal.edits) == typed.bytes
+}
+
+test "a curled quote that's kept stays curled" {
+  expect fixed("Ghbdsn “vfvf” don’t cdsn") == "Привіт “мама” don’t світ"
+  expect fixed("Ghbdsn ‘vfvf’ cdsn") == "Привіт ‘мама’ світ"
+  expect fixed("Моя сім’я читає “Кобзар”") == "Моя сім’я читає “Кобзар”"
+}
+
+test "no key types a curled quote under a table that doesn't say so" {
+  keys = samples.us_table.lines().filter(line => not line.contains(" means ")).join("\n")
+  plain = Source { name: "us", text: keys }
+  repairer = Repairer(uk, Source { name: "words", text: samples.uk_words }, [plain], [])
+  expect repairer.in_passage("dbdxf’vj vj’") == "dbdxf’vj мо’"
+  expect fixed("öbnny vfvf’ öbnny") == "життя мама’ життя"
+}
+
 test "capitals are recovered whether they came from Shift or Caps Lock" {
   expect fixed("LJVFIYZ HJ<JNF") == "ДОМАШНЯ РОБОТА"
   expect fixed("LJVFIYZ HJ,JNF/ [KS,") == "ДОМАШНЯ РОБОТА. ХЛІБ"

@@ -50,8 +50,12 @@ pub fn Keyboard.mistyped(self, meant: Str, caps_lock: Bool = false) -> Text {
 
 // What the presses that type a text on this keyboard would type on the Ukrainian one.
 pub fn Keyboard.meant(self, typed: Str, caps_lock: Bool = false) -> Text {
-  retyped(typed, @symbols(caps_lock), Keyboard.uk.symbols(caps_lock))
+  pressed: Text = if self == :us { straightened(typed) } else { typed }
+  retyped(pressed, @symbols(caps_lock), Keyboard.uk.symbols(caps_lock))
 }
+
+// A text as it was before a word processor curled its quotes.
+pub fn straightened(text: Str) -> Text { retyped(text, "‘’“”".char_list(), `''""`.char_list()) }
 
 fn retyped(text: Str, source: [Char], target: [Char]) -> Text {
   Text.from_chars(text.char_list().map(symbol => match source.find(symbol) {

@@ -28,7 +28,9 @@ test "each supplied table has its keyboard's presses, and no others" {
     }
   }
 
-  expect Layout.parse(keyboard.name, supplied(keyboard)).symbols == expected
+  layout = Layout.parse(keyboard.name, supplied(keyboard))
+  expect layout.symbols == expected
+  expect layout.stand_ins.size == if keyboard == :us { 4 } else { 0 }
 }
 
 test "every press is retyped as the Ukrainian keyboard has it" {
@@ -62,6 +64,18 @@ test "a character that's on two keys is read as the first that both layouts have
   expect retyped(Layout.parse("twice", "Numpad x\nKeyA x\nKeyB x"), "x") == "ф"
 }
 
+test "a curled quote is read as its key, but only if the table says so" {
+  expect retyped(us(), "‘’“”") == "єєЄЄ"
+  expect retyped(us(), "‘’“”", caps_lock: true) == "ЄЄєє"
+  expect retyped(de(), each("‘", "’", "“", "”")) is none
+  expect retyped(Layout.parse("plain", "Quote ' \""), "’") is none
+}
+
+test "a stand-in may come before its key, and gives way to a key that types it" {
+  layout = Layout.parse("both", "’ means '\n‘ means '\nQuote '\nKeyA ‘")
+  expect retyped(layout, "’‘") == "єф"
+}
+
 test "a table may have comments, blank lines and gaps" {
   layout = Layout.parse("gaps", "# A comment\r\n\r\nKeyU none # ґ Ґ\r\n")
   plain = Press { key: "KeyU", shift: false, alt_gr: false, caps_lock: false }
@@ -77,7 +91,16 @@ test "a bad line is refused by its number" {
     ("KeyB a b c d e", :wrong_column_count),
     ("KeyB ab", :not_one_character),
     ("KeyA b", :repeated_key),
+    ("‘’ means '", :not_one_character),
+    ("’ means none", :not_one_character),
+    ("’ means", :not_one_character),
   )
 
   expect Layout.parse("bad", "KeyA a\n{line}") fails BadTable { layout: "bad", line: 2, fault }
+}
+
+expect Layout.parse("bad", "’ means a\n’ means b") fails BadTable {
+  line: 2,
+  fault: :repeated_stand_in,
+  ..,
 }

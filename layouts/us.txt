@@ -47,3 +47,9 @@ KeyM         m M
 Comma        , <
 Period       . >
 Slash        / ?
+
+# A word processor curls these quotes as they're typed.
+‘ means '
+’ means '
+“ means "
+” means "
