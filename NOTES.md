@@ -23,6 +23,7 @@
 - Punctuation may break a tie, so `her` may stay while `her/` becomes `рук.`.
 - Punctuation is converted with its word, so `cdsn?` becomes `світ,`. At a word's edge it stays if that reads much better, as in `ghbdsn,`. A square bracket or an apostrophe only stays if there's a kept mark on the word's other side.
 - The US table says that `‘` and `’` are read just as `'` is, and `“` and `”` just as `"` is. A curled quote that's kept stays curled. Under a table that doesn't say so, no key types them.
+- Such a layout doesn't win a word by keeping a quote that the US one has to read, so `pyf’` only becomes `зна’` in a passage that's otherwise German. And rule 5 comes first, so `here‘z` counts as two listed words, though `here'z` may become a guess.
 - If two wrong layouts fit equally well, the one that fits more of the text wins. If they still tie, the word stays, unless they only differ in punctuation. Then the first that was supplied wins.
 - If a layout has a character on two keys, it's read as the first that the Ukrainian layout has too.
 - Caps Lock is only considered for a word with two capitals or more, or with one and no small letter. Each word has to show it by itself, so `ЇЇ` comes back as `її`, and `ЦЮ` as `Цю`.

@@ -6,9 +6,10 @@ import ./core/layouts { Layout, Mapping }
 import ./core/letters
 import ./core/lexicon { Lexicon }
 import ./core/protection
-import ./core/readings
+import ./core/readings { Reading }
 import ./core/scoring { Score }
 import ./core/spans { Span }
+import ./core/spelling { Cost }
 import ./core/switching { Costs }
 import ./core/words { Word }
 
@@ -248,13 +249,28 @@ fn Repairer.costs_of(self, word: Word) -> Costs {
   // An emoji or a dash wasn't typed by a key, and says nothing about the layout.
   is_symbol = word.text.char_list().all(letters.is_punctuation)
 
+  found = @mappings.map(mapping => readings.best_reading(word, mapping, @lexicons[..1]))
   var costs: Costs = [typed]
-  for mapping in @mappings {
-    cost = readings.best_reading(word, mapping, @lexicons[..1])?.cost
+  for reading in found {
+    cost = reading.map(own => @cost_among(word, own, found))
     costs.push(if cost is none and is_symbol { typed } else { cost })
   }
 
   costs
+}
+
+// A layout mustn't win by keeping a curled quote that another one has to read as a key. Otherwise
+// `pyf’` would be taken for German, and become `зна’`.
+fn Repairer.cost_among(self, word: Word, reading: Reading, rivals: [Reading?]) -> Cost {
+  var cost = reading.cost
+  for index, mapping in @mappings {
+    if rivals[index] is some(rival)
+        and not readings.may_keep_marks(word, reading.change, mapping.wrong) {
+      cost = max(cost, rival.cost + 1)
+    }
+  }
+
+  cost
 }
 
 // A word is only replaced if all of its best states agree on its letters, and its own evidence
@@ -284,7 +300,20 @@ fn Repairer.edit_in(self, word: Word, state: Size) -> Edit? {
   readings.best_reading(word, @mappings[state - 1], @lexicons[..1])?.change
 }
 
-fn Repairer.score_as_typed(self, word: Str) -> Score { scoring.score(word, @lexicons) }
+// A word is judged as it was before a word processor changed it, so `don‘t` is listed. But listed
+// words stay listed, even if a curled quote is all that parts them.
+fn Repairer.score_as_typed(self, word: Str) -> Score {
+  claim if scoring.is_listed(word, @lexicons) {
+    result.standing == :listed and result.cost <= scoring.score(word, @lexicons).cost
+  }
+
+  shown = scoring.score(word, @lexicons)
+  mapping = @mappings.first_where(mapping => mapping.wrong.has_stand_in(word)) else return shown
+  pressed = scoring.score(mapping.wrong.as_pressed(word), @lexicons)
+  is_better = pressed.standing == :listed and pressed.cost < shown.cost
+  if shown.standing != :listed or is_better { pressed } else { shown }
+}
+
 fn Repairer.score_as_ukrainian(self, word: Str) -> Score { scoring.score(word, @lexicons[..1]) }
 
 // Undoing a proposal's edits succeeds, and gives the text that it was made for.

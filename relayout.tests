@@ -58,6 +58,60 @@ test "a curled quote that's kept stays curled" {
   expect fixed("Моя сім’я читає “Кобзар”") == "Моя сім’я читає “Кобзар”"
 }
 
+test "a curled quote isn't kept where a straight one wouldn't be, even by a German reading" {
+  expect in_passage("pyf' xbnf' don't") == "pyf' читає don't"
+  expect in_passage("pyf’ xbnf’ don‘t") == "pyf’ читає don‘t"
+}
+
+table Quoted    | written: Str {
+  space         | " "
+  single        | "'"
+  double        | "\""
+  comma         | "?"
+  listed        | "vfvf"
+  listed_stem   | "vj"
+  unlisted_stem | "xbnf"
+  tie           | "here"
+  foreign       | "don't"
+  letter        | "z"
+}
+
+test "under the US layout, any text is repaired alike however its quotes are curled" (
+  parts: List<(Quoted, Bool)>,
+  penalty: u8,
+) {
+  curled = parts
+    .map(((part, opens)) => {
+      part.written
+        .replace("'", if opens { "‘" } else { "’" })
+        .replace("\"", if opens { "“" } else { "”" })
+    })
+    .join("")
+
+  repairer = Repairer(
+    uk,
+    Source { name: "words", text: "{samples.uk_words}рукує 3" },
+    [us],
+    [Source { name: "foreign", text: samples.en_words }],
+  )
+
+  // Listed words that only `‘` parts are never guessed at, as the next test shows.
+  has_parted_words = words.split(curled).any(word => {
+    letters.runs(word.text).size != letters.runs(keyboards.straightened(word.text)).size
+      and scoring.score(word.text, repairer.lexicons).standing == :listed
+  })
+
+  if has_parted_words { return }
+
+  repaired = repairer.propose(curled, [], penalty).text.utf8_lossy()
+  expect keyboards.straightened(repaired)
+    == repairer.propose(keyboards.straightened(curled), [], penalty).text.utf8_lossy()
+}
+
+test "listed words that an opening quote parts aren't replaced by a guess" {
+  expect in_passage("here‘z") == "here‘z"
+}
+
 test "no key types a curled quote under a table that doesn't say so" {
   keys = samples.us_table.lines().filter(line => not line.contains(" means ")).join("\n")
   plain = Source { name: "us", text: keys }

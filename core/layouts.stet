@@ -182,6 +182,17 @@ fn Layout.add_key(edit self, key: Str, alt_gr: Bool, plain: Char?, shifted: Char
   }
 }
 
+// The text with each stand-in put back to its key's symbol.
+pub fn Layout.as_pressed(self, text: Str) -> Text {
+  var pressed = ""
+  for symbol in text.chars { pressed.push_char(@stand_ins.get(symbol) else symbol) }
+  pressed
+}
+
+pub fn Layout.has_stand_in(self, text: Str) -> Bool {
+  not @stand_ins.is_empty() and text.chars.any(symbol => @stand_ins.has(symbol))
+}
+
 // Whether one press types `typed` under the wrong layout, or the symbol that it stands in for, and
 // `meant` under the right one.
 pub spec fn is_same_press(

@@ -2,7 +2,7 @@
 
 import unicode
 import ./edits { Edit }
-import ./layouts { Mapping }
+import ./layouts { Layout, Mapping }
 import ./letters
 import ./lexicon { Lexicon }
 import ./scoring
@@ -64,7 +64,7 @@ pub fn best_reading(word: Word, mapping: Mapping, ukrainian: [Lexicon]) -> Readi
     for head in heads {
       for tail in tails {
         end = word.text.size - tail
-        if not may_keep(word.text[..head], word.text[end..]) { continue }
+        if not may_keep(word.text[..head], word.text[end..], mapping.wrong) { continue }
         reading = read_part(word, head, end, caps_lock, mapping, ukrainian) else continue
         if best is some(rival) and rival.cost <= reading.cost { continue }
         best = reading
@@ -87,9 +87,17 @@ fn kept_sizes(marks: [Char]) -> List<Size> {
   sizes
 }
 
-fn may_keep(opening: Str, closing: Str) -> Bool {
+fn may_keep(opening: Str, closing: Str, layout: Layout) -> Bool {
   is_enclosed = not opening.is_empty() and not closing.is_empty()
-  is_enclosed or (opening + closing).bytes.all(byte => byte >= 128 or sentence_marks.has(byte))
+  is_enclosed
+    or layout.as_pressed(opening + closing).bytes
+      .all(byte => byte >= 128 or sentence_marks.has(byte))
+}
+
+// Whether the marks that an edit keeps at the word's edges could stay under this layout too.
+pub fn may_keep_marks(word: Word, change: Edit, layout: Layout) -> Bool {
+  start = change.start - word.start
+  may_keep(word.text[..start], word.text[start + change.before.size..], layout)
 }
 
 // Converts the word's bytes from `start` to `end`, and scores them with the rest as it is.
@@ -117,7 +125,9 @@ fn read_part(
     after.chars.remaining(),
   )
 
-  score = scoring.score("{word.text[..start]}{after}{word.text[end..]}", ukrainian)
+  opening = mapping.wrong.as_pressed(word.text[..start])
+  closing = mapping.wrong.as_pressed(word.text[end..])
+  score = scoring.score("{opening}{after}{closing}", ukrainian)
   change = Edit {
     start: word.start + start,
     before,
