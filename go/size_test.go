@@ -23,6 +23,14 @@ func TestMegabyteTexts(t *testing.T) {
 		"$1 $ ":                           "$1 $ ",
 		`\begin{math} `:                   `\begin{math} `,
 		"ab - ":                           "ab - ",
+		"S = d e f ":                      "S = d e f ",
+		"z % ":                            "z % ",
+		`$z \$ `:                          `$z \$ `,
+		"$z\n":                            "$z\n",
+		":( z ":                           ":( z ",
+		")wt vfvf= s ":                    "(це мама) і ",
+		")z= vfvf= hello= z\n":            ")z= мама) hello= z\n",
+		"dbdxf’vj “vfvf” ":                "вивчаємо “мама” ",
 		"\xff":                            "\xff",
 	} {
 		t.Run(fmt.Sprintf("%q", typed), func(t *testing.T) {
