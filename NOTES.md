@@ -2,6 +2,7 @@
 
 ## Open questions about the spec
 - **Are the four letters of a word that closes a German bracket counted as typed, or as repaired?** We say as repaired, so `)üks,=` becomes `(хліб)`. Counting as typed would leave the short words that have б, ю or ї.
+- **Is `$` beside a number still a possible price when a variable follows it, as in `$2z` or `5 $z`?** We say yes, as the ticket does, so such a formula isn't protected if it runs over a line break. Rule 2 is false for it. The alternative is to leave the words between such a sign and the next `$` of its paragraph unrepaired.
 
 ## Rules that must always hold
 1. A replacement is what my key presses would have typed under the Ukrainian layout, by the tables that were supplied.
@@ -23,7 +24,8 @@
 - Punctuation may break a tie, so `her` may stay while `her/` becomes `рук.`.
 - Punctuation is converted with its word, so `cdsn?` becomes `світ,`. At a word's edge it stays if that reads much better, as in `ghbdsn,`. A square bracket or an apostrophe only stays if there's a kept mark on the word's other side.
 - The US table says that `‘` and `’` are read just as `'` is, and `“` and `”` just as `"` is. A curled quote that's kept stays curled. Under a table that doesn't say so, no key types them.
-- Such a layout doesn't win a word by keeping a quote that the US one has to read, so `pyf’` only becomes `зна’` in a passage that's otherwise German. And rule 5 comes first, so `here‘z` counts as two listed words, though `here'z` may become a guess.
+- Another layout doesn't win a word by keeping a curled quote that the US one has to read as a key, so `pyf’` only becomes `зна’` in a passage that's otherwise German.
+- Rule 5 outranks the reading of curled quotes, so `here‘z` counts as two listed words, though `here'z` may become a guess.
 - If two wrong layouts fit equally well, the one that fits more of the text wins. If they still tie, the word stays, unless they only differ in punctuation. Then the first that was supplied wins.
 - If a layout has a character on two keys, it's read as the first that the Ukrainian layout has too.
 - Caps Lock is only considered for a word with two capitals or more, or with one and no small letter. Each word has to show it by itself, so `ЇЇ` comes back as `її`, and `ЦЮ` as `Цю`.
