@@ -1,15 +1,16 @@
 # Notes
 
 ## Open questions about the spec
-- **Are the four letters of a word that closes a German bracket counted as typed, or as repaired?** We say as repaired, so `)üks,=` becomes `(хліб)`. Counting as typed would leave the short words that have б, ю or ї.
-- **Is `$` beside a number still a possible price when a variable follows it, as in `$2z` or `5 $z`?** We say yes, as the ticket does, so such a formula isn't protected if it runs over a line break. Rule 2 is false for it. The alternative is to leave the words between such a sign and the next `$` of its paragraph unrepaired.
+- **Does pointing at a word tell us anything about the words around it?** We say no. It's weighed like any unprotected word, so pointing at an ordinary word leaves every other edit as it was. The alternative is to take it as proof that its passage was mistyped, which would repair more lone letters beside it.
+- **Does pointing at one part of a formula give up the rest?** We say only what that part was holding. Pointing at the `e` in `S = d e f` parts the `f` from the equation, so it may get an edit, while `S = d` stays protected.
 
 ## Rules that must always hold
-1. A replacement is what my key presses would have typed under the Ukrainian layout, by the tables that were supplied.
-2. My links, my formulas and whatever the school protects never change. That includes a formula's variables that stand apart.
-3. A word that's equally plausible both ways stays as I typed it, even in a mistyped passage.
-4. Undoing the edits gives me back exactly the bytes that I handed in, curled quotes included, whichever edits I confirmed.
-5. A foreign word that's in a word list is never replaced by a guess.
+1. A replacement is what my key presses would have typed under the Ukrainian layout, by the tables that were supplied. So is every choice that I'm offered.
+2. My links, my formulas and whatever the school protects never change, and no choice touches them. That includes a formula's variables that stand apart. A word that I point at is no formula, unless it's LaTeX. A `$` beside a number may be a price, even in `$2z`, so it's only LaTeX if it's closed on its line.
+3. A word that's equally plausible both ways stays as I typed it, even in a mistyped passage, unless I pick a choice for it.
+4. Whichever edits I confirm and choices I pick, they can be applied together. Undoing them gives me back exactly the bytes that I handed in, curled quotes included.
+5. A foreign word that's in a word list is never replaced by a guess, or offered one, unless I point at it.
+6. Nothing that I'm only offered changes until I pick it.
 
 ## Other rules
 - Only Ukrainian is recovered, so English that was typed under the Ukrainian layout (`руддщ`) stays.
@@ -35,10 +36,20 @@
 - A lone Latin letter stays if only spaces, or other lone Latin or Greek letters, part it from an equation or an inequality on its line, as in `S = d e f` or `$z \le 5$ s`. It may have a prime, and any marks on its far side, but `f) z = 5` has a label. Beside anything else, such as `8^30`, an arrow or a number that no operator joins to the equation, it's repaired. Formulas that only spaces and such letters part count as one.
 - A line break parts a letter from an equation, and so does a mark that ends a clause. That's any of `. , ; : ! ? …`, or of `/ $ ^ & - _`, which their keys type.
 - `%` after a variable is an operator, as in `z % 2`. After a number it isn't, so `71 % d` becomes `71 % в`.
-- A German keyboard types `)` and `=` for round brackets. Once a word has begun with `)`, an `=` that ends that word or a later one on its line may close the bracket, also before sentence marks. That word is then no formula, so long as it has four letters or more and becomes a listed word. Every other `=` is a formula's, so the labels `f=` and `1=` stay.
+- A German keyboard types `)` and `=` for round brackets. Once a word has begun with `)`, an `=` that ends that word or a later one on its line may close the bracket, also before sentence marks. That word is then no formula, so long as it becomes a listed word of four letters or more. They're counted as repaired, so `)üks,=` becomes `(хліб)`. Every other `=` is a formula's, so the labels `f=` and `1=` stay.
 - Each German bracket is closed only once, and the `)` in `( z + f )` opens none. If the word isn't repaired after all, say because its passage isn't German, its `=` is a formula's.
 - An operator may have several marks, as in `<=>`, or a space on one side only, as in `z <5`. But `z/ f`, `z^ f` and `z- f` are prose, since those keys end a clause.
 - An operator that begins a line is a bullet, unless it has `=`.
 - LaTeX's delimiters are `$`, `$$`, `\(`, `\[` and the environments for mathematics, such as `equation`, `cases` and `pmatrix`. An escaped `\$` neither opens nor closes a formula. A single `$` only opens a formula after a space or `(`, or between another mark and a term, since `cdsn$` is `світ;`.
 - A formula between single `$`s may run over line breaks, but not over a blank line. A `$` that only spaces part from a number may be a price, so it has to be closed on its line, even in `$2z`. Where it's unclear which signs pair up, as after a price, the words between the formulas of that paragraph may stay too.
 - A word that only might be a link or a formula, such as `seznam.cz` or `ab+cd`, can become a listed word, but never a guess. What might be a formula can't become two words, so `wt+f` stays, and so does `xfc(b)` for `час(и)`.
+
+### Doubts and choices
+- An unprotected word is a doubt if it has a choice, and either it has no edit though another word on its line has, or its edit keeps a mark whose key types a Ukrainian letter. That's judged under the layout that the edit names.
+- A word is read under each layout that an edit on its line names. Each gives the word retyped whole, and the likeliest reading that keeps marks where an edit could. Caps Lock and curled quotes work as for edits.
+- A reading needn't be plausible, so what only might be a link or a formula can be offered a guess. A listed word can't. A word with no letters counts as listed, so `...` isn't offered `ююю`.
+- A reading is left out if it gives the word as typed, or as its edit leaves it, and the next likeliest doesn't take its place. Of several that give the same word, the first supplied layout's is kept.
+- The likeliest choice comes first. Equally likely ones are in the order in which their layouts were supplied.
+- A word with a byte in a span that's pointed at gets no edit, and is a doubt if it has a choice, on any line. It's read under every supplied layout. It's no formula or smiley, isn't reported as protected, and makes no formula of its neighbours.
+- Pointing does nothing to a link, or to a word with a byte in LaTeX or in a span that the school protects.
+- A pick takes the place of its word's edit. Two picks for one word are refused, even if they're the same, but an edit that's confirmed twice counts once. An edit or a pick is refused unless the proposal offered it just so, with the same layout and the same mark for a guess.
