@@ -1,12 +1,13 @@
 // Recovers Ukrainian text that was typed under the wrong keyboard layout.
 
 import ./core/brackets
+import ./core/doubts { Choice, Doubt }
 import ./core/edits { Edit }
 import ./core/layouts { Layout, Mapping }
 import ./core/letters
 import ./core/lexicon { Lexicon }
 import ./core/protection
-import ./core/readings { Reading }
+import ./core/readings { Edges, Reading }
 import ./core/scoring { Score }
 import ./core/spans { Span }
 import ./core/spelling { Cost }
@@ -28,6 +29,8 @@ pub data Proposal {
   edits: List<Edit>,
   // The caller's spans, and then those that the library found. They may overlap.
   protected: List<Span>,
+  // The words that may still be wrong, in the order of the text. `text` has none of their choices.
+  doubts: List<Doubt>,
 }
 
 // The protected span at this index is reversed, or isn't inside the text.
@@ -160,7 +163,8 @@ export fn Repairer.propose(
   // So the panic can't happen.
   prove edits.fit(text, changes)
   repaired = edits.apply(text, changes) catch _ { panic("each edit quotes its own word") }
-  Proposal { text: repaired, edits: changes, protected }
+  doubtful = @doubts_among(text, protection.open_words(text, open_words, protected), changes)
+  Proposal { text: repaired, edits: changes, protected, doubts: doubtful }
 }
 
 // Whether the edit is the same key presses under one of the supplied layouts.
@@ -298,6 +302,70 @@ fn Repairer.edit_for(self, word: Word, states: [Size]) -> Edit? {
 fn Repairer.edit_in(self, word: Word, state: Size) -> Edit? {
   if state == switching.as_typed { return none }
   readings.best_reading(word, @mappings[state - 1], @lexicons[..1])?.change
+}
+
+// The doubts among a text's unprotected words, given its edits.
+fn Repairer.doubts_among(self, text: [u8], open_words: [Word], changes: [Edit]) -> List<Doubt> {
+  var found = List<Doubt>(), line_end = 0, line_layouts = Set<Str>()
+  for word in open_words {
+    if word.start >= line_end {
+      line_end = word.start + text[word.start..].find_or_end('\n')
+      line_layouts = Set<Str>()
+      for change in edits.starting_in(changes, word.start, line_end) {
+        line_layouts.add(change.layout)
+      }
+    }
+
+    if line_layouts.is_empty() { continue }
+    var proposed: Text = word.text
+    if edits.starting_in(changes, word.start, word.end()) is [change] {
+      if not @may_lose_letter(word, change) { continue }
+      proposed = readings.edited_word(word, change)
+    }
+
+    choices = @choices_for(word, line_layouts).filter(choice => choice.word != proposed)
+    if not choices.is_empty() {
+      found.push(Doubt { start: word.start, word: word.text, choices })
+    }
+  }
+
+  found
+}
+
+fn Repairer.may_lose_letter(self, word: Word, change: Edit) -> Bool {
+  @mappings.any(
+    mapping => mapping.wrong.name == change.layout
+      and readings.keeps_letter_key(word, change, mapping)
+  )
+}
+
+// The other words that this one may be under the layouts with these names, likeliest first.
+fn Repairer.choices_for(self, word: Word, layout_names: Set<Str>) -> List<Choice> {
+  by_layout = @mappings.map(mapping => {
+    if not layout_names.has(mapping.wrong.name) { return List<Reading>() }
+    Edges.all.filter_map(edges => readings.best_reading(word, mapping, @lexicons[..1], edges))
+  })
+
+  rivals: List<Reading?> = by_layout.map(own => own.min_by(reading => reading.cost))
+  var ranked = List<(Cost, Choice)>()
+  for own in by_layout {
+    for reading in own {
+      meant = readings.edited_word(word, reading.change)
+      if meant == word.text or ranked.any(((_, earlier)) => earlier.word == meant) { continue }
+      if @guesses_at_listed(reading.change) { continue }
+      ranked.push(
+        (@cost_among(word, reading, rivals), Choice { change: reading.change, word: meant })
+      )
+    }
+  }
+
+  ranked.sort_by(((cost, _)) => cost)
+  ranked.map(((_, choice)) => choice)
+}
+
+fn Repairer.guesses_at_listed(self, change: Edit) -> Bool {
+  @score_as_typed(change.before).standing == :listed
+    and @score_as_ukrainian(change.after).standing != :listed
 }
 
 // A word is judged as it was before a word processor changed it, so `don‘t` is listed. But listed

@@ -1153,3 +1153,86 @@ test "each edit of a jumble is a whole word, retyped as the real keyboards have 
     expect not kept.chars.any(symbol => unicode.is_letter(symbol) or symbol.is_digit())
   }
 }
+
+// Each doubt on a line, with the word that each choice gives, its layout, and `?` if it's a guess.
+fn Proposal.offers(self) -> List<Text> {
+  @doubts.map(doubt => {
+    shown = doubt.choices.map(
+      choice => "{choice.word} {choice.change.layout}{if choice.change.is_guess { "?" } else { "" }}"
+    )
+    "{doubt.word} → {shown.join(" | ")}"
+  })
+}
+
+fn offers(text: Str) -> List<Text> { sample().propose(text).offers() }
+
+const three_doubts = "Z k.,k. ceve. cdj. her vfvf Python nfnj 45? ,f,ec./"
+const two_doubts = "Z k.,k. ys; cdj. her ,f,ec./"
+
+test "a word that's left on a repaired line is a doubt, and stays as it is" {
+  expect fixed(three_doubts) == "Я люблю ceve. свою her мама Python тато 45? бабусю."
+  expect offers(three_doubts) == ["ceve. → сумую us? | суму. us?", "her → рук us", "45? → 45, us"]
+}
+
+test "a word is a doubt if its edit keeps a mark whose key types a letter" {
+  expect fixed(two_doubts) == "Я люблю ні; свою her бабусю."
+  expect offers(two_doubts) == ["ys; → ніж us?", "her → рук us"]
+  expect offers("ghbdsn,") == ["ghbdsn, → привітб us?"]
+  expect offers("“ghbdsn”") == ["“ghbdsn” → ЄпривітЄ us?"]
+  expect offers("ghbdsn,🙂") == []
+}
+
+test "a word is no doubt if its edit keeps only other marks" {
+  // The German key for `"` types just that, though the US one types `Є`.
+  expect offers(each("«ghbdsn?»", "ghbdsn? cdsn", "[ks,\nöbnny\n«üks,\"»")) == []
+}
+
+test "a doubt says where its word is, and a choice says what it replaces" {
+  whole = Edit { start: 12, before: "ceve.", after: "сумую", layout: "us", is_guess: true }
+  part = Edit { ..whole, before: "ceve", after: "суму" }
+  choices: List<Choice> = [
+    Choice { change: whole, word: "сумую" },
+    Choice { change: part, word: "суму." },
+  ]
+  expect sample().propose("Я ghbdsn \t ceve.").doubts
+    == [Doubt { start: 12, word: "ceve.", choices }]
+}
+
+test "a line with no edits has no doubts" {
+  expect offers("Моя мама читає her ceve. 45?") == []
+  expect offers("Z k.,k. cdj. ,f,ec./\nher ceve.") == []
+  expect offers("her ceve.\r\nZ k.,k. cdj. ,f,ec./") == []
+}
+
+test "a protected word is no doubt" {
+  text = "Z k.,k. 8^30 cdj. z = f ,f,ec. https://ghbdsn.ua :) her cdsn"
+  expect sample().propose(text, [span_of(text, "her")]).doubts == []
+  expect offers(text) == ["her → рук us"]
+
+  // These only turn out to be a formula once the bracket isn't repaired.
+  expect offers(";bnnz? )wt vfvf= z ;bnnz?") == []
+}
+
+fn span_of(text: Str, part: Str) -> Span {
+  start = text.find_bytes(part) else panic("the text has it")
+  Span { start, end: start + part.size }
+}
+
+test "a word is read under each layout that an edit on its line names" {
+  expect offers("Привыт Твыр свыт") == ["Твыр → Твір ru?"]
+  expect offers("Привыт свыт her") == []
+  expect offers("45? ;bnnz k.,k.\n45? öbnny üks,") == ["45? → 45, us", "45? → 45_ de"]
+  expect offers("öbnny üks, hello her 45? hello ;bnnz [ks,")
+    == ["her → рук us", "45? → 45, us | 45_ de"]
+}
+
+test "a choice reads curled quotes and Caps Lock as an edit does" {
+  expect offers("Z k.,k. pyf’ cdj. ,f,ec./") == ["pyf’ → знає us?"]
+  expect offers("ghbdsn Python CEVE. Python") == ["CEVE. → СУМУЮ us? | СУМУ. us?"]
+}
+
+test "a listed word is offered no guess, but any other word is" {
+  expect offers("ghbdsn Python don‘t here‘z ... hello,") == []
+  expect offers("ghbdsn Python Itdxtyrj Python xbnf.cz wt+f")
+    == ["Itdxtyrj → Шевченко us?", "xbnf.cz → читаюся us?", "wt+f → це+а us"]
+}

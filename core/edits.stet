@@ -117,6 +117,12 @@ pub proof fn undo_restores(text: [u8], edits: [Edit]) {
   claim if apply(text, edits) returns edited { undo(edited, edits) == text }
 }
 
+// Those of the edits that start in this range. They have to be in the order of the text.
+pub fn starting_in(edits: [Edit], start: Int, end: Int) -> [Edit] {
+  later = edits[edits.partition_point(change => change.start < start)..]
+  later[..later.partition_point(change => change.start < end)]
+}
+
 // Whether `chosen` is what's left of the edits after leaving out any of them.
 pub spec fn is_selection(chosen: [Edit], edits: [Edit]) -> Bool {
   last_chosen = chosen.last() else return true

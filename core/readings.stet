@@ -19,6 +19,9 @@ const sentence_marks = ascii_set(".,!?:;()\"-")
 // A way to read a word as Ukrainian, and the edit that gives it.
 pub data Reading { change: Edit, cost: Cost }
 
+// What a reading does with the marks at a word's edges. It retypes them all, or keeps some.
+pub type Edges = retyped | kept
+
 // Whether the keys that type `before` under the mapping's wrong layout, which the edit names, type
 // `after` under its right one.
 pub spec fn is_retyping(change: Edit, mapping: Mapping) -> Bool {
@@ -40,8 +43,14 @@ pub spec fn is_inside(change: Edit, word: Word) -> Bool {
     and word.text.bytes[offset..offset + change.before.size] == change.before.bytes
 }
 
-// Returns none if the word can't have been typed under the mapping's wrong layout.
-pub fn best_reading(word: Word, mapping: Mapping, ukrainian: [Lexicon]) -> Reading? {
+// Returns none if the word can't have been typed under the mapping's wrong layout, or not with its
+// edges treated in the only way that's asked for.
+pub fn best_reading(
+  word: Word,
+  mapping: Mapping,
+  ukrainian: [Lexicon],
+  only: Edges? = none,
+) -> Reading? {
   claim if result is some(reading) {
     is_retyping(reading.change, mapping) and is_inside(reading.change, word)
   }
@@ -63,6 +72,8 @@ pub fn best_reading(word: Word, mapping: Mapping, ukrainian: [Lexicon]) -> Readi
     if caps_lock and not may_have_caps_lock { break }
     for head in heads {
       for tail in tails {
+        edges: Edges = if head + tail == 0 { :retyped } else { :kept }
+        if only is some(wanted) and edges != wanted { continue }
         end = word.text.size - tail
         if not may_keep(word.text[..head], word.text[end..], mapping.wrong) { continue }
         reading = read_part(word, head, end, caps_lock, mapping, ukrainian) else continue
@@ -96,8 +107,28 @@ fn may_keep(opening: Str, closing: Str, layout: Layout) -> Bool {
 
 // Whether the marks that an edit keeps at the word's edges could stay under this layout too.
 pub fn may_keep_marks(word: Word, change: Edit, layout: Layout) -> Bool {
+  (opening, closing) = kept_marks(word, change)
+  may_keep(opening, closing, layout)
+}
+
+// Whether an edit keeps a mark that may have been meant as a letter, as `;` may be `ж`.
+pub fn keeps_letter_key(word: Word, change: Edit, mapping: Mapping) -> Bool {
+  (opening, closing) = kept_marks(word, change)
+  (opening + closing).chars.any(
+    mark => mapping.retype([mark], false) is some([meant]) and letters.is_letter(meant)
+  )
+}
+
+// The whole word, as an edit inside it leaves it.
+pub fn edited_word(word: Word, change: Edit) -> Text {
+  (opening, closing) = kept_marks(word, change)
+  "{opening}{change.after}{closing}"
+}
+
+// What an edit inside the word leaves before it, and after it.
+fn kept_marks(word: Word, change: Edit) -> (Str, Str) {
   start = change.start - word.start
-  may_keep(word.text[..start], word.text[start + change.before.size..], layout)
+  (word.text[..start], word.text[start + change.before.size..])
 }
 
 // Converts the word's bytes from `start` to `end`, and scores them with the rest as it is.
