@@ -110,9 +110,11 @@ func (h *handle) propose(text string, chosen options) (Proposal, error) {
 
 	found := (*C.relayout_Proposal)(unsafe.Pointer(&result.anon0))
 	proposal := Proposal{Text: string(unsafe.Slice((*byte)(found.text.data), found.text.size))}
-	for _, e := range unsafe.Slice(found.edits.data, found.edits.size) {
-		edit := Edit{int(e.start), goString(e.before), goString(e.after), goString(e.layout), bool(e.is_guess)}
-		proposal.Edits = append(proposal.Edits, edit)
+	for _, edit := range unsafe.Slice(found.edits.data, found.edits.size) {
+		proposal.Edits = append(proposal.Edits, goEdit(edit))
+	}
+	for _, doubt := range unsafe.Slice(found.doubts.data, found.doubts.size) {
+		proposal.Doubts = append(proposal.Doubts, goDoubt(doubt))
 	}
 	for _, span := range unsafe.Slice(found.protected_.data, found.protected_.size) {
 		proposal.Protected = append(proposal.Protected, Span{int(span.start), int(span.end)})
@@ -177,6 +179,18 @@ func cText(pins *runtime.Pinner, s string) C.relayout_Text {
 
 func cSources(sources []C.relayout_Source) C.relayout_SourceSlice {
 	return C.relayout_SourceSlice{data: unsafe.SliceData(sources), size: C.size_t(len(sources))}
+}
+
+func goEdit(edit C.relayout_Edit) Edit {
+	return Edit{int(edit.start), goString(edit.before), goString(edit.after), goString(edit.layout), bool(edit.is_guess)}
+}
+
+func goDoubt(doubt C.relayout_Doubt) Doubt {
+	choices := make([]Choice, doubt.choices.size)
+	for i, choice := range unsafe.Slice(doubt.choices.data, doubt.choices.size) {
+		choices[i] = Choice{goEdit(choice.change), goString(choice.word)}
+	}
+	return Doubt{int(doubt.start), goString(doubt.word), choices}
 }
 
 func goString(text C.relayout_Text) string {

@@ -39,6 +39,22 @@ type Edit struct {
 	IsGuess bool
 }
 
+// Choice is an edit that's only made if it's picked.
+type Choice struct {
+	Edit
+	// Word is the whole word that it gives, with any marks that it keeps.
+	Word string
+}
+
+// Doubt is a word that may still be wrong.
+type Doubt struct {
+	// Start is where Word begins in the original text.
+	Start int
+	Word  string
+	// Choices has at least one, and the likeliest is first.
+	Choices []Choice
+}
+
 // Proposal is a repair for the pupil to confirm.
 type Proposal struct {
 	// Text has every edit applied.
@@ -47,6 +63,8 @@ type Proposal struct {
 	Edits []Edit
 	// Protected are the spans of the original text that were kept from changing.
 	Protected []Span
+	// Doubts are in the order of the text. Text has none of their choices.
+	Doubts []Doubt
 }
 
 // SetupError says what's wrong with a Source. Lines count from 1, and line 0 is the whole source.

@@ -62,6 +62,22 @@ func TestProposeConfirmAndUndo(t *testing.T) {
 	}
 }
 
+func TestDoubts(t *testing.T) {
+	proposal, err := open(t, sampleConfig(t)).Propose("Z k.,k. ceve. cdj. her ,f,ec./")
+	want := []relayout.Doubt{
+		{Start: 8, Word: "ceve.", Choices: []relayout.Choice{
+			{Edit: relayout.Edit{Start: 8, Before: "ceve.", After: "сумую", Layout: "us", IsGuess: true}, Word: "сумую"},
+			{Edit: relayout.Edit{Start: 8, Before: "ceve", After: "суму", Layout: "us", IsGuess: true}, Word: "суму."},
+		}},
+		{Start: 19, Word: "her", Choices: []relayout.Choice{
+			{Edit: relayout.Edit{Start: 19, Before: "her", After: "рук", Layout: "us"}, Word: "рук"},
+		}},
+	}
+	if err != nil || !reflect.DeepEqual(proposal.Doubts, want) {
+		t.Fatalf("got %+v, %v", proposal.Doubts, err)
+	}
+}
+
 func TestEveryForeignListCounts(t *testing.T) {
 	config := sampleConfig(t)
 	config.ForeignWords = nil
