@@ -1,7 +1,7 @@
 // Recovers Ukrainian text that was typed under the wrong keyboard layout.
 
 import ./core/brackets
-import ./core/doubts { Choice, Doubt }
+import ./core/doubts { Choice, Doubt, Refusal }
 import ./core/edits { Edit }
 import ./core/layouts { Layout, Mapping }
 import ./core/letters
@@ -165,6 +165,18 @@ export fn Repairer.propose(
   repaired = edits.apply(text, changes) catch _ { panic("each edit quotes its own word") }
   doubtful = @doubts_among(text, protection.open_words(text, open_words, protected), changes)
   Proposal { text: repaired, edits: changes, protected, doubts: doubtful }
+}
+
+// Turns the confirmed edits and the picked choices, each in any order, into one list for `apply`
+// and `undo`. A pick takes the place of its word's edit.
+export fn Proposal.combine(self, confirmed: [Edit], picked: [Choice]) -> List<Edit> fails Refusal {
+  offered = Set.of(@edits)
+  if confirmed.find_where(change => not offered.has(change)) is some(index) {
+    fail :edit_not_offered(index)
+  }
+
+  // Every reading of a word retypes its letters, so a pick overlaps its word's edit.
+  edits.merge(edits.in_text_order(confirmed), doubts.picked_edits(@doubts, picked))
 }
 
 // Whether the edit is the same key presses under one of the supplied layouts.

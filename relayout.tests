@@ -1236,3 +1236,71 @@ test "a listed word is offered no guess, but any other word is" {
   expect offers("ghbdsn Python Itdxtyrj Python xbnf.cz wt+f")
     == ["Itdxtyrj → Шевченко us?", "xbnf.cz → читаюся us?", "wt+f → це+а us"]
 }
+
+fn Proposal.choice(self, word: Str) -> Choice {
+  @doubts.flat_map(doubt => doubt.choices).first_where(choice => choice.word == word)
+    else panic("it's offered")
+}
+
+// The text that the edits give, once it's checked that undoing them gives the typed one back.
+fn applied(typed: [u8], changes: [Edit]) -> List<u8> {
+  edited = edits.apply(typed, changes)
+  expect edits.undo(edited, changes) == typed
+  edited
+}
+
+test "confirmed edits and picks are combined in any order, and a pick replaces its word's edit" {
+  proposal = sample().propose(two_doubts)
+  (hands, knife) = (proposal.choice("рук"), proposal.choice("ніж"))
+  confirmed = each(proposal.edits, proposal.edits.reversed(), proposal.edits + proposal.edits)
+  expect applied(two_doubts, proposal.combine(confirmed, [hands, knife]))
+    == "Я люблю ніж свою рук бабусю.".bytes
+  expect applied(two_doubts, proposal.combine([], [knife])) == "Z k.,k. ніж cdj. her ,f,ec./".bytes
+  expect proposal.combine(confirmed, []) == proposal.edits
+  expect proposal.combine([], []) == []
+}
+
+test "undoing a pick gives a curled quote back" {
+  typed = "Z k.,k. pyf’ cdj. ,f,ec./"
+  proposal = sample().propose(typed)
+  expect applied(typed, proposal.combine(proposal.edits, [proposal.choice("знає")]))
+    == "Я люблю знає свою бабусю.".bytes
+}
+
+test "two picks for one word are refused" {
+  proposal = sample().propose(three_doubts)
+  picked = ["сумую", "рук", each("суму.", "сумую")].map(word => proposal.choice(word))
+  expect proposal.combine([], picked) fails :second_pick(2)
+}
+
+test "a pick that wasn't offered is refused" {
+  proposal = sample().propose(three_doubts)
+  hands = proposal.choice("рук")
+  python = Edit {
+    start: span_of(three_doubts, "Python").start,
+    before: "Python",
+    after: "Знерщт",
+    layout: "us",
+    is_guess: true,
+  }
+
+  forged = each(
+    Choice { change: python, word: "Знерщт" },
+    Choice { change: proposal.edits[0], word: "Я" },
+    Choice { ..hands, change: Edit { ..hands.change, after: "ніг" } },
+    Choice { ..hands, change: Edit { ..hands.change, layout: "de" } },
+  )
+
+  expect proposal.combine([], [proposal.choice("45,"), forged]) fails :pick_not_offered(1)
+}
+
+test "an edit that wasn't offered is refused, even if a pick would take its place" {
+  proposal = sample().propose(two_doubts)
+  knife = proposal.choice("ніж")
+  forged = each(
+    knife.change,
+    Edit { ..proposal.edits[2], after: "так" },
+    Edit { ..proposal.edits[2], start: 0 },
+  )
+  expect proposal.combine([proposal.edits[0], forged], [knife]) fails :edit_not_offered(1)
+}

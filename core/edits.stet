@@ -14,6 +14,9 @@ pub data Edit {
   is_guess: Bool = false,
 }
 
+// Where `before` ends in the original text.
+pub fn Edit.end(self) -> Int { @start + @before.size }
+
 // The edit at this index is out of order, overlaps the one before it, or isn't for this text.
 pub data Mismatch { index: Size }
 
@@ -121,6 +124,28 @@ pub proof fn undo_restores(text: [u8], edits: [Edit]) {
 pub fn starting_in(edits: [Edit], start: Int, end: Int) -> [Edit] {
   later = edits[edits.partition_point(change => change.start < start)..]
   later[..later.partition_point(change => change.start < end)]
+}
+
+// Each of the edits once, in the order of the text.
+pub fn in_text_order(edits: [Edit]) -> List<Edit> {
+  Set.of(edits).keys().sorted_by(change => change.start)
+}
+
+// Merges two lists that are in the order of the text. An overriding edit takes the place of any
+// ordinary one that it overlaps.
+pub fn merge(ordinary: [Edit], overriding: [Edit]) -> List<Edit> {
+  var merged = List<Edit>(), next = 0
+  for winner in overriding {
+    while next < ordinary.size and ordinary[next].start < winner.end() {
+      if ordinary[next].end() <= winner.start { merged.push(ordinary[next]) }
+      next += 1
+    }
+
+    merged.push(winner)
+  }
+
+  merged.extend(ordinary[next..])
+  merged
 }
 
 // Whether `chosen` is what's left of the edits after leaving out any of them.

@@ -11,6 +11,7 @@ import (
 	_ "embed"
 	"fmt"
 	"runtime"
+	"slices"
 	"strings"
 	"unicode/utf8"
 	"unsafe"
@@ -110,9 +111,7 @@ func (h *handle) propose(text string, chosen options) (Proposal, error) {
 
 	found := (*C.relayout_Proposal)(unsafe.Pointer(&result.anon0))
 	proposal := Proposal{Text: string(unsafe.Slice((*byte)(found.text.data), found.text.size))}
-	for _, edit := range unsafe.Slice(found.edits.data, found.edits.size) {
-		proposal.Edits = append(proposal.Edits, goEdit(edit))
-	}
+	proposal.Edits = goEdits(found.edits)
 	for _, doubt := range unsafe.Slice(found.doubts.data, found.doubts.size) {
 		proposal.Doubts = append(proposal.Doubts, goDoubt(doubt))
 	}
@@ -122,6 +121,58 @@ func (h *handle) propose(text string, chosen options) (Proposal, error) {
 	return proposal, nil
 }
 
+// The library's positions can't be larger than this.
+const maxPosition = 1 << 56
+
+// canPass says whether the library's types can hold a position and some texts.
+func canPass(position int, texts ...string) bool {
+	isInvalid := func(text string) bool { return !utf8.ValidString(text) }
+	return 0 <= position && position <= maxPosition && !slices.ContainsFunc(texts, isInvalid)
+}
+
+func combine(proposal Proposal, confirmed []Edit, picked []Choice) ([]Edit, error) {
+	for i, edit := range confirmed {
+		if !canPass(edit.Start, edit.Before, edit.After, edit.Layout) {
+			return nil, fmt.Errorf("%w (edit %d)", ErrNotOffered, i)
+		}
+	}
+	for i, pick := range picked {
+		if !canPass(pick.Start, pick.Before, pick.After, pick.Layout, pick.Word) {
+			return nil, fmt.Errorf("%w (pick %d)", ErrNotOffered, i)
+		}
+	}
+
+	heap := newHeap()
+	defer freeHeap(heap)
+	var result C.relayout_EditListOrRefusal
+	if err := call(func(pins *runtime.Pinner) C.relayout_TryStatus {
+		// The library doesn't read the proposal's other fields.
+		var offered C.relayout_Proposal
+		offered.edits.data, offered.edits.size = lend(pins, proposal.Edits, cEdit)
+		offered.doubts.data, offered.doubts.size = lend(pins, proposal.Doubts, cDoubt)
+		var edits C.relayout_EditSlice
+		edits.data, edits.size = lend(pins, confirmed, cEdit)
+		var picks C.relayout_ChoiceSlice
+		picks.data, picks.size = lend(pins, picked, cChoice)
+		return C.relayout_try_Proposal_combine(heap, &offered, edits, picks, &result)
+	}); err != nil {
+		return nil, err
+	}
+	if result.kind == C.relayout_EditListOrRefusal_failed {
+		refusal := (*C.relayout_Refusal)(unsafe.Pointer(&result.anon0))
+		index := *(*C.int64_t)(unsafe.Pointer(&refusal.anon0))
+		switch refusal.kind {
+		case C.relayout_Refusal_edit_not_offered:
+			return nil, fmt.Errorf("%w (edit %d)", ErrNotOffered, index)
+		case C.relayout_Refusal_pick_not_offered:
+			return nil, fmt.Errorf("%w (pick %d)", ErrNotOffered, index)
+		default:
+			return nil, fmt.Errorf("%w (pick %d)", ErrSecondPick, index)
+		}
+	}
+	return goEdits(*(*C.relayout_EditList)(unsafe.Pointer(&result.anon0))), nil
+}
+
 type direction int
 
 const (
@@ -129,12 +180,9 @@ const (
 	undoEdits
 )
 
-// The library's positions can't be larger than this.
-const maxPosition = 1 << 56
-
 func rewrite(way direction, text string, edits []Edit) (string, error) {
 	for i, edit := range edits {
-		if edit.Start < 0 || edit.Start > maxPosition || !utf8.ValidString(edit.Before) || !utf8.ValidString(edit.After) {
+		if !canPass(edit.Start, edit.Before, edit.After) {
 			return "", fmt.Errorf("%w (edit %d)", ErrMismatch, i)
 		}
 	}
@@ -179,6 +227,47 @@ func cText(pins *runtime.Pinner, s string) C.relayout_Text {
 
 func cSources(sources []C.relayout_Source) C.relayout_SourceSlice {
 	return C.relayout_SourceSlice{data: unsafe.SliceData(sources), size: C.size_t(len(sources))}
+}
+
+// lend converts a list for the library, and returns its address and its size.
+func lend[From, To any](pins *runtime.Pinner, items []From, convert func(*runtime.Pinner, From) To) (*To, C.size_t) {
+	if len(items) == 0 {
+		return nil, 0
+	}
+	list := make([]To, len(items))
+	for i, item := range items {
+		list[i] = convert(pins, item)
+	}
+	pins.Pin(&list[0])
+	return &list[0], C.size_t(len(list))
+}
+
+func cEdit(pins *runtime.Pinner, edit Edit) C.relayout_Edit {
+	return C.relayout_Edit{
+		start:    C.int64_t(edit.Start),
+		before:   cText(pins, edit.Before),
+		after:    cText(pins, edit.After),
+		layout:   cText(pins, edit.Layout),
+		is_guess: C.bool(edit.IsGuess),
+	}
+}
+
+func cChoice(pins *runtime.Pinner, choice Choice) C.relayout_Choice {
+	return C.relayout_Choice{change: cEdit(pins, choice.Edit), word: cText(pins, choice.Word)}
+}
+
+func cDoubt(pins *runtime.Pinner, doubt Doubt) C.relayout_Doubt {
+	lent := C.relayout_Doubt{start: C.int64_t(doubt.Start), word: cText(pins, doubt.Word)}
+	lent.choices.data, lent.choices.size = lend(pins, doubt.Choices, cChoice)
+	return lent
+}
+
+func goEdits(list C.relayout_EditList) []Edit {
+	var edits []Edit
+	for _, edit := range unsafe.Slice(list.data, list.size) {
+		edits = append(edits, goEdit(edit))
+	}
+	return edits
 }
 
 func goEdit(edit C.relayout_Edit) Edit {

@@ -82,6 +82,9 @@ var (
 	ErrClosed   = errors.New("relayout: the repairer is closed")
 	ErrBadSpan  = errors.New("relayout: a protected span is reversed, or isn't inside the text")
 	ErrMismatch = errors.New("relayout: an edit is out of order, or isn't for this text")
+
+	ErrNotOffered = errors.New("relayout: the proposal didn't offer this")
+	ErrSecondPick = errors.New("relayout: two picks are for one word")
 )
 
 // An Option changes one call of Propose.
@@ -143,7 +146,15 @@ func (r *Repairer) Propose(text string, opts ...Option) (Proposal, error) {
 	return r.handle.propose(text, chosen)
 }
 
-// Apply makes the edits, which may be any selection from a proposal's, in the same order.
+// Combine turns the confirmed edits and the picked choices, each in any order, into one list for
+// Apply and Undo. A pick takes the place of its word's edit. It refuses two picks for one word with
+// ErrSecondPick, and anything that isn't just as the proposal offered it with ErrNotOffered.
+func (p Proposal) Combine(confirmed []Edit, picked []Choice) ([]Edit, error) {
+	return combine(p, confirmed, picked)
+}
+
+// Apply makes the edits, which may come from Combine, or be any selection from a proposal's, in the
+// same order.
 func Apply(original string, edits []Edit) (string, error) {
 	return rewrite(applyEdits, original, edits)
 }

@@ -5,6 +5,7 @@ import (
 	"math"
 	"os"
 	"reflect"
+	"slices"
 	"sync"
 	"testing"
 
@@ -75,6 +76,60 @@ func TestDoubts(t *testing.T) {
 	}
 	if err != nil || !reflect.DeepEqual(proposal.Doubts, want) {
 		t.Fatalf("got %+v, %v", proposal.Doubts, err)
+	}
+}
+
+func TestPickAndUndo(t *testing.T) {
+	const typed = "Z k.,k. ys; cdj. her ,f,ec./"
+	proposal, err := open(t, sampleConfig(t)).Propose(typed)
+	if err != nil {
+		t.Fatal(err)
+	}
+	knife, hands := proposal.Doubts[0].Choices[0], proposal.Doubts[1].Choices[0]
+
+	// This reorders the proposal's own list too, as a service easily might.
+	all := proposal.Edits
+	slices.Reverse(all)
+
+	for _, answer := range []struct {
+		confirmed []relayout.Edit
+		picked    []relayout.Choice
+		want      string
+	}{
+		{all, []relayout.Choice{hands, knife}, "Я люблю ніж свою рук бабусю."},
+		{nil, []relayout.Choice{knife}, "Z k.,k. ніж cdj. her ,f,ec./"},
+		{all, nil, proposal.Text},
+		{nil, nil, typed},
+	} {
+		edits, err := proposal.Combine(answer.confirmed, answer.picked)
+		if err != nil {
+			t.Fatal(err)
+		}
+		if edited, err := relayout.Apply(typed, edits); err != nil || edited != answer.want {
+			t.Errorf("Apply gave %q, %v", edited, err)
+		}
+		if original, err := relayout.Undo(answer.want, edits); err != nil || original != typed {
+			t.Errorf("Undo gave %q, %v", original, err)
+		}
+	}
+}
+
+func TestRefusedAnswers(t *testing.T) {
+	proposal, err := open(t, sampleConfig(t)).Propose("Z k.,k. ceve. cdj. her vfvf Python nfnj 45? ,f,ec./")
+	if err != nil {
+		t.Fatal(err)
+	}
+	if _, err := proposal.Combine(nil, proposal.Doubts[0].Choices); !errors.Is(err, relayout.ErrSecondPick) {
+		t.Errorf("two picks gave %v", err)
+	}
+
+	python := relayout.Edit{Start: 28, Before: "Python", After: "Знерщт", Layout: "us", IsGuess: true}
+	for _, edit := range []relayout.Edit{python, {}, {Start: -1}, {Start: math.MaxInt}, {Layout: "\xff"}} {
+		_, editErr := proposal.Combine([]relayout.Edit{edit}, nil)
+		_, pickErr := proposal.Combine(nil, []relayout.Choice{{Edit: edit, Word: edit.After}})
+		if !errors.Is(editErr, relayout.ErrNotOffered) || !errors.Is(pickErr, relayout.ErrNotOffered) {
+			t.Errorf("%+v gave %v and %v", edit, editErr, pickErr)
+		}
 	}
 }
 
