@@ -33,7 +33,8 @@ pub data Proposal {
   doubts: List<Doubt>,
 }
 
-// The protected span at this index is reversed, or isn't inside the text.
+// The span at this index is reversed, or isn't inside the text. The protected spans are counted
+// first, and then those that are pointed at.
 pub data BadSpan { index: Size }
 
 // Nothing changes it once it's made, so any number of threads can use it at once.
@@ -95,14 +96,16 @@ fn read_words(source: Source) -> Lexicon fails SetupError {
 }
 
 // Proposes a repair of the text, which needn't be valid UTF-8. A word stays as it is if any of its
-// bytes is in a protected span.
+// bytes is in a protected span. Otherwise, if one is in a span that the pupil points at, the word
+// gets no edit, and is offered choices under every layout.
 export fn Repairer.propose(
   self,
   text: [u8],
   protect: [Span] = [],
   switch_penalty: u32 = default_switch_penalty,
+  point_at: [Span] = [],
 ) -> Proposal fails BadSpan {
-  claim succeeds == protect.all(span => span.is_within(text.size))
+  claim succeeds == (protect + point_at).all(span => span.is_within(text.size))
   claim if succeeds { edits.is_edited(text, result.edits, result.text) }
   claim if succeeds {
     every change in result.edits { @is_retyping(change) and @is_likelier(change) }
@@ -113,10 +116,11 @@ export fn Repairer.propose(
   }
 
   // The caller's spans are protected, and so is everything that the library finds. Only a word that
-  // may close a German bracket can be left out of the search for formulas.
+  // may close a German bracket, or is pointed at, can be left out of the search for formulas.
   claim if succeeds {
     any closers: Set<Size> {
-      result.protected == protect + protection.find(text, words.split(text), closers)
+      prose = closers.union(protection.pointed_words(text, words.split(text), point_at, protect))
+      result.protected == protect + protection.find(text, words.split(text), prose)
         and every start in closers { @possible_closers(text, words.split(text)).has(start) }
     }
   }
@@ -127,23 +131,24 @@ export fn Repairer.propose(
     }
   }
 
-  if protect.find_where(span => not span.is_within(text.size)) is some(index) {
+  if (protect + point_at).find_where(span => not span.is_within(text.size)) is some(index) {
     fail BadSpan { index }
   }
 
   all_words = words.split(text)
+  pointed = protection.pointed_words(text, all_words, point_at, protect)
   possible = @possible_closers(text, all_words)
-  var protected = protect + protection.find(text, all_words, possible)
+  var protected = protect + protection.find(text, all_words, possible.union(pointed))
   open_words = protection.open_words(text, all_words, protected)
   states = @states_of(open_words, switch_penalty)
 
   // An `=` that doesn't become a bracket after all is a formula's, and keeps its operands.
   closers = @repaired_among(possible, open_words, states)
   if closers.size < possible.size {
-    protected = protect + protection.find(text, all_words, closers)
+    protected = protect + protection.find(text, all_words, closers.union(pointed))
   }
 
-  covered = spans.covered_bytes(text.size, protected)
+  covered = spans.covered_bytes(text.size, protected + point_at)
 
   var changes = List<Edit>()
   for index, word in open_words {
@@ -155,7 +160,7 @@ export fn Repairer.propose(
     invariant edits.fit(text, changes)
     invariant every later in open_words[index..] { edits.end_of(changes) <= later.start }
 
-    if covered[word.start..word.end()].has(true) { continue }
+    if word.has_byte_in(covered) { continue }
     prove spans.are_clear_of(protected, word.start, word.text.size)
     if @edit_for(word, states[index]) is some(change) { changes.push(change) }
   }
@@ -163,7 +168,8 @@ export fn Repairer.propose(
   // So the panic can't happen.
   prove edits.fit(text, changes)
   repaired = edits.apply(text, changes) catch _ { panic("each edit quotes its own word") }
-  doubtful = @doubts_among(text, protection.open_words(text, open_words, protected), changes)
+  doubtful =
+    @doubts_among(text, protection.open_words(text, open_words, protected), changes, pointed)
   Proposal { text: repaired, edits: changes, protected, doubts: doubtful }
 }
 
@@ -316,8 +322,15 @@ fn Repairer.edit_in(self, word: Word, state: Size) -> Edit? {
   readings.best_reading(word, @mappings[state - 1], @lexicons[..1])?.change
 }
 
-// The doubts among a text's unprotected words, given its edits.
-fn Repairer.doubts_among(self, text: [u8], open_words: [Word], changes: [Edit]) -> List<Doubt> {
+// The doubts among a text's unprotected words, given its edits, and the starts of the words that
+// are pointed at.
+fn Repairer.doubts_among(
+  self,
+  text: [u8],
+  open_words: [Word],
+  changes: [Edit],
+  pointed: Set<Size>,
+) -> List<Doubt> {
   var found = List<Doubt>(), line_end = 0, line_layouts = Set<Str>()
   for word in open_words {
     if word.start >= line_end {
@@ -328,14 +341,15 @@ fn Repairer.doubts_among(self, text: [u8], open_words: [Word], changes: [Edit]) 
       }
     }
 
-    if line_layouts.is_empty() { continue }
+    is_pointed = pointed.has(word.start)
+    if line_layouts.is_empty() and not is_pointed { continue }
     var proposed: Text = word.text
     if edits.starting_in(changes, word.start, word.end()) is [change] {
       if not @may_lose_letter(word, change) { continue }
       proposed = readings.edited_word(word, change)
     }
 
-    choices = @choices_for(word, line_layouts).filter(choice => choice.word != proposed)
+    choices = @choices_for(word, line_layouts, is_pointed).filter(choice => choice.word != proposed)
     if not choices.is_empty() {
       found.push(Doubt { start: word.start, word: word.text, choices })
     }
@@ -351,10 +365,16 @@ fn Repairer.may_lose_letter(self, word: Word, change: Edit) -> Bool {
   )
 }
 
-// The other words that this one may be under the layouts with these names, likeliest first.
-fn Repairer.choices_for(self, word: Word, layout_names: Set<Str>) -> List<Choice> {
+// The other words that this one may be, likeliest first. Unless it's pointed at, it's only read
+// under the layouts that its line's edits name.
+fn Repairer.choices_for(
+  self,
+  word: Word,
+  line_layouts: Set<Str>,
+  is_pointed: Bool,
+) -> List<Choice> {
   by_layout = @mappings.map(mapping => {
-    if not layout_names.has(mapping.wrong.name) { return List<Reading>() }
+    if not is_pointed and not line_layouts.has(mapping.wrong.name) { return List<Reading>() }
     Edges.all.filter_map(edges => readings.best_reading(word, mapping, @lexicons[..1], edges))
   })
 
@@ -364,7 +384,7 @@ fn Repairer.choices_for(self, word: Word, layout_names: Set<Str>) -> List<Choice
     for reading in own {
       meant = readings.edited_word(word, reading.change)
       if meant == word.text or ranked.any(((_, earlier)) => earlier.word == meant) { continue }
-      if @guesses_at_listed(reading.change) { continue }
+      if not is_pointed and @guesses_at_listed(reading.change) { continue }
       ranked.push(
         (@cost_among(word, reading, rivals), Choice { change: reading.change, word: meant })
       )
@@ -397,8 +417,14 @@ fn Repairer.score_as_typed(self, word: Str) -> Score {
 fn Repairer.score_as_ukrainian(self, word: Str) -> Score { scoring.score(word, @lexicons[..1]) }
 
 // Undoing a proposal's edits succeeds, and gives the text that it was made for.
-pub proof fn proposal_is_reversible(repairer: Repairer, text: [u8], protect: [Span], penalty: u32) {
-  claim if repairer.propose(text, protect, penalty) returns proposal {
+pub proof fn proposal_is_reversible(
+  repairer: Repairer,
+  text: [u8],
+  protect: [Span],
+  penalty: u32,
+  point_at: [Span],
+) {
+  claim if repairer.propose(text, protect, penalty, point_at) returns proposal {
     edits.undo(proposal.text, proposal.edits) == text
   }
 }
@@ -409,15 +435,16 @@ pub proof fn confirmed_edits_are_reversible(
   text: [u8],
   protect: [Span],
   penalty: u32,
+  point_at: [Span],
   confirmed: [Edit],
 ) {
-  claim if repairer.propose(text, protect, penalty) returns proposal {
+  claim if repairer.propose(text, protect, penalty, point_at) returns proposal {
     if edits.is_selection(confirmed, proposal.edits) {
       edits.undo(edits.apply(text, confirmed), confirmed) == text
     }
   }
 
-  if repairer.propose(text, protect, penalty) returns proposal {
+  if repairer.propose(text, protect, penalty, point_at) returns proposal {
     if edits.is_selection(confirmed, proposal.edits) {
       edits.selection_fits(text, proposal.edits, confirmed)
     }

@@ -1304,3 +1304,100 @@ test "an edit that wasn't offered is refused, even if a pick would take its plac
   )
   expect proposal.combine([proposal.edits[0], forged], [knife]) fails :edit_not_offered(1)
 }
+
+// The proposal when the pupil points at the first place where the text has this part.
+fn pointing_at(part: Str, text: Str) -> Proposal {
+  sample().propose(text, point_at: [span_of(text, part)])
+}
+
+test "a word that's pointed at is no formula, and is read under every layout" {
+  proposal = pointing_at("^", "Z k.,k. cdj. ,f,ec. j 8^30 cdsn")
+  expect proposal.text == "Я люблю свою бабусю о 8^30 світ".bytes
+  expect proposal.protected == []
+  expect proposal.offers() == ["8^30 → 8:30 us | 8'30 de"]
+}
+
+test "a listed word that's pointed at is offered guesses, even on a line with no edits" {
+  proposal = pointing_at("Python", "Python")
+  expect proposal.text == "Python".bytes
+  expect proposal.offers() == ["Python → Знерщт us? | Зяерщт de?"]
+}
+
+test "a word that's pointed at makes no formula of its neighbours" {
+  text = "Ghbdsn vfvf\n1= Y k.,k. cdj. ,f,ec.-"
+  expect fixed(text) == "Привіт мама\n1= Y люблю свою бабусю."
+  expect offers(text) == []
+
+  proposal = pointing_at("1=", text)
+  expect proposal.text == "Привіт мама\n1= Я люблю свою бабусю.".bytes
+  expect proposal.offers() == ["1= → 1) de"]
+}
+
+test "the rest of a formula stays if it's one without the word that's pointed at" {
+  expect pointing_at("e", "Ghbdsn S = d e f cdsn").text == "Привіт S = d e а світ".bytes
+  expect pointing_at("f", "Ghbdsn z = f + d cdsn").text == "Привіт z = f + d світ".bytes
+}
+
+test "a short word that's pointed at parts a letter from the LaTeX after it" {
+  expect pointing_at("f", "Ghbdsn z f $z = 5$").text == "Привіт я f $z = 5$".bytes
+}
+
+test "a smiley that's pointed at is a word" {
+  proposal = pointing_at(";)", "ghbdsn ;) z")
+  expect proposal.text == "привіт ;) я".bytes
+  expect proposal.protected == []
+  expect proposal.offers() == [";) → ж) us | Б( de"]
+}
+
+test "a word that's pointed at gets no edit, and so makes no doubts of the others on its line" {
+  proposal = pointing_at("g", "ghbdsn her")
+  expect proposal.edits == []
+  expect proposal.offers() == ["ghbdsn → привіт us"]
+  expect pointing_at("g", "ghbdsn z").text == "ghbdsn я".bytes
+}
+
+test "pointing at a German bracket's `=` doesn't make it a formula's" {
+  proposal = pointing_at("=", "öbnny )wt vfvf= s nfnj")
+  expect proposal.text == "життя (це vfvf= і тато".bytes
+  expect proposal.offers() == ["vfvf= → мама) de | мама= us"]
+}
+
+test "the likeliest choice comes first, whichever layout gives it" {
+  expect pointing_at("v", "vjy").offers() == ["vjy → моя de | мон us?"]
+  expect pointing_at("v", "vfvf.").offers() == ["vfvf. → мама. us | мамаю us?"]
+
+  // Keeping the quote would be likelier, but the US layout has to read it as a key.
+  expect pointing_at("v", "vfvf’").offers() == ["vfvf’ → мамає us? | мама’ de"]
+}
+
+test "of two layouts that give the same word, the one that was supplied first is named" {
+  repairer = Repairer(uk, Source { name: "words", text: samples.uk_words }, [de, us], [])
+  expect repairer.propose("her", point_at: [Span { start: 0, end: 1 }]).offers() == ["her → рук de"]
+  expect pointing_at("h", "her").offers() == ["her → рук us"]
+}
+
+test "pointing at LaTeX, a link or a protected word does nothing" {
+  (text, parts): (Str, List<Str>) = each(
+    ("Z k.,k. $z f$ cdj. https://ghbdsn.ua her ,f,ec./", ["her", "$z f$", "https://ghbdsn.ua"]),
+    // Each of these makes a formula of its neighbours.
+    ("Z k.,k. z = f cdj. $z = 5$ s cdsn https://ghbdsn.ua/?q= z cdsn", ["=", "$z = 5$", "?q="]),
+  )
+
+  (protect, point_at) = ([span_of(text, parts[0])], parts.map(part => span_of(text, part)))
+  proposal = sample().propose(text, protect, point_at: point_at)
+  expect proposal == sample().propose(text, protect)
+  expect proposal.doubts == []
+}
+
+test "pointing at no byte of any word does nothing" {
+  (start, end) = each((2, 2), (6, 7), (11, 11))
+  expect sample().propose("ghbdsn 8^30", point_at: [Span { start, end }])
+    == sample().propose("ghbdsn 8^30")
+}
+
+test "a span that's pointed at is refused if it isn't inside the text" {
+  (start, end) = each((-1, 1), (2, 1), (0, 4), (Int.min_value(), Int.max_value()))
+  point_at = [Span { start: 0, end: 3 }, Span { start, end }]
+  expect sample().propose("abc", point_at: point_at) fails BadSpan { index: 1 }
+  expect sample().propose("abc", point_at[..1], point_at: point_at) fails BadSpan { index: 2 }
+}

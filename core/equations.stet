@@ -11,14 +11,13 @@ const latex_relations: List<Text> = [
 ]
 
 // Says which words of one line are such variables, given which of them are formulas, and which
-// bytes of the text are LaTeX.
-pub fn find_variables(line: [Word], in_formula: [Bool], in_latex: [Bool]) -> List<Bool> {
+// bytes of each are LaTeX.
+pub fn find_variables(line: [Word], in_formula: [Bool], in_latex: [[Bool]]) -> List<Bool> {
   terms = List.filled_by(line.size, index => {
-    word = line[index]
     Term {
-      text: word.text,
-      is_formula: in_formula[index] or in_latex[word.start..word.end()].has(true),
-      ends_in_latex: in_latex[word.end() - 1],
+      text: line[index].text,
+      is_formula: in_formula[index] or in_latex[index].has(true),
+      ends_in_latex: in_latex[index].last() == true,
     }
   })
 

@@ -11,35 +11,61 @@ import ./smileys { is_smiley }
 import ./spans { Span }
 import ./words { Word }
 
-// Returns the spans that must not change, given a text, its words, and the starts of those whose
-// `=` closes a bracket.
-pub fn find(text: [u8], text_words: [Word], closers: Set<Size>) -> List<Span> {
+// Returns the spans that must not change, given a text, its words, and the starts of those that are
+// known to be prose. Those are no formulas or smileys, but may still be links or LaTeX.
+pub fn find(text: [u8], text_words: [Word], prose: Set<Size>) -> List<Span> {
   var found = latex.find(text), line_start = 0
   in_latex = spans.covered_bytes(text.size, found)
   for index in 0..text_words.size {
     if not words.ends_line(text, text_words, index) { continue }
-    found.append(find_in_line(text_words[line_start..=index], in_latex, closers))
+    found.append(find_in_line(text_words[line_start..=index], in_latex, prose))
     line_start = index + 1
   }
 
   found
 }
 
-fn find_in_line(line: [Word], in_latex: [Bool], closers: Set<Size>) -> List<Span> {
-  // A word that closes a bracket is prose, so the search for formulas sees a plain one in its
-  // place.
-  seen =
-    line.map(word => if closers.has(word.start) { Word { ..word, text: "word" } } else { word })
+fn find_in_line(line: [Word], in_latex: [Bool], prose: Set<Size>) -> List<Span> {
+  // The search for formulas and smileys sees a plain word in place of one that's known to be prose.
+  seen = line.map(word => if prose.has(word.start) { Word { ..word, text: "word" } } else { word })
   in_formula = formulas.find_in_line(seen)
-  is_variable = equations.find_variables(seen, in_formula, in_latex)
+
+  // The plain word may be the longer of the two, and mustn't reach into what follows.
+  latex_bytes = List.filled_by(
+    line.size,
+    index => in_latex[line[index].start..min(line[index].end(), seen[index].end())],
+  )
+  is_variable = equations.find_variables(seen, in_formula, latex_bytes)
   var found = List<Span>()
   for index, word in line {
-    if in_formula[index] or is_variable[index] or links.is_link(word.text) or is_smiley(word.text) {
+    if in_formula[index]
+        or is_variable[index]
+        or links.is_link(word.text)
+        or is_smiley(seen[index].text) {
       found.push(Span { start: word.start, end: word.end() })
     }
   }
 
   found
+}
+
+// Returns the starts of the words that pointing turns into prose. Links, LaTeX and the caller's
+// protected spans outrank it, so a formula that one of those holds keeps its operands.
+pub fn pointed_words(
+  text: [u8],
+  text_words: [Word],
+  point_at: [Span],
+  protect: [Span],
+) -> Set<Size> {
+  var starts = Set<Size>()
+  if point_at.is_empty() { return starts }
+
+  pointed = spans.covered_bytes(text.size, point_at)
+  for word in open_words(text, text_words, protect + latex.find(text)) {
+    if word.has_byte_in(pointed) and not links.is_link(word.text) { starts.add(word.start) }
+  }
+
+  starts
 }
 
 // Returns the words that have no byte in a protected span.
@@ -50,7 +76,7 @@ pub fn open_words(text: [u8], text_words: [Word], protected: [Span]) -> List<Wor
   covered = spans.covered_bytes(text.size, protected)
   var found = List<Word>()
   for word in text_words {
-    if not covered[word.start..word.end()].has(true) { found.push(word) }
+    if not word.has_byte_in(covered) { found.push(word) }
   }
 
   found

@@ -7,6 +7,9 @@ pub data Word { start: Size, text: Str }
 
 pub fn Word.end(self) -> Int { @start + @text.size }
 
+// `covered` has an item for each byte of the text.
+pub fn Word.has_byte_in(self, covered: [Bool]) -> Bool { covered[@start..@end()].has(true) }
+
 // Whether the word is what the text has at its position.
 pub spec fn is_in(text: [u8], word: Word) -> Bool {
   word.start + word.text.size <= text.size

@@ -90,23 +90,21 @@ func (h *handle) free() { freeHeap(h.heap) }
 
 // propose only reads the repairer, so each call has its own heap, and can't damage the repairer's.
 func (h *handle) propose(text string, chosen options) (Proposal, error) {
-	protect := make([]C.relayout_Span, len(chosen.protect))
-	for i, span := range chosen.protect {
-		protect[i] = C.relayout_Span{start: C.int64_t(span.Start), end: C.int64_t(span.End)}
-	}
-
 	heap := newHeap()
 	defer freeHeap(heap)
 	var result C.relayout_ProposalOrBadSpan
 	if err := call(func(*runtime.Pinner) C.relayout_TryStatus {
-		spans := C.relayout_SpanSlice{data: unsafe.SliceData(protect), size: C.size_t(len(protect))}
-		return C.relayout_try_Repairer_propose(heap, &h.repairer, cBytes(text), spans, C.uint32_t(chosen.switchPenalty), &result)
+		protect, pointAt := cSpans(chosen.protect), cSpans(chosen.pointAt)
+		return C.relayout_try_Repairer_propose(heap, &h.repairer, cBytes(text), protect, C.uint32_t(chosen.switchPenalty), pointAt, &result)
 	}); err != nil {
 		return Proposal{}, err
 	}
 	if result.kind == C.relayout_ProposalOrBadSpan_failed {
 		failure := (*C.relayout_BadSpan)(unsafe.Pointer(&result.anon0))
-		return Proposal{}, fmt.Errorf("%w (span %d)", ErrBadSpan, failure.index)
+		if index := int(failure.index) - len(chosen.protect); index >= 0 {
+			return Proposal{}, fmt.Errorf("%w (pointed span %d)", ErrBadSpan, index)
+		}
+		return Proposal{}, fmt.Errorf("%w (protected span %d)", ErrBadSpan, failure.index)
 	}
 
 	found := (*C.relayout_Proposal)(unsafe.Pointer(&result.anon0))
@@ -223,6 +221,14 @@ func cText(pins *runtime.Pinner, s string) C.relayout_Text {
 	data := unsafe.StringData(s)
 	pins.Pin(data)
 	return C.relayout_Text{data: (*C.char)(unsafe.Pointer(data)), size: C.size_t(len(s))}
+}
+
+func cSpans(spans []Span) C.relayout_SpanSlice {
+	list := make([]C.relayout_Span, len(spans))
+	for i, span := range spans {
+		list[i] = C.relayout_Span{start: C.int64_t(span.Start), end: C.int64_t(span.End)}
+	}
+	return C.relayout_SpanSlice{data: unsafe.SliceData(list), size: C.size_t(len(list))}
 }
 
 func cSources(sources []C.relayout_Source) C.relayout_SourceSlice {

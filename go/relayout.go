@@ -80,7 +80,7 @@ func (e *SetupError) Error() string {
 
 var (
 	ErrClosed   = errors.New("relayout: the repairer is closed")
-	ErrBadSpan  = errors.New("relayout: a protected span is reversed, or isn't inside the text")
+	ErrBadSpan  = errors.New("relayout: a span is reversed, or isn't inside the text")
 	ErrMismatch = errors.New("relayout: an edit is out of order, or isn't for this text")
 
 	ErrNotOffered = errors.New("relayout: the proposal didn't offer this")
@@ -92,12 +92,20 @@ type Option func(*options)
 
 type options struct {
 	protect       []Span
+	pointAt       []Span
 	switchPenalty uint32
 }
 
 // Protect leaves alone each word that has a byte in one of these spans.
 func Protect(spans ...Span) Option {
 	return func(o *options) { o.protect = append(o.protect, spans...) }
+}
+
+// PointAt gives spans that the pupil says are mistyped. A word with a byte in one is no formula or
+// smiley, gets no edit, and is offered choices under every layout. Links, LaTeX and protected words
+// aren't affected.
+func PointAt(spans ...Span) Option {
+	return func(o *options) { o.pointAt = append(o.pointAt, spans...) }
 }
 
 // SwitchPenalty sets what a change of layout costs. The higher it is, the more evidence a lone word

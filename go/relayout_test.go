@@ -133,6 +133,30 @@ func TestRefusedAnswers(t *testing.T) {
 	}
 }
 
+func TestPointing(t *testing.T) {
+	repairer := open(t, sampleConfig(t))
+	caret, world := relayout.Span{Start: 8, End: 9}, relayout.Span{Start: 12, End: 16}
+	proposal, err := repairer.Propose("ghbdsn 8^30 cdsn", relayout.PointAt(caret, world), relayout.Protect(world))
+	want := relayout.Proposal{
+		Text:      "привіт 8^30 cdsn",
+		Edits:     []relayout.Edit{{Start: 0, Before: "ghbdsn", After: "привіт", Layout: "us"}},
+		Protected: []relayout.Span{world},
+		Doubts: []relayout.Doubt{{Start: 7, Word: "8^30", Choices: []relayout.Choice{
+			{Edit: relayout.Edit{Start: 7, Before: "8^30", After: "8:30", Layout: "us"}, Word: "8:30"},
+			{Edit: relayout.Edit{Start: 7, Before: "8^30", After: "8'30", Layout: "de"}, Word: "8'30"},
+		}}},
+	}
+	if err != nil || !reflect.DeepEqual(proposal, want) {
+		t.Errorf("got %+v, %v", proposal, err)
+	}
+
+	for _, span := range []relayout.Span{{Start: 2, End: 1}, {Start: 0, End: 4}} {
+		if _, err := repairer.Propose("abc", relayout.PointAt(span)); !errors.Is(err, relayout.ErrBadSpan) {
+			t.Errorf("pointing at %v gave %v", span, err)
+		}
+	}
+}
+
 func TestEveryForeignListCounts(t *testing.T) {
 	config := sampleConfig(t)
 	config.ForeignWords = nil
