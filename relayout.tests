@@ -1,5 +1,7 @@
+import random
 import unicode
 import ./core/keyboards { Keyboard }
+import ./core/latex
 import ./core/samples
 
 const uk = Source { name: "uk", text: samples.uk_table }
@@ -1400,4 +1402,261 @@ test "a span that's pointed at is refused if it isn't inside the text" {
   point_at = [Span { start: 0, end: 3 }, Span { start, end }]
   expect sample().propose("abc", point_at: point_at) fails BadSpan { index: 1 }
   expect sample().propose("abc", point_at[..1], point_at: point_at) fails BadSpan { index: 2 }
+}
+
+table Opening | written: Str {
+  bare        | ""
+  round       | "("
+  square      | "["
+  comma       | ","
+  guillemet   | "«"
+  curled      | "‘"
+}
+
+table Stem | written: Str {
+  mistyped | "vfvf"
+  tie      | "her"
+  foreign  | "Python"
+  unlisted | "xbnf"
+  capitals | "CEVE"
+  letter   | "z"
+  number   | "45"
+  german   | "öbnny"
+  russian  | "свыт"
+  proper   | "мама"
+  time     | "8^30"
+  sign     | "f="
+  link     | "https://vfvf.ua"
+  latex    | "$z$"
+}
+
+table Closing | written: Str {
+  bare        | ""
+  dot         | "."
+  semicolon   | ";"
+  question    | "?"
+  exclamation | "!"
+  apostrophe  | "'"
+  curled      | "’"
+  dash        | "-"
+  guillemet   | "»"
+}
+
+type Marking = plain | pointed_at | school_protected | both
+
+// A word of a homework, and whether a line ends after it.
+type Entry { opening: Opening, stem: Stem, closing: Closing, marking: Marking, ends_line: Bool }
+
+fn Entry.written(self) -> Text { "{@opening.written}{@stem.written}{@closing.written}" }
+
+// A text that begins with a mistyped word, and the span of each entry in it.
+fn homework(entries: [Entry]) -> (Text, List<Span>) {
+  var text = "ghbdsn? ", found = List<Span>()
+  for entry in entries {
+    found.push(Span { start: text.size, end: text.size + entry.written().size })
+    text.add("{entry.written()}{if entry.ends_line { "\n" } else { " " }}")
+  }
+
+  (text, found)
+}
+
+fn Repairer.propose_for(self, entries: [Entry], penalty: u32) -> Proposal {
+  (text, places) = homework(entries)
+  var protect = List<Span>(), point_at = List<Span>()
+  for index, entry in entries {
+    last_byte = Span { ..places[index], start: places[index].end - 1 }
+    if entry.marking is :school_protected | :both { protect.push(last_byte) }
+    if entry.marking is :pointed_at | :both { point_at.push(last_byte) }
+  }
+
+  @propose(text, protect, penalty, point_at)
+}
+
+fn Span.touches(self, other: Span) -> Bool { max(@start, other.start) < min(@end, other.end) }
+
+fn place_of(change: Edit) -> Span {
+  Span { start: change.start, end: change.start + change.before.size }
+}
+
+type ModelReading { word: Text, keyboard: Keyboard, cost: Cost, is_guess: Bool }
+
+// A slow model of an entry's readings on a real keyboard: whole, and then the likeliest with a mark
+// kept.
+fn Repairer.model_readings(self, entry: Entry, keyboard: Keyboard) -> List<ModelReading> {
+  typed = entry.written()
+  (opening, closing) = (entry.opening.written, entry.closing.written)
+  last_marks = if entry.stem == :sign { "={closing}" } else { "{closing}" }
+  var whole = List<ModelReading>(), kept = List<ModelReading>()
+  for caps_lock in [false, true] {
+    if caps_lock and entry.stem != :capitals { continue }
+    for head in ["", opening] {
+      for tail in ["", closing, last_marks[..]] {
+        middle = typed[head.size..typed.size - tail.size]
+        if not keyboard.pressed(middle).chars.all(symbol => keyboard.symbols().has(symbol)) {
+          continue
+        }
+
+        is_enclosed = not head.is_empty() and not tail.is_empty()
+        if not is_enclosed
+            and keyboard.pressed(head + tail).chars.any(mark => mark is '[' | '\'' | '=') {
+          continue
+        }
+
+        word = "{head}{keyboard.meant(middle, caps_lock)}{tail}"
+        score = @score_as_ukrainian(
+          "{keyboard.pressed(head)}{keyboard.meant(middle, caps_lock)}{keyboard.pressed(tail)}"
+        )
+        reading = ModelReading {
+          word,
+          keyboard,
+          cost: score.cost,
+          is_guess: score.standing != :listed,
+        }
+
+        if middle == typed {
+          whole.push(reading)
+        } else {
+          kept.push(ModelReading { ..reading, cost: score.cost + 30 })
+        }
+      }
+    }
+  }
+
+  [whole, kept].filter_map(found => found.min_by(reading => reading.cost))
+}
+
+// A slow model of an unprotected entry's choices, given its own edit and those of its line.
+fn Repairer.model_choices(
+  self,
+  entry: Entry,
+  place: Span,
+  line_edits: [Edit],
+) -> List<ModelReading> {
+  typed = entry.written()
+  var taken: List<Text> = [typed]
+  if line_edits.first_where(change => place_of(change).touches(place)) is some(change) {
+    (head, tail) =
+      (typed[..change.start - place.start], typed[place_of(change).end - place.start..])
+    keyboard = Keyboard.from_name(change.layout) else panic("it's a supplied layout")
+    if not keyboard.meant(head + tail).chars.any(unicode.is_letter) { return [] }
+    taken.push("{head}{change.after}{tail}")
+  }
+
+  is_pointed = entry.marking == :pointed_at
+  is_listed = entry.stem is :tie | :foreign | :letter | :number | :proper | :time | :sign
+  var choices = List<ModelReading>()
+  for keyboard in [Keyboard.us, :de, :ru] {
+    if not is_pointed and not line_edits.any(change => change.layout == keyboard.name) { continue }
+    for reading in @model_readings(entry, keyboard) {
+      if taken.has(reading.word) or (reading.is_guess and is_listed and not is_pointed) { continue }
+      taken.push(reading.word)
+      choices.push(reading)
+    }
+  }
+
+  choices.sorted_by(reading => reading.cost)
+}
+
+test "any homework has the doubts and choices that a slow model gives" (
+  entries: List<Entry>,
+  penalty: u8,
+) {
+  repairer = sample()
+  (text, places) = homework(entries)
+  proposal = repairer.propose_for(entries, penalty)
+  for index, entry in entries {
+    place = places[index]
+    line = text.bytes[..place.start].count(byte => byte == '\n')
+    line_edits = proposal.edits.filter(
+      change => text.bytes[..change.start].count(byte => byte == '\n') == line
+    )
+    is_protected = proposal.protected.any(span => span.touches(place))
+    modeled: List<ModelReading> = if is_protected or entry.stem == :latex {
+      []
+    } else {
+      repairer.model_choices(entry, place, line_edits)
+    }
+
+    var expected =
+      modeled.map(reading => (reading.word, "{reading.keyboard.name}", reading.is_guess))
+    var offered = proposal.doubts
+      .filter(doubt => doubt.start == place.start and doubt.word == entry.written())
+      .flat_map(doubt => doubt.choices)
+      .map(choice => (choice.word, choice.change.layout, choice.change.is_guess))
+
+    // The model leaves out that a layout can't come first by keeping a curled quote.
+    if entry.opening == :curled or entry.closing == :curled {
+      expected.sort()
+      offered.sort()
+    }
+
+    expect offered == expected
+  }
+
+  expect proposal.doubts.all(
+    doubt => places.any(place => place.start == doubt.start) and not doubt.choices.is_empty()
+  )
+}
+
+test "any word that's pointed at gets no edit, and is only protected if something outranks that" (
+  entries: List<Entry>,
+) {
+  (text, places) = homework(entries)
+  proposal = sample().propose_for(entries, default_switch_penalty)
+  for index, entry in entries {
+    if entry.marking != :pointed_at { continue }
+    is_outranked = entry.stem == :link or latex.find(text).any(span => span.touches(places[index]))
+    expect proposal.protected.any(span => span.touches(places[index])) == is_outranked
+    expect not proposal.edits.any(change => place_of(change).touches(places[index]))
+  }
+}
+
+test "pointing at any protected word of the school's, or any link, changes nothing" (
+  entries: List<Entry>,
+) {
+  unpointed = entries.map(entry => match entry.marking {
+    :both => Entry { ..entry, marking: :school_protected }
+    :pointed_at if entry.stem == :link => Entry { ..entry, marking: :plain }
+    else => entry
+  })
+
+  expect sample().propose_for(entries, default_switch_penalty)
+    == sample().propose_for(unpointed, default_switch_penalty)
+}
+
+test "any answers give just the words that were confirmed or picked, and can be undone" (
+  answered: List<(Entry, Bool, u8?)>,
+  seed: u64,
+) {
+  entries = answered.map(((entry, _, _)) => entry)
+  (text, places) = homework(entries)
+  proposal = sample().propose_for(entries, 0)
+
+  var confirmed = List<Edit>(), picked = List<Choice>(), expected: List<Text> = ["ghbdsn?"]
+  for index, (entry, confirms, pick) in answered {
+    var word = entry.written()
+    if confirms
+        and proposal.edits.first_where(change => place_of(change).touches(places[index]))
+          is some(change) {
+      confirmed.push(change)
+      word = edits.apply(word, [Edit { ..change, start: change.start - places[index].start }])
+        .utf8_lossy()
+    }
+
+    if pick is some(number)
+        and proposal.doubts.first_where(doubt => doubt.start == places[index].start)
+          is some(doubt) {
+      choice = doubt.choices[number % doubt.choices.size]
+      picked.push(choice)
+      word = choice.word
+    }
+
+    expected.push(word)
+  }
+
+  var rng = random.new(seed)
+  rng.shuffle(edit confirmed)
+  rng.shuffle(edit picked)
+  expect applied(text, proposal.combine(confirmed, picked)).utf8_lossy().words().list().join(" ")
+    == expected.join(" ")
 }

@@ -50,8 +50,12 @@ pub fn Keyboard.mistyped(self, meant: Str, caps_lock: Bool = false) -> Text {
 
 // What the presses that type a text on this keyboard would type on the Ukrainian one.
 pub fn Keyboard.meant(self, typed: Str, caps_lock: Bool = false) -> Text {
-  pressed: Text = if self == :us { straightened(typed) } else { typed }
-  retyped(pressed, @symbols(caps_lock), Keyboard.uk.symbols(caps_lock))
+  retyped(@pressed(typed), @symbols(caps_lock), Keyboard.uk.symbols(caps_lock))
+}
+
+// Only on the US keyboard is a curled quote read as a key.
+pub fn Keyboard.pressed(self, typed: Str) -> Text {
+  if self == :us { straightened(typed) } else { typed }
 }
 
 // A text as it was before a word processor curled its quotes.
