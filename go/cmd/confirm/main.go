@@ -1,8 +1,9 @@
-// Confirm proposes a repair of a submission, and asks the pupil about each edit.
+// Confirm proposes a repair of a submission, and asks the pupil about each edit and each doubt.
 //
-//	confirm [-data FOLDER] [-yes] SUBMISSION
+//	confirm [-data FOLDER] [-yes] [-point WORD]... SUBMISSION
 //
-// The questions go to standard error, and the text with the confirmed edits to standard output.
+// The questions go to standard error, and the text with the confirmed edits and the picked choices
+// to standard output.
 package main
 
 import (
@@ -12,6 +13,8 @@ import (
 	"io"
 	"os"
 	"path/filepath"
+	"regexp"
+	"strconv"
 	"strings"
 
 	"relayout"
@@ -19,20 +22,30 @@ import (
 
 func main() {
 	data := flag.String("data", "..", "the folder that has layouts/ and words/")
-	yes := flag.Bool("yes", false, "confirm every edit without asking")
+	yes := flag.Bool("yes", false, "confirm every edit, and pick no choice, without asking")
+	var pointed []string
+	flag.Func("point", "say that this `word` is mistyped, wherever it is; may be repeated", func(word string) error {
+		pointed = append(pointed, word)
+		return nil
+	})
 	flag.Parse()
 	if flag.NArg() != 1 {
-		fmt.Fprintln(os.Stderr, "usage: confirm [-data FOLDER] [-yes] SUBMISSION")
+		fmt.Fprintln(os.Stderr, "usage: confirm [-data FOLDER] [-yes] [-point WORD]... SUBMISSION")
 		os.Exit(2)
 	}
-	if err := run(*data, flag.Arg(0), *yes); err != nil {
+	if err := run(*data, flag.Arg(0), *yes, pointed); err != nil {
 		fmt.Fprintln(os.Stderr, err)
 		os.Exit(1)
 	}
 }
 
-func run(data, path string, yes bool) error {
-	submission, err := os.ReadFile(path)
+func run(data, path string, yes bool, pointed []string) error {
+	contents, err := os.ReadFile(path)
+	if err != nil {
+		return err
+	}
+	submission := string(contents)
+	spans, err := findWords(submission, pointed)
 	if err != nil {
 		return err
 	}
@@ -42,17 +55,17 @@ func run(data, path string, yes bool) error {
 	}
 	defer repairer.Close()
 
-	proposal, err := repairer.Propose(string(submission))
+	proposal, err := repairer.Propose(submission, relayout.PointAt(spans...))
 	if err != nil {
 		return err
 	}
-	confirmed := proposal.Edits
+	edits := proposal.Edits
 	if !yes {
-		if confirmed, err = ask(proposal.Edits, os.Stdin, os.Stderr); err != nil {
+		if edits, err = ask(proposal, os.Stdin, os.Stderr); err != nil {
 			return err
 		}
 	}
-	text, err := relayout.Apply(string(submission), confirmed)
+	text, err := relayout.Apply(submission, edits)
 	if err != nil {
 		return err
 	}
@@ -60,16 +73,41 @@ func run(data, path string, yes bool) error {
 	return err
 }
 
-// ask returns the edits that got a yes. Once the answers run out, the rest are declined.
-func ask(edits []relayout.Edit, in io.Reader, out io.Writer) ([]relayout.Edit, error) {
-	var confirmed []relayout.Edit
-	answers := bufio.NewScanner(in)
-	for _, edit := range edits {
-		note := ""
-		if edit.IsGuess {
-			note = " (a guess)"
+// A word is whatever lies between white space, so it includes its punctuation.
+var wordPattern = regexp.MustCompile(`[^\p{Z}\p{Cc}]+`)
+
+// findWords returns every place where the text has one of the words.
+func findWords(text string, words []string) ([]relayout.Span, error) {
+	var spans []relayout.Span
+	for _, word := range words {
+		earlier := len(spans)
+		for _, place := range wordPattern.FindAllStringIndex(text, -1) {
+			if text[place[0]:place[1]] == word {
+				spans = append(spans, relayout.Span{Start: place[0], End: place[1]})
+			}
 		}
-		fmt.Fprintf(out, "%s → %s%s? [y/N] ", edit.Before, edit.After, note)
+		if len(spans) == earlier {
+			return nil, fmt.Errorf("the submission has no word %q; give it whole, with its punctuation", word)
+		}
+	}
+	return spans, nil
+}
+
+// ask returns the edits that the pupil wants. Once the answers run out, the rest are declined.
+func ask(proposal relayout.Proposal, in io.Reader, out io.Writer) ([]relayout.Edit, error) {
+	answers := bufio.NewScanner(in)
+	confirmed := askAboutEdits(proposal.Edits, answers, out)
+	picked := askAboutDoubts(proposal.Doubts, answers, out)
+	if err := answers.Err(); err != nil {
+		return nil, err
+	}
+	return proposal.Combine(confirmed, picked)
+}
+
+func askAboutEdits(edits []relayout.Edit, answers *bufio.Scanner, out io.Writer) []relayout.Edit {
+	var confirmed []relayout.Edit
+	for _, edit := range edits {
+		fmt.Fprintf(out, "%s → %s%s? [y/N] ", edit.Before, edit.After, guessNote(edit))
 		if !answers.Scan() {
 			break
 		}
@@ -78,7 +116,49 @@ func ask(edits []relayout.Edit, in io.Reader, out io.Writer) ([]relayout.Edit, e
 			confirmed = append(confirmed, edit)
 		}
 	}
-	return confirmed, answers.Err()
+	return confirmed
+}
+
+func askAboutDoubts(doubts []relayout.Doubt, answers *bufio.Scanner, out io.Writer) []relayout.Choice {
+	var picked []relayout.Choice
+	for _, doubt := range doubts {
+		fmt.Fprintf(out, "%s may be:\n", doubt.Word)
+		for i, choice := range doubt.Choices {
+			fmt.Fprintf(out, "  %d. %s [%s]%s\n", i+1, choice.Word, choice.Layout, guessNote(choice.Edit))
+		}
+		number, answered := askForNumber(len(doubt.Choices), answers, out)
+		if !answered {
+			break
+		}
+		if number > 0 {
+			picked = append(picked, doubt.Choices[number-1])
+		}
+	}
+	return picked
+}
+
+// askForNumber asks until it gets a number from 1 to highest, or an empty answer, which gives 0.
+func askForNumber(highest int, answers *bufio.Scanner, out io.Writer) (number int, answered bool) {
+	for {
+		fmt.Fprint(out, "Which number? [Enter for none] ")
+		if !answers.Scan() {
+			return 0, false
+		}
+		answer := strings.TrimSpace(answers.Text())
+		if answer == "" {
+			return 0, true
+		}
+		if number, err := strconv.Atoi(answer); err == nil && 1 <= number && number <= highest {
+			return number, true
+		}
+	}
+}
+
+func guessNote(edit relayout.Edit) string {
+	if edit.IsGuess {
+		return " (a guess)"
+	}
+	return ""
 }
 
 func load(data string) (*relayout.Repairer, error) {
