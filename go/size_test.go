@@ -2,6 +2,7 @@ package relayout_test
 
 import (
 	"fmt"
+	"slices"
 	"strings"
 	"testing"
 
@@ -41,6 +42,49 @@ func TestMegabyteTexts(t *testing.T) {
 				t.Fatalf("got %.60q, %v", proposal.Text, err)
 			}
 			if original, err := relayout.Undo(proposal.Text, proposal.Edits); err != nil || original != text {
+				t.Fatalf("Undo gave %.60q, %v", original, err)
+			}
+		})
+	}
+}
+
+// Each text is one line, and every doubt's first choice is picked.
+func TestMegabytesOfDoubts(t *testing.T) {
+	repairer := open(t, sampleConfig(t))
+	for _, test := range []struct {
+		typed, meant string
+		isPointedAt  bool
+	}{
+		{typed: "Z k.,k. ys; cdj. her Python ceve. ,f,ec./ ", meant: "Я люблю ніж свою рук Python сумую бабусю. "},
+		{typed: "öbnny üks, hello her ceve. hello ;bnnz [ks, ", meant: "життя хліб hello рук сумую hello життя хліб "},
+		{typed: "Z k.,k. 8^30 cdj. $z$ ,f,ec./ ", meant: "Я люблю 8:30 свою $z$ бабусю. ", isPointedAt: true},
+	} {
+		t.Run(test.typed, func(t *testing.T) {
+			count := (1 << 20) / len(test.typed)
+			text := strings.Repeat(test.typed, count)
+			var spans []relayout.Span
+			for start := 0; test.isPointedAt && start < len(text); start += len(test.typed) {
+				spans = append(spans, relayout.Span{Start: start, End: len(text)})
+			}
+			proposal, err := repairer.Propose(text, relayout.PointAt(spans...))
+			if err != nil {
+				t.Fatal(err)
+			}
+
+			var picked []relayout.Choice
+			for _, doubt := range proposal.Doubts {
+				picked = append(picked, doubt.Choices[0])
+			}
+			slices.Reverse(picked)
+			edits, err := proposal.Combine(proposal.Edits, picked)
+			if err != nil {
+				t.Fatal(err)
+			}
+			edited, err := relayout.Apply(text, edits)
+			if err != nil || edited != strings.Repeat(test.meant, count) {
+				t.Fatalf("got %.60q, %v", edited, err)
+			}
+			if original, err := relayout.Undo(edited, edits); err != nil || original != text {
 				t.Fatalf("Undo gave %.60q, %v", original, err)
 			}
 		})
