@@ -131,6 +131,21 @@ export fn Repairer.propose(
     }
   }
 
+  claim if succeeds {
+    every change in result.edits {
+      spans.are_clear_of(point_at, change.start, change.before.size)
+    }
+  }
+
+  // Choices are key presses too, and a listed word is only offered a guess if it's pointed at.
+  claim if succeeds { result.is_for(text) }
+  claim if succeeds {
+    every doubt in result.doubts {
+      spans.are_clear_of(result.protected, doubt.start, doubt.word.size)
+        and @is_fair(doubt, protection.pointed_words(text, words.split(text), point_at, protect))
+    }
+  }
+
   if (protect + point_at).find_where(span => not span.is_within(text.size)) is some(index) {
     fail BadSpan { index }
   }
@@ -173,21 +188,92 @@ export fn Repairer.propose(
   Proposal { text: repaired, edits: changes, protected, doubts: doubtful }
 }
 
+// Whether the edits and the doubts are each in the order of this text, and all that's offered
+// quotes it.
+spec fn Proposal.is_for(self, text: [u8]) -> Bool {
+  edits.are_in_order(@edits)
+    and doubts.are_in_order(@doubts)
+    and (every change in @edits { edits.quotes(text, change) })
+    and every doubt in @doubts {
+      every choice in doubt.choices { edits.quotes(text, choice.change) }
+    }
+}
+
+// Whether the edits were all offered, and the picks too, with at most one for each word.
+spec fn Proposal.allows(self, confirmed: [Edit], picked: [Choice]) -> Bool {
+  (every change in confirmed { @edits.has(change) }) and doubts.may_pick(@doubts, picked)
+}
+
 // Turns the confirmed edits and the picked choices, each in any order, into one list for `apply`
 // and `undo`. A pick takes the place of its word's edit.
 export fn Proposal.combine(self, confirmed: [Edit], picked: [Choice]) -> List<Edit> fails Refusal {
+  claim every text: List<u8> {
+    if @is_for(text) {
+      succeeds == @allows(confirmed, picked) and (fails or edits.fit(text, result))
+    }
+  }
+
+  // Nothing changes unless it was confirmed or picked.
+  claim if succeeds {
+    every change in result {
+      confirmed.has(change) or any choice in picked { choice.change == change }
+    }
+  }
+
+  // No pick is lost, and nor is a confirmed edit, unless a pick overlaps it.
+  claim if succeeds {
+    every choice in picked { result.has(choice.change) }
+  }
+
+  claim if succeeds and any text: List<u8> { @is_for(text) } {
+    every change in confirmed {
+      if every choice in picked { edits.are_apart(change, choice.change) } { result.has(change) }
+    }
+  }
+
   offered = Set.of(@edits)
   if confirmed.find_where(change => not offered.has(change)) is some(index) {
     fail :edit_not_offered(index)
   }
 
   // Every reading of a word retypes its letters, so a pick overlaps its word's edit.
-  edits.merge(edits.in_text_order(confirmed), doubts.picked_edits(@doubts, picked))
+  ordered = edits.in_text_order(confirmed)
+  prove if edits.are_in_order(@edits) and (every change in @edits { change.start < change.end() }) {
+    edits.are_in_order(ordered)
+  }
+
+  combined = edits.merge(ordered, doubts.picked_edits(@doubts, picked))
+  prove every text: List<u8> {
+    if @is_for(text) { edits.fit(text, combined) }
+  } by {
+    edits.ordered_edits_fit(text, combined)
+  }
+
+  combined
 }
 
 // Whether the edit is the same key presses under one of the supplied layouts.
 spec fn Repairer.is_retyping(self, change: Edit) -> Bool {
   any mapping in @mappings { readings.is_retyping(change, mapping) }
+}
+
+// Whether a choice is the same key presses as some of the word, and shows the whole word that it
+// gives. Unless the word is pointed at, it has to respect the lists as an edit does.
+spec fn Repairer.may_offer(self, word: Word, choice: Choice, is_pointed: Bool) -> Bool {
+  offset = choice.change.start - word.start
+  @is_retyping(choice.change)
+    and readings.is_inside(choice.change, word)
+    and choice.word.bytes
+      == word.text.bytes[..offset]
+        + choice.change.after.bytes
+        + word.text.bytes[offset + choice.change.before.size..]
+    and (is_pointed or @respects_lists(choice.change))
+}
+
+spec fn Repairer.is_fair(self, doubt: Doubt, pointed: Set<Size>) -> Bool {
+  every choice in doubt.choices {
+    @may_offer(Word { start: doubt.start, text: doubt.word }, choice, pointed.has(doubt.start))
+  }
 }
 
 // Whether the new text is strictly more plausible than the old, and is listed if the old one was.
@@ -331,6 +417,13 @@ fn Repairer.doubts_among(
   changes: [Edit],
   pointed: Set<Size>,
 ) -> List<Doubt> {
+  claim every doubt in result { @is_fair(doubt, pointed) }
+  claim every doubt in result {
+    any word in open_words { word.start == doubt.start and word.text == doubt.word }
+  }
+
+  claim if words.are_in_order(text, open_words) { doubts.are_in_order(result) }
+
   var found = List<Doubt>(), line_end = 0, line_layouts = Set<Str>()
   for word in open_words {
     if word.start >= line_end {
@@ -373,15 +466,27 @@ fn Repairer.choices_for(
   line_layouts: Set<Str>,
   is_pointed: Bool,
 ) -> List<Choice> {
+  claim every choice in result { @may_offer(word, choice, is_pointed) }
+
   by_layout = @mappings.map(mapping => {
     if not is_pointed and not line_layouts.has(mapping.wrong.name) { return List<Reading>() }
     Edges.all.filter_map(edges => readings.best_reading(word, mapping, @lexicons[..1], edges))
   })
 
   rivals: List<Reading?> = by_layout.map(own => own.min_by(reading => reading.cost))
+  prove every own in by_layout {
+    every reading in own {
+      @is_retyping(reading.change) and readings.is_inside(reading.change, word)
+    }
+  }
+
   var ranked = List<(Cost, Choice)>()
   for own in by_layout {
+    invariant every entry in ranked { @may_offer(word, entry.1, is_pointed) }
+
     for reading in own {
+      invariant every entry in ranked { @may_offer(word, entry.1, is_pointed) }
+
       meant = readings.edited_word(word, reading.change)
       if meant == word.text or ranked.any(((_, earlier)) => earlier.word == meant) { continue }
       if not is_pointed and @guesses_at_listed(reading.change) { continue }
@@ -396,6 +501,8 @@ fn Repairer.choices_for(
 }
 
 fn Repairer.guesses_at_listed(self, change: Edit) -> Bool {
+  claim result or @respects_lists(change)
+
   @score_as_typed(change.before).standing == :listed
     and @score_as_ukrainian(change.after).standing != :listed
 }
@@ -447,6 +554,25 @@ pub proof fn confirmed_edits_are_reversible(
   if repairer.propose(text, protect, penalty, point_at) returns proposal {
     if edits.is_selection(confirmed, proposal.edits) {
       edits.selection_fits(text, proposal.edits, confirmed)
+    }
+  }
+}
+
+// Whichever of a proposal's edits are confirmed and choices are picked, in any order, they can be
+// combined and applied, and undoing them gives the text that it was made for.
+pub proof fn answers_are_reversible(
+  repairer: Repairer,
+  text: [u8],
+  protect: [Span],
+  penalty: u32,
+  point_at: [Span],
+  confirmed: [Edit],
+  picked: [Choice],
+) {
+  claim if repairer.propose(text, protect, penalty, point_at) returns proposal {
+    if proposal.allows(confirmed, picked) {
+      proposal.combine(confirmed, picked) returns combined
+        and edits.undo(edits.apply(text, combined), combined) == text
     }
   }
 }

@@ -18,21 +18,86 @@ pub data Doubt {
   choices: List<Choice>,
 }
 
+// Whether the doubts are in the order of the text, and each choice replaces some of its own word.
+pub spec fn are_in_order(doubts: [Doubt]) -> Bool {
+  every index, doubt in doubts {
+    (every earlier in doubts[..index] { earlier.start + earlier.word.size <= doubt.start })
+      and every choice in doubt.choices {
+        doubt.start <= choice.change.start < choice.change.end() <= doubt.start + doubt.word.size
+      }
+  }
+}
+
+// Whether each pick was offered, and no two were offered for one word.
+pub spec fn may_pick(doubts: [Doubt], picked: [Choice]) -> Bool {
+  every index, choice in picked {
+    (any doubt in doubts { doubt.choices.has(choice) }) and every earlier in picked[..index] {
+      every doubt in doubts {
+        not (doubt.choices.has(choice) and doubt.choices.has(earlier))
+      }
+    }
+  }
+}
+
 // Each has an index into the confirmed edits, or into the picks.
 pub type Refusal = edit_not_offered(Size) | pick_not_offered(Size) | second_pick(Size)
 
 // Returns the edits of the picked choices, in the order of the doubts.
 pub fn picked_edits(doubts: [Doubt], picked: [Choice]) -> List<Edit> fails Refusal {
+  claim if are_in_order(doubts) { succeeds == may_pick(doubts, picked) }
+  claim if succeeds {
+    every change in result {
+      any choice in picked { choice.change == change }
+    }
+  }
+
+  claim if succeeds {
+    every choice in picked { result.has(choice.change) }
+  }
+
+  claim if succeeds and are_in_order(doubts) { edits.are_in_order(result) }
+
   var doubt_of = Map<Choice, Size>()
   for at, doubt in doubts {
+    invariant every choice, owner in doubt_of {
+      owner < doubts.size and doubts[owner].choices.has(choice)
+    }
+
+    invariant every earlier in doubts[..at] {
+      every choice in earlier.choices { doubt_of.has(choice) }
+    }
+
     for choice in doubt.choices { doubt_of[choice] = at }
   }
 
   var picks = List<Edit?>.filled(doubts.size, none)
   for index, choice in picked {
+    invariant picks.size == doubts.size
+    invariant every done in picked[..index] {
+      doubt_of.get(done) is some(owner) and picks[owner] == done.change
+    }
+
+    invariant every owner, pick in picks {
+      if pick is some(change) {
+        any done in picked[..index] { doubt_of.get(done) == owner and done.change == change }
+      }
+    }
+
+    invariant every later, done in picked[..index] {
+      every earlier in picked[..later] { doubt_of.get(earlier) != doubt_of.get(done) }
+    }
+
     at = doubt_of.get(choice) else fail :pick_not_offered(index)
     if picks[at] is not none { fail :second_pick(index) }
     picks[at] = choice.change
+  }
+
+  prove if are_in_order(doubts) {
+    every at, pick in picks {
+      every earlier in picks[..at] {
+        if pick is some(change) and earlier is some(other) { other.end() <= change.start }
+      }
+    }
   }
 
   picks.filter_map(pick => pick)

@@ -126,14 +126,52 @@ pub fn starting_in(edits: [Edit], start: Int, end: Int) -> [Edit] {
   later[..later.partition_point(change => change.start < end)]
 }
 
+// Whether the edit replaces something, and the text has that at its position.
+pub spec fn quotes(text: [u8], change: Edit) -> Bool {
+  change.start < change.end() <= text.size
+    and text[change.start..change.end()] == change.before.bytes
+}
+
+// Whether each edit ends before any later one starts.
+pub spec fn are_in_order(edits: [Edit]) -> Bool {
+  every index, change in edits {
+    every earlier in edits[..index] { earlier.end() <= change.start }
+  }
+}
+
+pub spec fn are_apart(one: Edit, other: Edit) -> Bool {
+  one.end() <= other.start or other.end() <= one.start
+}
+
+pub proof fn ordered_edits_fit(text: [u8], edits: [Edit]) {
+  require are_in_order(edits), every change in edits { quotes(text, change) }
+  claim fit(text, edits)
+
+  if not edits.is_empty() { ordered_edits_fit(text, edits[..edits.size - 1]) }
+}
+
 // Each of the edits once, in the order of the text.
 pub fn in_text_order(edits: [Edit]) -> List<Edit> {
+  claim every change: Edit { result.has(change) == edits.has(change) }
+  claim every index, change in result {
+    every earlier in result[..index] { earlier != change and earlier.start <= change.start }
+  }
+
   Set.of(edits).keys().sorted_by(change => change.start)
 }
 
 // Merges two lists that are in the order of the text. An overriding edit takes the place of any
 // ordinary one that it overlaps.
 pub fn merge(ordinary: [Edit], overriding: [Edit]) -> List<Edit> {
+  claim if are_in_order(ordinary) and are_in_order(overriding) { are_in_order(result) }
+  claim every change in result { ordinary.has(change) or overriding.has(change) }
+  claim every change in overriding { result.has(change) }
+  claim if are_in_order(ordinary) and are_in_order(overriding) {
+    every change in ordinary {
+      if every winner in overriding { are_apart(change, winner) } { result.has(change) }
+    }
+  }
+
   var merged = List<Edit>(), next = 0
   for winner in overriding {
     while next < ordinary.size and ordinary[next].start < winner.end() {

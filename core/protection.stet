@@ -14,9 +14,21 @@ import ./words { Word }
 // Returns the spans that must not change, given a text, its words, and the starts of those that are
 // known to be prose. Those are no formulas or smileys, but may still be links or LaTeX.
 pub fn find(text: [u8], text_words: [Word], prose: Set<Size>) -> List<Span> {
+  // Whatever is called prose, LaTeX and links are protected.
+  claim every span in latex.find(text) { result.has(span) }
+  claim every word in text_words {
+    if links.is_link(word.text) { result.has(Span { start: word.start, end: word.end() }) }
+  }
+
   var found = latex.find(text), line_start = 0
   in_latex = spans.covered_bytes(text.size, found)
   for index in 0..text_words.size {
+    invariant line_start <= index and (index < text_words.size or line_start == index)
+    invariant every span in latex.find(text) { found.has(span) }
+    invariant every word in text_words[..line_start] {
+      if links.is_link(word.text) { found.has(Span { start: word.start, end: word.end() }) }
+    }
+
     if not words.ends_line(text, text_words, index) { continue }
     found.append(find_in_line(text_words[line_start..=index], in_latex, prose))
     line_start = index + 1
@@ -26,6 +38,10 @@ pub fn find(text: [u8], text_words: [Word], prose: Set<Size>) -> List<Span> {
 }
 
 fn find_in_line(line: [Word], in_latex: [Bool], prose: Set<Size>) -> List<Span> {
+  claim every word in line {
+    if links.is_link(word.text) { result.has(Span { start: word.start, end: word.end() }) }
+  }
+
   // The search for formulas and smileys sees a plain word in place of one that's known to be prose.
   seen = line.map(word => if prose.has(word.start) { Word { ..word, text: "word" } } else { word })
   in_formula = formulas.find_in_line(seen)
@@ -57,6 +73,13 @@ pub fn pointed_words(
   point_at: [Span],
   protect: [Span],
 ) -> Set<Size> {
+  // Each of them does have a byte in one of the spans.
+  claim every start in result {
+    any word in text_words {
+      word.start == start and not spans.are_clear_of(point_at, start, word.text.size)
+    }
+  }
+
   var starts = Set<Size>()
   if point_at.is_empty() { return starts }
 
@@ -71,6 +94,7 @@ pub fn pointed_words(
 // Returns the words that have no byte in a protected span.
 pub fn open_words(text: [u8], text_words: [Word], protected: [Span]) -> List<Word> {
   claim every word in result { spans.are_clear_of(protected, word.start, word.text.size) }
+  claim every word in result { text_words.has(word) }
   claim if words.are_in_order(text, text_words) { words.are_in_order(text, result) }
 
   covered = spans.covered_bytes(text.size, protected)

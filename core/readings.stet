@@ -36,10 +36,11 @@ pub spec fn is_retyping(change: Edit, mapping: Mapping) -> Bool {
   }
 }
 
-// Whether the edit only touches the word's own bytes, and quotes them.
+// Whether the edit only touches the word's own bytes, and quotes them. It has at least one.
 pub spec fn is_inside(change: Edit, word: Word) -> Bool {
   offset = change.start - word.start
-  0 <= offset <= word.text.size - change.before.size
+  not change.before.is_empty()
+    and 0 <= offset <= word.text.size - change.before.size
     and word.text.bytes[offset..offset + change.before.size] == change.before.bytes
 }
 
@@ -140,6 +141,7 @@ fn read_part(
   mapping: Mapping,
   ukrainian: [Lexicon],
 ) -> Reading? {
+  require start < end
   claim if result is some(reading) {
     is_retyping(reading.change, mapping) and is_inside(reading.change, word)
   }

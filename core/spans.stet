@@ -18,10 +18,19 @@ pub fn covered_bytes(size: Size, spans: [Span]) -> List<Bool> {
     every at in span.start..span.end { result[at] }
   }
 
+  claim every at in 0..size {
+    if result[at] {
+      any span in spans { span.start <= at < span.end }
+    }
+  }
+
   // Marking each span's bytes in turn would take quadratic time if they overlap.
   var furthest_end = List.filled(size + 1, 0)
   for index, span in spans {
     invariant every done in spans[..index] { done.end <= furthest_end[done.start] }
+    invariant every start, end in furthest_end {
+      end == 0 or any span in spans { span.start == start and span.end == end }
+    }
 
     furthest_end[span.start] = max(furthest_end[span.start], span.end)
   }
@@ -35,6 +44,13 @@ pub fn covered_bytes(size: Size, spans: [Span]) -> List<Bool> {
 
     invariant every span in spans {
       every done in span.start..min(span.end, at) { covered[done] }
+    }
+
+    invariant reach == 0 or any span in spans { span.start < at and span.end == reach }
+    invariant every done in 0..at {
+      if covered[done] {
+        any span in spans { span.start <= done < span.end }
+      }
     }
 
     reach = max(reach, furthest_end[at])
