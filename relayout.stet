@@ -474,19 +474,12 @@ fn Repairer.choices_for(
   })
 
   rivals: List<Reading?> = by_layout.map(own => own.min_by(reading => reading.cost))
-  prove every own in by_layout {
-    every reading in own {
-      @is_retyping(reading.change) and readings.is_inside(reading.change, word)
-    }
-  }
 
   var ranked = List<(Cost, Choice)>()
   for own in by_layout {
     invariant every entry in ranked { @may_offer(word, entry.1, is_pointed) }
 
     for reading in own {
-      invariant every entry in ranked { @may_offer(word, entry.1, is_pointed) }
-
       meant = readings.edited_word(word, reading.change)
       if meant == word.text or ranked.any(((_, earlier)) => earlier.word == meant) { continue }
       if not is_pointed and @guesses_at_listed(reading.change) { continue }

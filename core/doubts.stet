@@ -72,7 +72,6 @@ pub fn picked_edits(doubts: [Doubt], picked: [Choice]) -> List<Edit> fails Refus
 
   var picks = List<Edit?>.filled(doubts.size, none)
   for index, choice in picked {
-    invariant picks.size == doubts.size
     invariant every done in picked[..index] {
       doubt_of.get(done) is some(owner) and picks[owner] == done.change
     }

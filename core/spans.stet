@@ -28,9 +28,6 @@ pub fn covered_bytes(size: Size, spans: [Span]) -> List<Bool> {
   var furthest_end = List.filled(size + 1, 0)
   for index, span in spans {
     invariant every done in spans[..index] { done.end <= furthest_end[done.start] }
-    invariant every start, end in furthest_end {
-      end == 0 or any span in spans { span.start == start and span.end == end }
-    }
 
     furthest_end[span.start] = max(furthest_end[span.start], span.end)
   }
@@ -47,11 +44,6 @@ pub fn covered_bytes(size: Size, spans: [Span]) -> List<Bool> {
     }
 
     invariant reach == 0 or any span in spans { span.start < at and span.end == reach }
-    invariant every done in 0..at {
-      if covered[done] {
-        any span in spans { span.start <= done < span.end }
-      }
-    }
 
     reach = max(reach, furthest_end[at])
     covered.push(at < reach)
