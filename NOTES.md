@@ -25,7 +25,7 @@
 - Punctuation may break a tie, so `her` may stay while `her/` becomes `рук.`.
 - Punctuation is converted with its word, so `cdsn?` becomes `світ,`. At a word's edge it stays if that reads much better, as in `ghbdsn,`. A square bracket or an apostrophe only stays if there's a kept mark on the word's other side.
 - The US table says that `‘` and `’` are read just as `'` is, and `“` and `”` just as `"` is. A curled quote that's kept stays curled. Under a table that doesn't say so, no key types them.
-- Another layout doesn't win a word by keeping a curled quote that the US one has to read as a key, so `pyf’` only becomes `зна’` in a passage that's otherwise German.
+- Another layout doesn't win a word by keeping a curled quote that the US one has to read as a key, so `xbnf’` only becomes `чита’` in a passage that's otherwise German.
 - Rule 5 outranks the reading of curled quotes, so `here‘z` counts as two listed words, though `here'z` may become a guess.
 - If two wrong layouts fit equally well, the one that fits more of the text wins. If they still tie, the word stays, unless they only differ in punctuation. Then the first that was supplied wins.
 - If a layout has a character on two keys, it's read as the first that the Ukrainian layout has too.

@@ -5,7 +5,7 @@ A library for Go that recovers Ukrainian text typed under the wrong keyboard lay
     Z k.,k. cdj. ,f,ec./ Vb dbdxf'vj Python nf pyf'vj? oj E = mc^2
     Я люблю свою бабусю. Ми вивчаємо Python та знаємо, що E = mc^2
 
-It only proposes edits. Your service keeps the submission, asks the pupil, and applies the edits that are confirmed.
+It only proposes edits, and offers choices for the words that may still be wrong. Your service keeps the submission, asks the pupil, and applies the edits that are confirmed and the choices that are picked.
 
 ## Build it, and try the demo
 You need Stet, Go 1.22 and a C compiler.
@@ -14,7 +14,9 @@ You need Stet, Go 1.22 and a C compiler.
     cd go
     go run ./cmd/confirm cmd/confirm/homework.txt
 
-The demo asks about each edit, and prints the result. With `-yes` before the file, it takes them all.
+The demo asks about each edit, then about each doubt, and prints the result. Answer a doubt with a choice's number, or with nothing to pick none. With `-yes` before the file, it takes every edit and picks nothing. To point at a word, wherever it is in the text, give it whole after `-point`, which may be repeated:
+
+    go run ./cmd/confirm -point '8^30' cmd/confirm/doubtful.txt
 
 ## Call it from Go
 Add the package to your module with `go mod edit -require relayout@v0.0.0 -replace relayout=FOLDER/go`, where FOLDER is this one. This program runs here:
@@ -58,15 +60,33 @@ func main() {
 	edited := must(relayout.Apply(typed, confirmed))
 	fmt.Println(edited)                                 // Ghbdsn? світ!
 	fmt.Println(must(relayout.Undo(edited, confirmed))) // Ghbdsn? cdsn!
+
+	// The time looks like a formula, so the pupil points at it.
+	typed = "Ghbdsn ys; j 8^30"
+	proposal = must(repairer.Propose(typed, relayout.PointAt(relayout.Span{Start: 13, End: 17})))
+	fmt.Println(proposal.Text) // Привіт ні; о 8^30
+
+	knife, time := proposal.Doubts[0], proposal.Doubts[1]
+	fmt.Println(knife.Word, knife.Choices[0].Word)                     // ys; ніж
+	fmt.Println(time.Word, time.Choices[0].Word, time.Choices[1].Word) // 8^30 8:30 8'30
+
+	picked := []relayout.Choice{time.Choices[0], knife.Choices[0]}
+	edits := must(proposal.Combine(proposal.Edits, picked))
+	edited = must(relayout.Apply(typed, edits))
+	fmt.Println(edited)                             // Привіт ніж о 8:30
+	fmt.Println(must(relayout.Undo(edited, edits))) // Ghbdsn ys; j 8^30
 }
 ```
 
 - Make one `Repairer`, and share it among goroutines.
-- `Propose` takes two options. `Protect(spans...)` adds spans that mustn't change, and `SwitchPenalty(n)` sets what a change of layout costs. The default is 50, where 10 is one step of a word's commonness.
+- `Propose` takes three options. `Protect(spans...)` adds spans that mustn't change, `PointAt(spans...)` gives spans that the pupil says are mistyped, and `SwitchPenalty(n)` sets what a change of layout costs. The default is 50, where 10 is one step of a word's commonness.
 - Positions count bytes of the original text, which needn't be valid UTF-8.
 - Give `Undo` exactly the edits that were applied. It can't always tell if some are missing, and may then undo the wrong word. To take back one edit, `Apply` the others to the original.
 - An edit names the layout that it assumes. `IsGuess` marks a word that isn't in the Ukrainian list, and was judged by its spelling.
-- A megabyte of text takes about a second. So does loading a list of two million words, which takes about 300 MB. A megabyte of bracketed capitals takes several seconds.
+- `Doubts` are the words that got no edit though others on their line did, and those whose edit keeps a mark that may be a letter, as `;` may be `ж`. Each has its choices, likeliest first. A choice is an edit, with the whole `Word` that it gives. It needn't be plausible, so only the pupil should pick one.
+- A word that's pointed at gets no edit, is no formula or smiley, and is offered choices under every layout, even guesses for a listed word. Pointing at a link, LaTeX or a span that you protect does nothing.
+- `Combine` takes the confirmed edits and the picks in any order, and returns the list for `Apply` and `Undo`. A pick takes the place of its word's edit. It refuses two picks for one word (`ErrSecondPick`), and anything that the proposal didn't offer (`ErrNotOffered`). It trusts the proposal, so keep that in your service, or make it again.
+- A megabyte of text takes about a second, even on one line, or a second and a half if it's all pointed at. Combining its edits takes under a second. It takes about a second to load a list of two million words, which needs about 300 MB. A megabyte of bracketed capitals takes several seconds.
 
 ## Layout tables and word lists
 Both are UTF-8. Blank lines, and lines that begin with `#`, are skipped.
@@ -84,28 +104,34 @@ Each word gets a cost as typed, and a cost as Ukrainian under each layout. A lis
 
 ## Limits
 - A lone Latin letter beside an equation or an inequality stays, even if it was meant as a word. So the `s` in `z = 5 s f = 3` doesn't become `і`.
-- Inline LaTeX can't run over a blank line. A `$` beside a number may be a price, so it has to be closed on its line.
+- Inline LaTeX can't run over a blank line. A `$` beside a number may be a price, so it has to be closed on its line. That goes for `$2z` and `5 $z` too, so a formula that begins like that isn't protected if it runs over a line break.
 - A smiley that stands alone stays, so `;)` never becomes the label `ж)`.
-- On a German keyboard, `=` only becomes `)` after a listed word of four letters or more, in a bracket that began on the same line. So the labels `f=` and `1=` stay.
+- On a German keyboard, `=` only becomes `)` after a listed word of four letters or more, in a bracket that began on the same line. So the labels `f=` and `1=` stay, unless the pupil points at them.
+- A line with no edits has no doubts, unless the pupil points.
+- Each layout offers a word retyped whole, and only the likeliest reading that keeps marks. So `ys;` is offered `ніж`, but `«ys;»` only becomes `«ні;»`, since no key types `«`.
 
 ## What's proved
-- **Key presses.** Each character of a replacement comes from the same key press as the character that it replaces, under the Ukrainian table and the supplied table that the edit names. A stand-in that this table gives, such as `’` for `'`, counts as its key's press. A layout has exactly the presses and the stand-ins that its table's lines give, with Caps Lock reversing Shift on letters. Whether a table matches a real keyboard can't be proved. The four in layouts/ are tested key by key.
-- **Protected spans.** No edit touches one, whether you gave it or the library found it, and every byte outside the edits stays as it was. Finding links, formulas and smileys is only tested, and so is telling a German bracket from a formula's `=`.
+- **Key presses.** Each character of a replacement, in an edit or a choice, comes from the same key press as the character that it replaces, under the Ukrainian table and the supplied table that the edit names. A stand-in that this table gives, such as `’` for `'`, counts as its key's press. A layout has exactly the presses and the stand-ins that its table's lines give, with Caps Lock reversing Shift on letters. Whether a table matches a real keyboard can't be proved. The four in layouts/ are tested key by key.
+- **Protected spans.** No edit or choice touches one, whether you gave it or the library found it, and every byte outside the edits stays as it was. Finding links, formulas and smileys is only tested, and so is telling a German bracket from a formula's `=`.
+- **Pointing.** No edit touches a span that's pointed at. Your spans, and the links and LaTeX that the library finds, are protected wherever the pupil points.
 - **Word lists.** Every list that you supply is used, and has exactly the words of its lines, each with the highest rating that a line gives it. Splitting a line into its word and its rating is only tested.
-- **Foreign words.** If every run of letters that an edit replaces is in some list, then every run of letters in the replacement is in the Ukrainian list. A lone letter counts as listed. This doesn't cover a listed word that's joined to an unlisted one.
+- **Foreign words.** If every run of letters that an edit replaces is in some list, then every run of letters in the replacement is in the Ukrainian list. The same goes for a choice, unless its word is pointed at. A lone letter counts as listed. This doesn't cover a listed word that's joined to an unlisted one.
 - **Ties.** If an edit replaces a listed word that has ordinary capitals, and at most quotes, brackets and sentence marks in their usual places, then the Ukrainian list rates each word of the replacement higher than any list rates the original. Other ties, such as between unlisted words, rest on the library's own scores. A replacement always scores strictly better, but that those scores are sensible is only tested.
 - **Undo.** `Apply` accepts exactly the lists of edits that are in order and quote the text. `Undo` then succeeds, and returns the original bytes. A proposal's edits always form such a list, and so does any selection from them.
+- **Picking.** Given a proposal as the library made it, `Combine` accepts exactly the edits and picks that it offered, with at most one pick for each doubt. Its list can always be applied and undone. That list has every pick, every confirmed edit that no pick overlaps, and nothing that wasn't confirmed or picked. A choice's `Word` is its doubt's word with that choice applied. That a pick always overlaps its own word's edit, and no other, is only tested.
 
-The claims about lists and ties share three helpers with the code, which are only tested: finding runs of letters, ignoring case, and telling ordinary capitals from odd ones. They speak of the text that an edit replaces, and it's only tested that this is a whole word, apart from marks at its edges. All of the claims are about calls that return, and a library that never proposed an edit would meet them.
+The claims about lists and ties share three helpers with the code, which are only tested: finding runs of letters, ignoring case, and telling ordinary capitals from odd ones. They speak of the text that an edit replaces, and it's only tested that this is a whole word, apart from marks at its edges. All of the claims are about calls that return, and a library that never proposed an edit or a choice would meet them.
 
 ## What's only tested
 - That mistyped words are repaired at all, and into the right words, and that `IsGuess` marks the right edits.
+- Which words are doubts, which choices they get and in what order, by comparing with a slow model of the real keyboards.
+- That a word that's pointed at is no formula or smiley, makes none of its neighbours, and gets its choices. And that pointing at a protected word changes nothing.
 - That links and formulas are found: each common ending, operator, function and LaTeX delimiter, generated formulas that combine them, variables that stand apart from an equation, and LaTeX among prices and line breaks, all in a mistyped passage. These are rules of thumb, which NOTES.md lists, so protect any span that you know of.
 - That smileys stay, and that an `=` either becomes a German bracket or stays with its operand.
 - That under the US layout, generated texts are repaired alike however their quotes are curled.
 - That a properly typed text stays, with any lone letters, numbers and marks between its words.
 - That ties stay in mixed capitals, with generated words under the US, German and Russian layouts.
 - That the cheapest reading is found, by comparing with a search of every reading.
-- The Go package, including calls from several goroutines, megabyte texts and a million-word list.
+- The Go package, including calls from several goroutines, megabyte texts and a million-word list. So are the demo and the program above.
 
 Before the rules for variables that stand apart, smileys, German brackets and curled quotes, it was also measured by hand on translated software messages, with rated lists of 5,600 to 9,300 words taken from other messages. Of 30,000 words mistyped under the US layout, it recovered 98.2%, left 1.3% and made 0.4% wrong changes. It recovered 96.7% under the German layout, and 94% under the Russian one. It changed 4 of 30,000 properly typed Ukrainian, English and German messages, and 12 of 10,000 Russian ones. It hasn't been tried on real homework.

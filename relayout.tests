@@ -1184,6 +1184,11 @@ test "a word is a doubt if its edit keeps a mark whose key types a letter" {
   expect offers("ghbdsn,🙂") == []
 }
 
+test "only the likeliest reading that keeps marks counts, even if it's the word's edit" {
+  expect fixed("Z k.,k. «ys;» cdj.") == "Я люблю «ні;» свою"
+  expect offers("Z k.,k. «ys;» cdj.") == []
+}
+
 test "a word is no doubt if its edit keeps only other marks" {
   // The German key for `"` types just that, though the US one types `Є`.
   expect offers(each("«ghbdsn?»", "ghbdsn? cdsn", "[ks,\nöbnny\n«üks,\"»")) == []

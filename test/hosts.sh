@@ -33,3 +33,11 @@ test "$(answer '\n\n\n\n\n2\n0\ny\n1\n1\n')" = "Z k.,k. ніж cdj. рук j 8^3
 test "$(answer 'y\ny\ny\ny\n\n\n\n1\n' -point '8^30' -point Z)" = "Z люблю ні; свою her о 8:30 ceve."
 if answer '' -point '8^3'; then exit 1; fi
 grep -q 'has no word "8^3"' ../tmp/questions
+
+# The program in README.md prints what its comments say.
+cd ..
+mkdir -p tmp/example
+sed -n '/^```go$/,/^```$/p' README.md | grep -v '^```' >tmp/example/main.go
+(cd go && go build -o ../tmp/example/main ../tmp/example/main.go)
+sed -n 's|.*fmt\.Println.* // ||p' tmp/example/main.go >tmp/example/expected
+tmp/example/main | diff - tmp/example/expected
