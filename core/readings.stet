@@ -141,12 +141,12 @@ fn read_part(
   mapping: Mapping,
   ukrainian: [Lexicon],
 ) -> Reading? {
-  require start < end
   claim if result is some(reading) {
     is_retyping(reading.change, mapping) and is_inside(reading.change, word)
   }
 
   before = word.text[start..end]
+  if before.is_empty() { return none }
   meant = try mapping.retype(before.char_list(), caps_lock)
   after = Text.from_chars(meant)
   proof same_codes_same_chars(after.char_list(), meant)

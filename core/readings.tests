@@ -16,3 +16,5 @@ test "a mark only stays if that reads more than three steps better" {
   expect converted("cdj.", "сво 5\nсвою 2") == "свою"
   expect converted("cdj.", "сво 5\nсвою 1") == "сво"
 }
+
+test "an empty word has no reading" { expect converted("", "мама") is none }
