@@ -1,16 +1,16 @@
 # Notes
 
 ## Open questions about the spec
-- **Does pointing at a word tell us anything about the words around it?** We say no. It's weighed like any unprotected word, so pointing at an ordinary word leaves every other edit as it was. The alternative is to take it as proof that its passage was mistyped, which would repair more lone letters beside it.
-- **Does pointing at one part of a formula give up the rest?** We say only what that part was holding. Pointing at the `e` in `S = d e f` parts the `f` from the equation, so it may get an edit, while `S = d` stays protected.
+- **Does pointing at a listed word once give it up everywhere?** We say no, since rule 5 outranks a pick for everywhere. If the pupil points at one `Python` and picks the guess `Знерщт` for everywhere, only the places that are pointed at change. The alternative is to take that pick as pointing at them all.
 
 ## Rules that must always hold
 1. A replacement is what my key presses would have typed under the Ukrainian layout, by the tables that were supplied. So is every choice that I'm offered.
-2. My links, my formulas and whatever the school protects never change, and no choice touches them. That includes a formula's variables that stand apart. A word that I point at is no formula, unless it's LaTeX. A `$` beside a number may be a price, even in `$2z`, so it's only LaTeX if it's closed on its line.
-3. A word that's equally plausible both ways stays as I typed it, even in a mistyped passage, unless I pick a choice for it.
-4. Whichever edits I confirm and choices I pick, they can be applied together. Undoing them gives me back exactly the bytes that I handed in, curled quotes included.
-5. A foreign word that's in a word list is never replaced by a guess, or offered one, unless I point at it.
-6. Nothing that I'm only offered changes until I pick it.
+2. My links, my formulas and whatever the school protects never change, and no choice touches them, even if it's picked for everywhere. That includes a formula's variables that stand apart. A word that I point at is no formula, unless it's LaTeX. A `$` beside a number may be a price, even in `$2z`, so it's only LaTeX if it's closed on its line.
+3. A word that's equally plausible both ways stays as I typed it, even in a mistyped passage, unless I pick a choice for it, there or for everywhere.
+4. Whichever edits I confirm and choices I pick, for one place or for everywhere, they can be applied together. Undoing them gives me back exactly the bytes that I handed in, curled quotes included.
+5. A foreign word that's in a word list is never replaced by a guess, or offered one, unless I point at it in that place.
+6. Nothing that I'm only offered changes until I pick it, there or for everywhere.
+7. A pick for everywhere changes no word that differs from the one that I picked for.
 
 ## Other rules
 - Only Ukrainian is recovered, so English that was typed under the Ukrainian layout (`руддщ`) stays.
@@ -51,5 +51,15 @@
 - A reading is left out if it gives the word as typed, or as its edit leaves it, and the next likeliest doesn't take its place. Of several that give the same word, the first supplied layout's is kept.
 - The likeliest choice comes first. Equally likely ones are in the order in which their layouts were supplied.
 - A word with a byte in a span that's pointed at gets no edit, and is a doubt if it has a choice, on any line. It's read under every supplied layout. It's no formula or smiley, isn't reported as protected, and makes no formula of its neighbours.
+- Pointing at a word says nothing about its neighbours. It's weighed like any unprotected word, so pointing at an ordinary word leaves every other edit as it was.
+- Pointing at part of a formula frees only what that part held. Pointing at the `e` in `S = d e f` parts the `f` from the equation, so it may get an edit, while `S = d` stays protected.
 - Pointing does nothing to a link, or to a word with a byte in LaTeX or in a span that the school protects.
-- A pick takes the place of its word's edit. Two picks for one word are refused, even if they're the same, but an edit that's confirmed twice counts once. An edit or a pick is refused unless the proposal offered it just so, with the same layout and the same mark for a guess.
+- A pick takes the place of its word's edit. Two picks of any kind for one doubt are refused, even if they're the same, but an edit that's confirmed twice counts once. An edit or a pick is refused unless the proposal offered it just so, with the same layout and the same mark for a guess.
+
+### Picks for everywhere
+- A pick for everywhere also repairs the other places where its word stands, earlier or later, on any line, whether or not it's a doubt there. It's the same word if it's whole and has the same bytes, so capitals and the marks at its edges count.
+- Each place gets an edit of its own, with the pick's layout and its mark for a guess. That takes the place of the word's edit there, whether or not it was confirmed. An ordinary pick wins at its own place.
+- It skips a place where the word has a protected byte, as in a formula, in LaTeX or as a smiley. So `8:30` only reaches each `8^30` that's pointed at.
+- A guess for a listed word skips the places that aren't pointed at. As for choices, a lone letter or a word with no letters counts as listed. A pick that's no guess skips none of them, so `рук` reaches every `her`, even in an English sentence.
+- Two picks for everywhere for the same word are refused, even if they give the same word.
+- In the demo, `1!` also repairs the word at an earlier doubt that was answered with nothing.
