@@ -3,6 +3,7 @@
 import ./core/brackets
 import ./core/doubts { Choice, Doubt, Refusal }
 import ./core/edits { Edit }
+import ./core/everywhere { Pick }
 import ./core/layouts { Layout, Mapping }
 import ./core/letters
 import ./core/lexicon { Lexicon }
@@ -250,6 +251,37 @@ export fn Proposal.combine(self, confirmed: [Edit], picked: [Choice]) -> List<Ed
   }
 
   combined
+}
+
+// Combines the answers as the proposal does, but a pick may be for everywhere. The text is the one
+// that the proposal was made for. Protected words stay, and a listed word is only replaced by a
+// guess where it was pointed at, which takes the word lists to tell.
+export fn Repairer.combine(
+  self,
+  text: [u8],
+  proposal: Proposal,
+  confirmed: [Edit],
+  picks: [Pick],
+) -> List<Edit> fails Refusal {
+  if not proposal.may_be_for(text) { fail :other_text }
+
+  combined = proposal.combine(confirmed, picks.map(pick => pick.choice))
+  repeated = everywhere.repeated_edits(
+    proposal.doubts,
+    picks,
+    protection.open_words(text, words.split(text), proposal.protected),
+    change => @guesses_at_listed(change),
+  )
+
+  edits.merge(combined, repeated)
+}
+
+// Whether the text has room for the protected spans, and has each doubt's word in its place.
+fn Proposal.may_be_for(self, text: [u8]) -> Bool {
+  @protected.all(span => span.is_within(text.size))
+    and @doubts.all(
+      doubt => text.slice(doubt.start, doubt.start + doubt.word.size) == doubt.word.bytes
+    )
 }
 
 // Whether the edit is the same key presses under one of the supplied layouts.

@@ -1665,3 +1665,139 @@ test "any answers give just the words that were confirmed or picked, and can be 
   expect applied(text, proposal.combine(confirmed, picked)).utf8_lossy().words().list().join(" ")
     == expected.join(" ")
 }
+
+// A pick of the choice that gives this word, at the doubt with this index.
+fn Proposal.pick_once(self, at: Size, word: Str) -> Pick {
+  choice = @doubts[at].choices.first_where(choice => choice.word == word) else panic("it's offered")
+  Pick { choice }
+}
+
+fn Proposal.pick_everywhere(self, at: Size, word: Str) -> Pick {
+  Pick { ..@pick_once(at, word), is_everywhere: true }
+}
+
+fn after_answers(text: Str, proposal: Proposal, confirmed: [Edit], picks: [Pick]) -> Text {
+  applied(text, sample().combine(text, proposal, confirmed, picks)).utf8_lossy()
+}
+
+const three_places = "Z k.,k. ceve. cdj. ceve. ,f,ec./\nceve."
+
+test "a pick for everywhere repairs its word earlier, later and where it's no doubt" {
+  proposal = sample().propose(three_places)
+  expect proposal.doubts.map(doubt => doubt.start) == [8, 19]
+
+  pick = proposal.pick_everywhere(each(0, 1), "сумую")
+  expect after_answers(three_places, proposal, proposal.edits, [pick])
+    == "Я люблю сумую свою сумую бабусю.\nсумую"
+}
+
+test "an ordinary pick repairs just its own place" {
+  proposal = sample().propose(three_places)
+  expect after_answers(three_places, proposal, proposal.edits, [proposal.pick_once(0, "сумую")])
+    == "Я люблю сумую свою ceve. бабусю.\nceve."
+}
+
+test "each place gets its own edit, with the pick's layout and its mark for a guess" {
+  text = "Твыр\nПривыт Твыр свыт"
+  proposal = sample().propose(text)
+  expect proposal.doubts.size == 1
+
+  picks = [proposal.pick_everywhere(0, "Твір")]
+  title = Edit { start: 0, before: "Твыр", after: "Твір", layout: "ru", is_guess: true }
+  expect sample().combine(text, proposal, [], picks) == [title, Edit { ..title, start: 22 }]
+  expect after_answers(text, proposal, [], picks) == "Твір\nПривыт Твір свыт"
+}
+
+test "a pick for everywhere takes the place of its word's edit at each place" {
+  text = "Z k.,k. ys; cdj. ys; ,f,ec./"
+  proposal = sample().propose(text)
+  combined = sample().combine(text, proposal, proposal.edits, [proposal.pick_everywhere(0, "ніж")])
+  expect applied(text, combined) == "Я люблю ніж свою ніж бабусю.".bytes
+  expect combined.map(change => change.after) == ["Я", "люблю", "ніж", "свою", "ніж", "бабусю."]
+}
+
+test "a pick for everywhere leaves a word with other capitals, marks or letters" {
+  text = "Z k.,k. ceve. cdj. Ceve. (ceve.) ceve.nm ,f,ec./"
+  proposal = sample().propose(text)
+  expect after_answers(text, proposal, [], [proposal.pick_everywhere(0, "сумую")])
+    == "Z k.,k. сумую cdj. Ceve. (ceve.) ceve.nm ,f,ec./"
+}
+
+test "a pick for everywhere keeps the same marks at each place, and skips a word with a bad byte" {
+  text = concat(["«her»\r\nZ k.,k. «her» cdj.\n", [0xff], "«her»\u{a0}«her»"])
+  proposal = sample().propose(text)
+  expect applied(text, sample().combine(text, proposal, [], [proposal.pick_everywhere(0, "«рук»")]))
+    == concat(["«рук»\r\nZ k.,k. «рук» cdj.\n", [0xff], "«her»\u{a0}«рук»"])
+}
+
+test "an ordinary pick wins at its place, in either order" {
+  proposal = sample().propose(three_places)
+  picks: List<Pick> = [proposal.pick_everywhere(0, "сумую"), proposal.pick_once(1, "суму.")]
+  expect after_answers(three_places, proposal, proposal.edits, each(picks, picks.reversed()))
+    == "Я люблю сумую свою суму. бабусю.\nсумую"
+}
+
+test "two picks for everywhere for one word are refused, and so are any two for one doubt" {
+  proposal = sample().propose(three_places)
+  word = each("сумую", "суму.")
+  other = each(
+    proposal.pick_everywhere(1, word),
+    proposal.pick_everywhere(0, word),
+    proposal.pick_once(0, word),
+  )
+
+  picks: List<Pick> = [proposal.pick_everywhere(0, "сумую"), other]
+  expect sample()
+    .combine(three_places, proposal, [], each(picks, picks.reversed())) fails :second_pick(1)
+}
+
+test "a pick for everywhere is refused at a place where it wasn't offered" {
+  proposal = sample().propose(three_places)
+  choice = proposal.choice("сумую")
+  on_last_line = Choice { ..choice, change: Edit { ..choice.change, start: 33 } }
+  picks = [Pick { choice: on_last_line, is_everywhere: true }]
+  expect sample().combine(three_places, proposal, [], picks) fails :pick_not_offered(0)
+}
+
+test "answers are refused with a text that plainly isn't the proposal's" {
+  text = "Z k.,k. ceve. cdj. $z$"
+  proposal = sample().propose(text)
+  other = each(proposal.text, copy text.bytes[..text.size - 1])
+  expect sample().combine(other, proposal, [], []) fails :other_text
+}
+
+test "a pick for everywhere leaves its word in LaTeX, and where the school protects any of it" {
+  text = "Z k.,k. ceve. cdj.\n$$ ceve. $$ ceve.\nceve."
+  kept_dot = Span { start: text.size - 1, end: text.size }
+  proposal = sample().propose(text, [kept_dot])
+  expect after_answers(text, proposal, [], [proposal.pick_everywhere(0, "суму.")])
+    == "Z k.,k. суму. cdj.\n$$ ceve. $$ суму.\nceve."
+}
+
+test "a pick for everywhere leaves a formula or a smiley that isn't pointed at" {
+  (text, part, word, expected) = each(
+    ("8^30 8^30", "^", "8:30", "8:30 8^30"),
+    (";) ;)", ";", "ж)", "ж) ;)"),
+    ("f\nS = d e f\nf", "f", "а", "а\nS = d e f\nа"),
+  )
+
+  proposal = pointing_at(part, text)
+  expect after_answers(text, proposal, [], [proposal.pick_everywhere(0, word)]) == expected
+}
+
+test "a guess for a listed word only reaches the places that are pointed at" {
+  (word, guess) = each(("Python", "Знерщт"), ("don‘t", "вщтєе"), ("...", "ююю"))
+  text = "{word} ghbdsn {word}\n{word}"
+  point_at = [Span { start: 0, end: 1 }, Span { start: text.size - 1, end: text.size }]
+  proposal = sample().propose(text, point_at: point_at)
+  expect after_answers(text, proposal, [], [proposal.pick_everywhere(0, guess)])
+    == "{guess} ghbdsn {word}\n{guess}"
+}
+
+test "any other pick for a word that's pointed at reaches the places that aren't" {
+  (word, meant) = each(("Itdxtyrj", "Шевченко"), ("her", "рук"))
+  text = "{word}\n{word}"
+  proposal = pointing_at(word, text)
+  expect after_answers(text, proposal, [], [proposal.pick_everywhere(0, meant)])
+    == "{meant}\n{meant}"
+}

@@ -39,8 +39,26 @@ pub spec fn may_pick(doubts: [Doubt], picked: [Choice]) -> Bool {
   }
 }
 
-// Each has an index into the confirmed edits, or into the picks.
-pub type Refusal = edit_not_offered(Size) | pick_not_offered(Size) | second_pick(Size)
+// Each number is an index into the confirmed edits, or into the picks.
+pub type Refusal = edit_not_offered(Size) | pick_not_offered(Size) | second_pick(Size) | other_text
+
+// For each choice, the index of the doubt that offers it.
+pub fn owners(doubts: [Doubt]) -> Map<Choice, Size> {
+  var doubt_of = Map<Choice, Size>()
+  for at, doubt in doubts {
+    invariant every choice, owner in doubt_of {
+      owner < doubts.size and doubts[owner].choices.has(choice)
+    }
+
+    invariant every earlier in doubts[..at] {
+      every choice in earlier.choices { doubt_of.has(choice) }
+    }
+
+    for choice in doubt.choices { doubt_of[choice] = at }
+  }
+
+  doubt_of
+}
 
 // Returns the edits of the picked choices, in the order of the doubts.
 pub fn picked_edits(doubts: [Doubt], picked: [Choice]) -> List<Edit> fails Refusal {
@@ -57,19 +75,7 @@ pub fn picked_edits(doubts: [Doubt], picked: [Choice]) -> List<Edit> fails Refus
 
   claim if succeeds and are_in_order(doubts) { edits.are_in_order(result) }
 
-  var doubt_of = Map<Choice, Size>()
-  for at, doubt in doubts {
-    invariant every choice, owner in doubt_of {
-      owner < doubts.size and doubts[owner].choices.has(choice)
-    }
-
-    invariant every earlier in doubts[..at] {
-      every choice in earlier.choices { doubt_of.has(choice) }
-    }
-
-    for choice in doubt.choices { doubt_of[choice] = at }
-  }
-
+  doubt_of = owners(doubts)
   var picks = List<Edit?>.filled(doubts.size, none)
   for index, choice in picked {
     invariant every done in picked[..index] {
