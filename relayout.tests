@@ -1454,6 +1454,10 @@ type Entry { opening: Opening, stem: Stem, closing: Closing, marking: Marking, e
 
 fn Entry.written(self) -> Text { "{@opening.written}{@stem.written}{@closing.written}" }
 
+fn Entry.is_listed(self) -> Bool {
+  @stem is :tie | :foreign | :letter | :number | :proper | :time | :sign
+}
+
 // A text that begins with a mistyped word, and the span of each entry in it.
 fn homework(entries: [Entry]) -> (Text, List<Span>) {
   var text = "ghbdsn? ", found = List<Span>()
@@ -1548,12 +1552,14 @@ fn Repairer.model_choices(
   }
 
   is_pointed = entry.marking == :pointed_at
-  is_listed = entry.stem is :tie | :foreign | :letter | :number | :proper | :time | :sign
   var choices = List<ModelReading>()
   for keyboard in [Keyboard.us, :de, :ru] {
     if not is_pointed and not line_edits.any(change => change.layout == keyboard.name) { continue }
     for reading in @model_readings(entry, keyboard) {
-      if taken.has(reading.word) or (reading.is_guess and is_listed and not is_pointed) { continue }
+      if taken.has(reading.word) or (reading.is_guess and entry.is_listed() and not is_pointed) {
+        continue
+      }
+
       taken.push(reading.word)
       choices.push(reading)
     }
@@ -1800,4 +1806,79 @@ test "any other pick for a word that's pointed at reaches the places that aren't
   proposal = pointing_at(word, text)
   expect after_answers(text, proposal, [], [proposal.pick_everywhere(0, meant)])
     == "{meant}\n{meant}"
+}
+
+type Answer = declined | confirmed | picked(u8) | picked_everywhere(u8)
+
+// An entry that repeats one of a few words. A pupil who picks there also confirms the word's edit.
+type Place { word: u8, marking: Marking, ends_line: Bool, answer: Answer }
+
+test "any picks for everywhere give the words that a slow model does, and can be undone" (
+  vocabulary: [(Opening, Stem, Closing); 3],
+  answered: List<Place>,
+  seed: u64,
+) {
+  entries = answered.map(place => {
+    (opening, stem, closing) = vocabulary[place.word % 3]
+    Entry { opening, stem, closing, marking: place.marking, ends_line: place.ends_line }
+  })
+
+  repairer = sample()
+  (text, places) = homework(entries)
+  proposal = repairer.propose_for(entries, 0)
+
+  // What each word becomes by its own answer, and the picks with the indexes of their entries.
+  var expected = entries.map(entry => entry.written())
+  var confirmed = List<Edit>(), picks = List<(Size, Pick)>(), refused = List<Pick>()
+  for index, place in answered {
+    if place.answer == :declined { continue }
+    if proposal.edits.first_where(change => place_of(change).touches(places[index]))
+        is some(change) {
+      confirmed.push(change)
+      own = Edit { ..change, start: change.start - places[index].start }
+      expected[index] = edits.apply(entries[index].written(), [own]).utf8_lossy()
+    }
+
+    doubt = proposal.doubts.first_where(doubt => doubt.start == places[index].start) else continue
+    (number, is_everywhere) = match place.answer {
+      :picked(number) => (number, false)
+      :picked_everywhere(number) => (number, true)
+      else => continue
+    }
+
+    pick = Pick { choice: doubt.choices[number % doubt.choices.size], is_everywhere }
+    if is_everywhere
+        and picks.any(
+          ((at, other)) => other.is_everywhere and entries[at].written() == doubt.word
+        ) {
+      refused.push(pick)
+    } else {
+      picks.push((index, pick))
+      expected[index] = pick.choice.word
+    }
+  }
+
+  for (at, pick) in picks {
+    for index, entry in entries {
+      if not pick.is_everywhere or entry.written() != entries[at].written() { continue }
+      if picks.any(((other, _)) => other == index) { continue }
+      if proposal.protected.any(span => span.touches(places[index])) { continue }
+      if entry.is_listed() and pick.choice.change.is_guess and entry.marking != :pointed_at {
+        continue
+      }
+
+      expected[index] = pick.choice.word
+    }
+  }
+
+  var rng = random.new(seed), shuffled = picks.map(((_, pick)) => pick)
+  rng.shuffle(edit confirmed)
+  rng.shuffle(edit shuffled)
+  edited = applied(text, repairer.combine(text, proposal, confirmed, shuffled))
+  expect edited.utf8_lossy().words().list()[1..].join(" ") == expected.join(" ")
+  for pick in refused {
+    expect repairer.combine(text, proposal, confirmed, shuffled + [pick]) fails :second_pick(
+      shuffled.size
+    )
+  }
 }
