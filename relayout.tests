@@ -1622,6 +1622,25 @@ test "any word that's pointed at gets no edit, and is only protected if somethin
   }
 }
 
+test "pointing at any ordinary words leaves every other edit as it was" (
+  entries: List<Entry>,
+  penalty: u8,
+) {
+  (text, places) = homework(entries)
+  before = sample().propose(text, [], penalty)
+
+  var point_at = List<Span>()
+  for index, entry in entries {
+    if entry.marking != :pointed_at { continue }
+    if not before.protected.any(span => span.touches(places[index])) {
+      point_at.push(places[index])
+    }
+  }
+
+  expect sample().propose(text, [], penalty, point_at).edits
+    == before.edits.filter(change => not point_at.any(span => span.touches(place_of(change))))
+}
+
 test "pointing at any protected word of the school's, or any link, changes nothing" (
   entries: List<Entry>,
 ) {
