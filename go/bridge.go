@@ -129,25 +129,15 @@ func canPass(position int, texts ...string) bool {
 }
 
 func combine(proposal Proposal, confirmed []Edit, picked []Choice) ([]Edit, error) {
-	for i, edit := range confirmed {
-		if !canPass(edit.Start, edit.Before, edit.After, edit.Layout) {
-			return nil, fmt.Errorf("%w (edit %d)", ErrNotOffered, i)
-		}
-	}
-	for i, pick := range picked {
-		if !canPass(pick.Start, pick.Before, pick.After, pick.Layout, pick.Word) {
-			return nil, fmt.Errorf("%w (pick %d)", ErrNotOffered, i)
-		}
+	if err := checkAnswers(confirmed, picked); err != nil {
+		return nil, err
 	}
 
 	heap := newHeap()
 	defer freeHeap(heap)
 	var result C.relayout_EditListOrRefusal
 	if err := call(func(pins *runtime.Pinner) C.relayout_TryStatus {
-		// The library doesn't read the proposal's other fields.
-		var offered C.relayout_Proposal
-		offered.edits.data, offered.edits.size = lend(pins, proposal.Edits, cEdit)
-		offered.doubts.data, offered.doubts.size = lend(pins, proposal.Doubts, cDoubt)
+		offered := cOffers(pins, proposal)
 		var edits C.relayout_EditSlice
 		edits.data, edits.size = lend(pins, confirmed, cEdit)
 		var picks C.relayout_ChoiceSlice
@@ -156,6 +146,52 @@ func combine(proposal Proposal, confirmed []Edit, picked []Choice) ([]Edit, erro
 	}); err != nil {
 		return nil, err
 	}
+	return goCombined(&result)
+}
+
+// combine only reads the repairer, as propose does.
+func (h *handle) combine(text string, proposal Proposal, confirmed []Edit, picked []Pick) ([]Edit, error) {
+	choices := make([]Choice, len(picked))
+	for i, pick := range picked {
+		choices[i] = pick.Choice
+	}
+	if err := checkAnswers(confirmed, choices); err != nil {
+		return nil, err
+	}
+
+	heap := newHeap()
+	defer freeHeap(heap)
+	var result C.relayout_EditListOrRefusal
+	if err := call(func(pins *runtime.Pinner) C.relayout_TryStatus {
+		offered := cOffers(pins, proposal)
+		offered.protected_.data, offered.protected_.size = lend(pins, proposal.Protected, cSpan)
+		var edits C.relayout_EditSlice
+		edits.data, edits.size = lend(pins, confirmed, cEdit)
+		var picks C.relayout_PickSlice
+		picks.data, picks.size = lend(pins, picked, cPick)
+		return C.relayout_try_Repairer_combine(heap, &h.repairer, cBytes(text), &offered, edits, picks, &result)
+	}); err != nil {
+		return nil, err
+	}
+	return goCombined(&result)
+}
+
+// checkAnswers refuses what the library's types can't hold, since it can't have been offered.
+func checkAnswers(confirmed []Edit, picked []Choice) error {
+	for i, edit := range confirmed {
+		if !canPass(edit.Start, edit.Before, edit.After, edit.Layout) {
+			return fmt.Errorf("%w (edit %d)", ErrNotOffered, i)
+		}
+	}
+	for i, pick := range picked {
+		if !canPass(pick.Start, pick.Before, pick.After, pick.Layout, pick.Word) {
+			return fmt.Errorf("%w (pick %d)", ErrNotOffered, i)
+		}
+	}
+	return nil
+}
+
+func goCombined(result *C.relayout_EditListOrRefusal) ([]Edit, error) {
 	if result.kind == C.relayout_EditListOrRefusal_failed {
 		refusal := (*C.relayout_Refusal)(unsafe.Pointer(&result.anon0))
 		index := *(*C.int64_t)(unsafe.Pointer(&refusal.anon0))
@@ -164,6 +200,8 @@ func combine(proposal Proposal, confirmed []Edit, picked []Choice) ([]Edit, erro
 			return nil, fmt.Errorf("%w (edit %d)", ErrNotOffered, index)
 		case C.relayout_Refusal_pick_not_offered:
 			return nil, fmt.Errorf("%w (pick %d)", ErrNotOffered, index)
+		case C.relayout_Refusal_other_text:
+			return nil, ErrOtherText
 		default:
 			return nil, fmt.Errorf("%w (pick %d)", ErrSecondPick, index)
 		}
@@ -223,10 +261,14 @@ func cText(pins *runtime.Pinner, s string) C.relayout_Text {
 	return C.relayout_Text{data: (*C.char)(unsafe.Pointer(data)), size: C.size_t(len(s))}
 }
 
+func cSpan(_ *runtime.Pinner, span Span) C.relayout_Span {
+	return C.relayout_Span{start: C.int64_t(span.Start), end: C.int64_t(span.End)}
+}
+
 func cSpans(spans []Span) C.relayout_SpanSlice {
 	list := make([]C.relayout_Span, len(spans))
 	for i, span := range spans {
-		list[i] = C.relayout_Span{start: C.int64_t(span.Start), end: C.int64_t(span.End)}
+		list[i] = cSpan(nil, span)
 	}
 	return C.relayout_SpanSlice{data: unsafe.SliceData(list), size: C.size_t(len(list))}
 }
@@ -262,9 +304,21 @@ func cChoice(pins *runtime.Pinner, choice Choice) C.relayout_Choice {
 	return C.relayout_Choice{change: cEdit(pins, choice.Edit), word: cText(pins, choice.Word)}
 }
 
+func cPick(pins *runtime.Pinner, pick Pick) C.relayout_Pick {
+	return C.relayout_Pick{choice: cChoice(pins, pick.Choice), is_everywhere: C.bool(pick.Everywhere)}
+}
+
 func cDoubt(pins *runtime.Pinner, doubt Doubt) C.relayout_Doubt {
 	lent := C.relayout_Doubt{start: C.int64_t(doubt.Start), word: cText(pins, doubt.Word)}
 	lent.choices.data, lent.choices.size = lend(pins, doubt.Choices, cChoice)
+	return lent
+}
+
+// cOffers lends a proposal's edits and doubts, and leaves its other fields empty.
+func cOffers(pins *runtime.Pinner, proposal Proposal) C.relayout_Proposal {
+	var lent C.relayout_Proposal
+	lent.edits.data, lent.edits.size = lend(pins, proposal.Edits, cEdit)
+	lent.doubts.data, lent.doubts.size = lend(pins, proposal.Doubts, cDoubt)
 	return lent
 }
 

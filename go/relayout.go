@@ -46,6 +46,13 @@ type Choice struct {
 	Word string
 }
 
+// Pick is a choice that the pupil picked.
+type Pick struct {
+	Choice
+	// Everywhere says that it also repairs the other places where the same word stands.
+	Everywhere bool
+}
+
 // Doubt is a word that may still be wrong.
 type Doubt struct {
 	// Start is where Word begins in the original text.
@@ -85,6 +92,7 @@ var (
 
 	ErrNotOffered = errors.New("relayout: the proposal didn't offer this")
 	ErrSecondPick = errors.New("relayout: two picks are for one word")
+	ErrOtherText  = errors.New("relayout: the proposal wasn't made for this text")
 )
 
 // An Option changes one call of Propose.
@@ -159,6 +167,21 @@ func (r *Repairer) Propose(text string, opts ...Option) (Proposal, error) {
 // ErrSecondPick, and anything that isn't just as the proposal offered it with ErrNotOffered.
 func (p Proposal) Combine(confirmed []Edit, picked []Choice) ([]Edit, error) {
 	return combine(p, confirmed, picked)
+}
+
+// Combine is like Proposal.Combine, but a pick may be for everywhere. It takes a proposal that this
+// repairer made, and the original text that it was made for.
+//
+// A pick for everywhere gives an edit to each whole word with the same bytes as its own. It leaves
+// those that are protected or have a pick of their own, and a guess for a listed word only reaches
+// those that were pointed at. Two such picks for the same word are refused with ErrSecondPick.
+func (r *Repairer) Combine(original string, proposal Proposal, confirmed []Edit, picks []Pick) ([]Edit, error) {
+	r.lock.RLock()
+	defer r.lock.RUnlock()
+	if r.handle == nil {
+		return nil, ErrClosed
+	}
+	return r.handle.combine(original, proposal, confirmed, picks)
 }
 
 // Apply makes the edits, which may come from Combine, or be any selection from a proposal's, in the

@@ -133,6 +133,78 @@ func TestRefusedAnswers(t *testing.T) {
 	}
 }
 
+func everywhere(choice relayout.Choice) relayout.Pick {
+	return relayout.Pick{Choice: choice, Everywhere: true}
+}
+
+func TestPickForEverywhere(t *testing.T) {
+	const typed = "Z k.,k. ceve. cdj. ceve. ,f,ec./\nceve. \xff $$ ceve. $$ ceve."
+	repairer := open(t, sampleConfig(t))
+	proposal, err := repairer.Propose(typed, relayout.Protect(relayout.Span{Start: len(typed) - 1, End: len(typed)}))
+	if err != nil {
+		t.Fatal(err)
+	}
+	first, second := proposal.Doubts[0].Choices, proposal.Doubts[1].Choices
+	slices.Reverse(proposal.Edits)
+
+	// The answers are combined at the same time, by one repairer.
+	var done sync.WaitGroup
+	for want, picks := range map[string][]relayout.Pick{
+		"Я люблю сумую свою сумую бабусю.\nсумую": {everywhere(second[0])},
+		"Я люблю сумую свою суму. бабусю.\nсумую": {everywhere(first[0]), {Choice: second[1]}},
+		"Я люблю сумую свою ceve. бабусю.\nceve.": {{Choice: first[0]}},
+		"Я люблю ceve. свою ceve. бабусю.\nceve.": nil,
+	} {
+		done.Add(1)
+		go func() {
+			defer done.Done()
+			edits, err := repairer.Combine(typed, proposal, proposal.Edits, picks)
+			if err != nil {
+				t.Error(err)
+			}
+			edited, err := relayout.Apply(typed, edits)
+			if err != nil || edited != want+" \xff $$ ceve. $$ ceve." {
+				t.Errorf("Apply gave %q, %v", edited, err)
+			}
+			if original, err := relayout.Undo(edited, edits); err != nil || original != typed {
+				t.Errorf("Undo gave %q, %v", original, err)
+			}
+		}()
+	}
+	done.Wait()
+}
+
+func TestRefusedPicksForEverywhere(t *testing.T) {
+	const typed = "Z k.,k. ceve. cdj. ceve. ,f,ec./\nceve."
+	repairer := open(t, sampleConfig(t))
+	proposal, err := repairer.Propose(typed)
+	if err != nil {
+		t.Fatal(err)
+	}
+	first, second := proposal.Doubts[0].Choices[0], proposal.Doubts[1].Choices[0]
+	for _, refusal := range []struct {
+		text  string
+		other relayout.Pick
+		want  error
+	}{
+		{typed, everywhere(second), relayout.ErrSecondPick},
+		{typed, relayout.Pick{Choice: first}, relayout.ErrSecondPick},
+		{typed, everywhere(relayout.Choice{Edit: second.Edit, Word: "сумно"}), relayout.ErrNotOffered},
+		{typed, everywhere(relayout.Choice{Edit: relayout.Edit{Start: -1}}), relayout.ErrNotOffered},
+		{proposal.Text, relayout.Pick{Choice: second}, relayout.ErrOtherText},
+	} {
+		picks := []relayout.Pick{everywhere(first), refusal.other}
+		if _, err := repairer.Combine(refusal.text, proposal, nil, picks); !errors.Is(err, refusal.want) {
+			t.Errorf("%+v gave %v", refusal, err)
+		}
+	}
+
+	repairer.Close()
+	if _, err := repairer.Combine(typed, proposal, nil, nil); !errors.Is(err, relayout.ErrClosed) {
+		t.Errorf("a closed repairer gave %v", err)
+	}
+}
+
 func TestPointing(t *testing.T) {
 	repairer := open(t, sampleConfig(t))
 	caret, world := relayout.Span{Start: 8, End: 9}, relayout.Span{Start: 12, End: 16}
