@@ -61,7 +61,11 @@ func run(data, path string, yes bool, pointed []string) error {
 	}
 	edits := proposal.Edits
 	if !yes {
-		if edits, err = ask(proposal, os.Stdin, os.Stderr); err != nil {
+		confirmed, picks, err := ask(proposal, os.Stdin, os.Stderr)
+		if err != nil {
+			return err
+		}
+		if edits, err = repairer.Combine(submission, proposal, confirmed, picks); err != nil {
 			return err
 		}
 	}
@@ -93,15 +97,12 @@ func findWords(text string, words []string) ([]relayout.Span, error) {
 	return spans, nil
 }
 
-// ask returns the edits that the pupil wants. Once the answers run out, the rest are declined.
-func ask(proposal relayout.Proposal, in io.Reader, out io.Writer) ([]relayout.Edit, error) {
+// ask returns the edits and the picks that the pupil wants. Once the answers run out, the rest are declined.
+func ask(proposal relayout.Proposal, in io.Reader, out io.Writer) ([]relayout.Edit, []relayout.Pick, error) {
 	answers := bufio.NewScanner(in)
 	confirmed := askAboutEdits(proposal.Edits, answers, out)
-	picked := askAboutDoubts(proposal.Doubts, answers, out)
-	if err := answers.Err(); err != nil {
-		return nil, err
-	}
-	return proposal.Combine(confirmed, picked)
+	picks := askAboutDoubts(proposal.Doubts, answers, out)
+	return confirmed, picks, answers.Err()
 }
 
 func askAboutEdits(edits []relayout.Edit, answers *bufio.Scanner, out io.Writer) []relayout.Edit {
@@ -119,37 +120,45 @@ func askAboutEdits(edits []relayout.Edit, answers *bufio.Scanner, out io.Writer)
 	return confirmed
 }
 
-func askAboutDoubts(doubts []relayout.Doubt, answers *bufio.Scanner, out io.Writer) []relayout.Choice {
-	var picked []relayout.Choice
+// askAboutDoubts doesn't ask again about a word that has a pick for everywhere.
+func askAboutDoubts(doubts []relayout.Doubt, answers *bufio.Scanner, out io.Writer) []relayout.Pick {
+	var picks []relayout.Pick
+	settled := map[string]bool{}
 	for _, doubt := range doubts {
+		if settled[doubt.Word] {
+			continue
+		}
 		fmt.Fprintf(out, "%s may be:\n", doubt.Word)
 		for i, choice := range doubt.Choices {
 			fmt.Fprintf(out, "  %d. %s [%s]%s\n", i+1, choice.Word, choice.Layout, guessNote(choice.Edit))
 		}
-		number, answered := askForNumber(len(doubt.Choices), answers, out)
+		number, everywhere, answered := askForNumber(len(doubt.Choices), answers, out)
 		if !answered {
 			break
 		}
 		if number > 0 {
-			picked = append(picked, doubt.Choices[number-1])
+			picks = append(picks, relayout.Pick{Choice: doubt.Choices[number-1], Everywhere: everywhere})
+			settled[doubt.Word] = everywhere
 		}
 	}
-	return picked
+	return picks
 }
 
 // askForNumber asks until it gets a number from 1 to highest, or an empty answer, which gives 0.
-func askForNumber(highest int, answers *bufio.Scanner, out io.Writer) (number int, answered bool) {
+// A number that's followed by "!" is for everywhere.
+func askForNumber(highest int, answers *bufio.Scanner, out io.Writer) (number int, everywhere, answered bool) {
 	for {
-		fmt.Fprint(out, "Which number? [Enter for none] ")
+		fmt.Fprint(out, "Which number? Add ! to pick it everywhere, as in 1! [Enter for none] ")
 		if !answers.Scan() {
-			return 0, false
+			return 0, false, false
 		}
 		answer := strings.TrimSpace(answers.Text())
 		if answer == "" {
-			return 0, true
+			return 0, false, true
 		}
-		if number, err := strconv.Atoi(answer); err == nil && 1 <= number && number <= highest {
-			return number, true
+		digits, everywhere := strings.CutSuffix(answer, "!")
+		if number, err := strconv.Atoi(digits); err == nil && 1 <= number && number <= highest {
+			return number, everywhere, true
 		}
 	}
 }

@@ -1,0 +1,2 @@
+Z k.,k. ceve. cdj. ceve. 45? ,f,ec./
+ceve.
