@@ -37,12 +37,35 @@ func freeHeap(heap *C.relayout_Heap) {
 	C.free(unsafe.Pointer(heap))
 }
 
+// A loan pins what's lent to the library for one call.
+type loan struct {
+	runtime.Pinner
+	// Short strings are copied here. Pinning each of a megabyte's words would take seconds.
+	block []byte
+}
+
+const blockSize = 4096
+
+// pinned returns the address of the string's bytes, or of a copy, which stays put until Unpin.
+func (l *loan) pinned(s string) *byte {
+	if len(s) > blockSize {
+		l.Pin(unsafe.StringData(s))
+		return unsafe.StringData(s)
+	}
+	if len(s) > cap(l.block)-len(l.block) {
+		l.block = make([]byte, 0, blockSize)
+		l.Pin(unsafe.SliceData(l.block))
+	}
+	l.block = append(l.block, s...)
+	return &l.block[len(l.block)-len(s)]
+}
+
 // call runs one of the library's functions, and returns an error if it panics or runs out of memory.
-func call(run func(pins *runtime.Pinner) C.relayout_TryStatus) error {
+func call(run func(pins *loan) C.relayout_TryStatus) error {
 	// The reason for a stop is kept by the thread.
 	runtime.LockOSThread()
 	defer runtime.UnlockOSThread()
-	var pins runtime.Pinner
+	var pins loan
 	defer pins.Unpin()
 
 	if run(&pins) != C.relayout_RETURNED {
@@ -67,7 +90,7 @@ func newHandle(config Config) (*handle, error) {
 
 	heap := newHeap()
 	var result C.relayout_RepairerOrSetupError
-	err := call(func(pins *runtime.Pinner) C.relayout_TryStatus {
+	err := call(func(pins *loan) C.relayout_TryStatus {
 		sources := make([]C.relayout_Source, len(all))
 		for i, source := range all {
 			sources[i] = C.relayout_Source{name: cText(pins, source.Name), text: cText(pins, source.Text)}
@@ -93,7 +116,7 @@ func (h *handle) propose(text string, chosen options) (Proposal, error) {
 	heap := newHeap()
 	defer freeHeap(heap)
 	var result C.relayout_ProposalOrBadSpan
-	if err := call(func(*runtime.Pinner) C.relayout_TryStatus {
+	if err := call(func(*loan) C.relayout_TryStatus {
 		protect, pointAt := cSpans(chosen.protect), cSpans(chosen.pointAt)
 		return C.relayout_try_Repairer_propose(heap, &h.repairer, cBytes(text), protect, C.uint32_t(chosen.switchPenalty), pointAt, &result)
 	}); err != nil {
@@ -136,7 +159,7 @@ func combine(proposal Proposal, confirmed []Edit, picked []Choice) ([]Edit, erro
 	heap := newHeap()
 	defer freeHeap(heap)
 	var result C.relayout_EditListOrRefusal
-	if err := call(func(pins *runtime.Pinner) C.relayout_TryStatus {
+	if err := call(func(pins *loan) C.relayout_TryStatus {
 		offered := cOffers(pins, proposal)
 		var edits C.relayout_EditSlice
 		edits.data, edits.size = lend(pins, confirmed, cEdit)
@@ -162,7 +185,7 @@ func (h *handle) combine(text string, proposal Proposal, confirmed []Edit, picke
 	heap := newHeap()
 	defer freeHeap(heap)
 	var result C.relayout_EditListOrRefusal
-	if err := call(func(pins *runtime.Pinner) C.relayout_TryStatus {
+	if err := call(func(pins *loan) C.relayout_TryStatus {
 		offered := cOffers(pins, proposal)
 		offered.protected_.data, offered.protected_.size = lend(pins, proposal.Protected, cSpan)
 		var edits C.relayout_EditSlice
@@ -226,7 +249,7 @@ func rewrite(way direction, text string, edits []Edit) (string, error) {
 	heap := newHeap()
 	defer freeHeap(heap)
 	var result C.relayout_U8ListOrMismatch
-	if err := call(func(pins *runtime.Pinner) C.relayout_TryStatus {
+	if err := call(func(pins *loan) C.relayout_TryStatus {
 		list := make([]C.relayout_Edit, len(edits))
 		for i, edit := range edits {
 			list[i] = C.relayout_Edit{start: C.int64_t(edit.Start), before: cText(pins, edit.Before), after: cText(pins, edit.After)}
@@ -252,16 +275,14 @@ func cBytes(s string) C.relayout_Bytes {
 }
 
 // cText lends a string to the library, inside a struct. Its capacity of 0 says that it's still ours.
-func cText(pins *runtime.Pinner, s string) C.relayout_Text {
+func cText(pins *loan, s string) C.relayout_Text {
 	if s == "" {
 		return C.relayout_Text{}
 	}
-	data := unsafe.StringData(s)
-	pins.Pin(data)
-	return C.relayout_Text{data: (*C.char)(unsafe.Pointer(data)), size: C.size_t(len(s))}
+	return C.relayout_Text{data: (*C.char)(unsafe.Pointer(pins.pinned(s))), size: C.size_t(len(s))}
 }
 
-func cSpan(_ *runtime.Pinner, span Span) C.relayout_Span {
+func cSpan(_ *loan, span Span) C.relayout_Span {
 	return C.relayout_Span{start: C.int64_t(span.Start), end: C.int64_t(span.End)}
 }
 
@@ -278,7 +299,7 @@ func cSources(sources []C.relayout_Source) C.relayout_SourceSlice {
 }
 
 // lend converts a list for the library, and returns its address and its size.
-func lend[From, To any](pins *runtime.Pinner, items []From, convert func(*runtime.Pinner, From) To) (*To, C.size_t) {
+func lend[From, To any](pins *loan, items []From, convert func(*loan, From) To) (*To, C.size_t) {
 	if len(items) == 0 {
 		return nil, 0
 	}
@@ -290,7 +311,7 @@ func lend[From, To any](pins *runtime.Pinner, items []From, convert func(*runtim
 	return &list[0], C.size_t(len(list))
 }
 
-func cEdit(pins *runtime.Pinner, edit Edit) C.relayout_Edit {
+func cEdit(pins *loan, edit Edit) C.relayout_Edit {
 	return C.relayout_Edit{
 		start:    C.int64_t(edit.Start),
 		before:   cText(pins, edit.Before),
@@ -300,22 +321,22 @@ func cEdit(pins *runtime.Pinner, edit Edit) C.relayout_Edit {
 	}
 }
 
-func cChoice(pins *runtime.Pinner, choice Choice) C.relayout_Choice {
+func cChoice(pins *loan, choice Choice) C.relayout_Choice {
 	return C.relayout_Choice{change: cEdit(pins, choice.Edit), word: cText(pins, choice.Word)}
 }
 
-func cPick(pins *runtime.Pinner, pick Pick) C.relayout_Pick {
+func cPick(pins *loan, pick Pick) C.relayout_Pick {
 	return C.relayout_Pick{choice: cChoice(pins, pick.Choice), is_everywhere: C.bool(pick.Everywhere)}
 }
 
-func cDoubt(pins *runtime.Pinner, doubt Doubt) C.relayout_Doubt {
+func cDoubt(pins *loan, doubt Doubt) C.relayout_Doubt {
 	lent := C.relayout_Doubt{start: C.int64_t(doubt.Start), word: cText(pins, doubt.Word)}
 	lent.choices.data, lent.choices.size = lend(pins, doubt.Choices, cChoice)
 	return lent
 }
 
 // cOffers lends a proposal's edits and doubts, and leaves its other fields empty.
-func cOffers(pins *runtime.Pinner, proposal Proposal) C.relayout_Proposal {
+func cOffers(pins *loan, proposal Proposal) C.relayout_Proposal {
 	var lent C.relayout_Proposal
 	lent.edits.data, lent.edits.size = lend(pins, proposal.Edits, cEdit)
 	lent.doubts.data, lent.doubts.size = lend(pins, proposal.Doubts, cDoubt)
