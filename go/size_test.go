@@ -5,6 +5,7 @@ import (
 	"slices"
 	"strings"
 	"testing"
+	"time"
 
 	"relayout"
 )
@@ -85,6 +86,60 @@ func TestMegabytesOfDoubts(t *testing.T) {
 				t.Fatalf("got %.60q, %v", edited, err)
 			}
 			if original, err := relayout.Undo(edited, edits); err != nil || original != text {
+				t.Fatalf("Undo gave %.60q, %v", original, err)
+			}
+		})
+	}
+}
+
+// Each different word that's a doubt gets a pick for everywhere. Run it with -v to see the times.
+func TestMegabytesOfPicksForEverywhere(t *testing.T) {
+	repairer := open(t, sampleConfig(t))
+
+	// Each number gives another word. Its `?` is the key for a comma, so it's only offered that.
+	var numbers strings.Builder
+	for number := 10_000; numbers.Len() < 1<<19; number++ {
+		fmt.Fprintf(&numbers, "%d? ", number)
+	}
+	commas := strings.ReplaceAll(numbers.String(), "?", ",")
+
+	const count = (1 << 20) / 50
+	for name, test := range map[string]struct{ typed, meant string }{
+		"a few words, many times": {
+			strings.Repeat("Z k.,k. ys; cdj. her Python ceve. ,f,ec./\nceve. her\n", count),
+			strings.Repeat("Я люблю ніж свою рук Python сумую бабусю.\nсумую рук\n", count),
+		},
+		"many words, twice": {
+			"ghbdsn Python " + numbers.String() + "\n" + numbers.String(),
+			"привіт Python " + commas + "\n" + commas,
+		},
+	} {
+		t.Run(name, func(t *testing.T) {
+			proposal, err := repairer.Propose(test.typed)
+			if err != nil {
+				t.Fatal(err)
+			}
+
+			var picks []relayout.Pick
+			isPicked := map[string]bool{}
+			for _, doubt := range proposal.Doubts {
+				if !isPicked[doubt.Word] {
+					picks = append(picks, everywhere(doubt.Choices[0]))
+					isPicked[doubt.Word] = true
+				}
+			}
+			start := time.Now()
+			edits, err := repairer.Combine(test.typed, proposal, proposal.Edits, picks)
+			if err != nil {
+				t.Fatal(err)
+			}
+			t.Logf("%d picks gave %d edits in %v", len(picks), len(edits), time.Since(start))
+
+			edited, err := relayout.Apply(test.typed, edits)
+			if err != nil || edited != test.meant {
+				t.Fatalf("got %.60q, %v", edited, err)
+			}
+			if original, err := relayout.Undo(edited, edits); err != nil || original != test.typed {
 				t.Fatalf("Undo gave %.60q, %v", original, err)
 			}
 		})
