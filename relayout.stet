@@ -147,6 +147,11 @@ export fn Repairer.propose(
     }
   }
 
+  // The doubts are whole words, so a pick for everywhere can be told from its repeats.
+  claim if succeeds {
+    result.may_be_for(text) and doubts.are_among(result.doubts, words.split(text))
+  }
+
   if (protect + point_at).find_where(span => not span.is_within(text.size)) is some(index) {
     fail BadSpan { index }
   }
@@ -205,6 +210,12 @@ spec fn Proposal.allows(self, confirmed: [Edit], picked: [Choice]) -> Bool {
   (every change in confirmed { @edits.has(change) }) and doubts.may_pick(@doubts, picked)
 }
 
+// The same for picks that may be for everywhere, of which each word can only have one.
+spec fn Proposal.allows_picks(self, confirmed: [Edit], picks: [Pick]) -> Bool {
+  @allows(confirmed, picks.map(pick => pick.choice))
+    and everywhere.are_for_different_words(@doubts, picks)
+}
+
 // Turns the confirmed edits and the picked choices, each in any order, into one list for `apply`
 // and `undo`. A pick takes the place of its word's edit.
 export fn Proposal.combine(self, confirmed: [Edit], picked: [Choice]) -> List<Edit> fails Refusal {
@@ -213,6 +224,8 @@ export fn Proposal.combine(self, confirmed: [Edit], picked: [Choice]) -> List<Ed
       succeeds == @allows(confirmed, picked) and (fails or edits.fit(text, result))
     }
   }
+
+  claim if succeeds and any text: List<u8> { @is_for(text) } { edits.are_in_order(result) }
 
   // Nothing changes unless it was confirmed or picked.
   claim if succeeds {
@@ -263,17 +276,97 @@ export fn Repairer.combine(
   confirmed: [Edit],
   picks: [Pick],
 ) -> List<Edit> fails Refusal {
+  spec text_words = words.split(text)
+  spec is_sound = proposal.is_for(text) and doubts.are_among(proposal.doubts, text_words)
+
+  claim if is_sound and proposal.may_be_for(text) {
+    succeeds == proposal.allows_picks(confirmed, picks) and (fails or edits.fit(text, result))
+  }
+
+  // Any edit that wasn't confirmed or picked repeats a pick for everywhere, in an unprotected word
+  // with the same bytes. It only puts a guess in place of a listed word where that was offered.
+  claim if is_sound and succeeds {
+    every change in result {
+      confirmed.has(change) or any pick in picks {
+        pick.choice.change == change or any word in text_words {
+          pick.is_repeated(proposal.doubts, word, change)
+            and spans.are_clear_of(proposal.protected, word.start, word.text.size)
+            and (@respects_lists(change) or doubts.offers(proposal.doubts, change))
+        }
+      }
+    }
+  }
+
+  // A pick for everywhere reaches each such word that has no pick of its own, unless it's a guess
+  // for a listed word.
+  claim if is_sound and succeeds {
+    every pick in picks {
+      every word in text_words {
+        every change: Edit {
+          if pick.is_repeated(proposal.doubts, word, change)
+              and spans.are_clear_of(proposal.protected, word.start, word.text.size)
+              and not everywhere.has_own_pick(proposal.doubts, picks, word)
+              and not @guesses_at_listed(pick.choice.change) {
+            result.has(change)
+          }
+        }
+      }
+    }
+  }
+
+  // No pick is lost, and nor is a confirmed edit, unless another edit in the list overlaps it.
+  claim if is_sound and succeeds {
+    every pick in picks { result.has(pick.choice.change) }
+  }
+
+  claim if is_sound and succeeds {
+    every change in confirmed {
+      any winner in result { not edits.are_apart(change, winner) }
+    }
+  }
+
   if not proposal.may_be_for(text) { fail :other_text }
 
   combined = proposal.combine(confirmed, picks.map(pick => pick.choice))
-  repeated = everywhere.repeated_edits(
-    proposal.doubts,
-    picks,
-    protection.open_words(text, words.split(text), proposal.protected),
-    change => @guesses_at_listed(change),
-  )
+  open_words = protection.open_words(text, words.split(text), proposal.protected)
+  guesses = @guesses_at_listed_among(picks)
+  repeated = everywhere.repeated_edits(proposal.doubts, picks, open_words, guesses)
+  prove every word in text_words {
+    if spans.are_clear_of(proposal.protected, word.start, word.text.size) { open_words.has(word) }
+  }
 
-  edits.merge(combined, repeated)
+  prove if is_sound {
+    every pick in picks {
+      every word in text_words {
+        every change: Edit {
+          if pick.is_repeated(proposal.doubts, word, change)
+              and spans.are_clear_of(proposal.protected, word.start, word.text.size)
+              and not everywhere.has_own_pick(proposal.doubts, picks, word)
+              and not guesses.has(pick.choice) {
+            repeated.has(change)
+          }
+        }
+      }
+    }
+  }
+
+  prove if is_sound {
+    edits.are_in_order(repeated) and every change in repeated { edits.quotes(text, change) }
+  }
+
+  prove if is_sound {
+    edits.are_in_order(combined) and every change in combined { edits.quotes(text, change) }
+  }
+
+  prove if is_sound {
+    every pick in picks {
+      every change in repeated { edits.are_apart(pick.choice.change, change) }
+    }
+  }
+
+  merged = edits.merge(combined, repeated)
+  prove if is_sound { edits.fit(text, merged) } by { edits.ordered_edits_fit(text, merged) }
+  merged
 }
 
 // Whether the text has room for the protected spans, and has each doubt's word in its place.
@@ -532,6 +625,24 @@ fn Repairer.guesses_at_listed(self, change: Edit) -> Bool {
     and @score_as_ukrainian(change.after).standing != :listed
 }
 
+// The choices that are picked for everywhere, and put a guess in place of a listed word.
+fn Repairer.guesses_at_listed_among(self, picks: [Pick]) -> Set<Choice> {
+  claim every pick in picks {
+    if pick.is_everywhere and not result.has(pick.choice) { @respects_lists(pick.choice.change) }
+  }
+
+  claim every pick in picks {
+    if result.has(pick.choice) { @guesses_at_listed(pick.choice.change) }
+  }
+
+  var found = Set<Choice>()
+  for pick in picks {
+    if pick.is_everywhere and @guesses_at_listed(pick.choice.change) { found.add(pick.choice) }
+  }
+
+  found
+}
+
 // A word is judged as it was before a word processor changed it, so `don‘t` is listed. But listed
 // words stay listed, even if a curled quote is all that parts them.
 fn Repairer.score_as_typed(self, word: Str) -> Score {
@@ -598,6 +709,63 @@ pub proof fn answers_are_reversible(
     if proposal.allows(confirmed, picked) {
       proposal.combine(confirmed, picked) returns combined
         and edits.undo(edits.apply(text, combined), combined) == text
+    }
+  }
+}
+
+// The same holds when any of the picks are for everywhere.
+pub proof fn picks_for_everywhere_are_reversible(
+  repairer: Repairer,
+  text: [u8],
+  protect: [Span],
+  penalty: u32,
+  point_at: [Span],
+  confirmed: [Edit],
+  picks: [Pick],
+) {
+  claim if repairer.propose(text, protect, penalty, point_at) returns proposal
+      and repairer.combine(text, proposal, confirmed, picks) returns combined {
+    proposal.allows_picks(confirmed, picks)
+      and edits.undo(edits.apply(text, combined), combined) == text
+  }
+
+  claim if repairer.propose(text, protect, penalty, point_at) returns proposal
+      and repairer.combine(text, proposal, confirmed, picks) fails {
+    not proposal.allows_picks(confirmed, picks)
+  }
+}
+
+// Whatever the answers are, no edit touches a protected byte, and each is the same key presses. A
+// listed word only becomes a guess where it was pointed at.
+pub proof fn picks_for_everywhere_keep_the_rules(
+  repairer: Repairer,
+  text: [u8],
+  protect: [Span],
+  penalty: u32,
+  point_at: [Span],
+  confirmed: [Edit],
+  picks: [Pick],
+) {
+  claim if repairer.propose(text, protect, penalty, point_at) returns proposal
+      and repairer.combine(text, proposal, confirmed, picks) returns combined {
+    every change in combined {
+      spans.are_clear_of(proposal.protected, change.start, change.before.size)
+    }
+  }
+
+  claim if repairer.propose(text, protect, penalty, point_at) returns proposal
+      and repairer.combine(text, proposal, confirmed, picks) returns combined {
+    every change in combined { repairer.is_retyping(change) }
+  }
+
+  claim if repairer.propose(text, protect, penalty, point_at) returns proposal
+      and repairer.combine(text, proposal, confirmed, picks) returns combined {
+    every change in combined {
+      repairer.respects_lists(change) or any doubt in proposal.doubts {
+        doubt.start <= change.start
+          and change.end() <= doubt.start + doubt.word.size
+          and protection.pointed_words(text, words.split(text), point_at, protect).has(doubt.start)
+      }
     }
   }
 }

@@ -1,6 +1,7 @@
 // Words that may still be wrong, and the choices that a pupil is offered for them.
 
 import ./edits { Edit }
+import ./words { Word }
 
 // An edit that's only made if it's picked.
 pub data Choice {
@@ -28,6 +29,13 @@ pub spec fn are_in_order(doubts: [Doubt]) -> Bool {
   }
 }
 
+// Whether each doubt is about one of these words.
+pub spec fn are_among(doubts: [Doubt], text_words: [Word]) -> Bool {
+  every doubt in doubts {
+    any word in text_words { word.start == doubt.start and word.text == doubt.word }
+  }
+}
+
 // Whether each pick was offered, and no two were offered for one word.
 pub spec fn may_pick(doubts: [Doubt], picked: [Choice]) -> Bool {
   every index, choice in picked {
@@ -39,11 +47,29 @@ pub spec fn may_pick(doubts: [Doubt], picked: [Choice]) -> Bool {
   }
 }
 
+// Whether the edit is one of the doubts' choices.
+pub spec fn offers(doubts: [Doubt], change: Edit) -> Bool {
+  any doubt in doubts {
+    any choice in doubt.choices { choice.change == change }
+  }
+}
+
 // Each number is an index into the confirmed edits, or into the picks.
 pub type Refusal = edit_not_offered(Size) | pick_not_offered(Size) | second_pick(Size) | other_text
 
 // For each choice, the index of the doubt that offers it.
 pub fn owners(doubts: [Doubt]) -> Map<Choice, Size> {
+  claim every choice, owner in result { owner < doubts.size and doubts[owner].choices.has(choice) }
+  claim every doubt in doubts {
+    every choice in doubt.choices { result.has(choice) }
+  }
+
+  claim if are_in_order(doubts) {
+    every at, doubt in doubts {
+      every choice in doubt.choices { result.get(choice) == at }
+    }
+  }
+
   var doubt_of = Map<Choice, Size>()
   for at, doubt in doubts {
     invariant every choice, owner in doubt_of {

@@ -94,6 +94,10 @@ pub fn pointed_words(
 pub fn open_words(text: [u8], text_words: [Word], protected: [Span]) -> List<Word> {
   claim every word in result { spans.are_clear_of(protected, word.start, word.text.size) }
   claim every word in result { text_words.has(word) }
+  claim every word in text_words {
+    if spans.are_clear_of(protected, word.start, word.text.size) { result.has(word) }
+  }
+
   claim if words.are_in_order(text, text_words) { words.are_in_order(text, result) }
 
   covered = spans.covered_bytes(text.size, protected)
