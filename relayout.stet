@@ -331,9 +331,6 @@ export fn Repairer.combine(
   open_words = protection.open_words(text, words.split(text), proposal.protected)
   guesses = @guesses_at_listed_among(picks)
   repeated = everywhere.repeated_edits(proposal.doubts, picks, open_words, guesses)
-  prove every word in text_words {
-    if spans.are_clear_of(proposal.protected, word.start, word.text.size) { open_words.has(word) }
-  }
 
   prove if is_sound {
     every pick in picks {

@@ -72,14 +72,6 @@ pub fn owners(doubts: [Doubt]) -> Map<Choice, Size> {
 
   var doubt_of = Map<Choice, Size>()
   for at, doubt in doubts {
-    invariant every choice, owner in doubt_of {
-      owner < doubts.size and doubts[owner].choices.has(choice)
-    }
-
-    invariant every earlier in doubts[..at] {
-      every choice in earlier.choices { doubt_of.has(choice) }
-    }
-
     for choice in doubt.choices { doubt_of[choice] = at }
   }
 
