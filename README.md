@@ -14,7 +14,7 @@ You need Stet, Go 1.22 and a C compiler.
     cd go
     go run ./cmd/confirm cmd/confirm/homework.txt
 
-The demo asks about each edit, then about each doubt, and prints the result. Answer a doubt with a choice's number, or with nothing to pick none. With `-yes` before the file, it takes every edit and picks nothing. To point at a word, wherever it is in the text, give it whole after `-point`, which may be repeated:
+The demo asks about each edit, then about each doubt, and prints the result. Answer a doubt with a choice's number, or with nothing to pick none. A number followed by `!`, such as `1!`, picks for everywhere, and the later doubts about that word aren't asked. Try it on cmd/confirm/repeated.txt. With `-yes` before the file, it takes every edit and picks nothing. To point at a word, wherever it is in the text, give it whole after `-point`, which may be repeated:
 
     go run ./cmd/confirm -point '8^30' cmd/confirm/doubtful.txt
 
@@ -75,6 +75,13 @@ func main() {
 	edited = must(relayout.Apply(typed, edits))
 	fmt.Println(edited)                             // Привіт ніж о 8:30
 	fmt.Println(must(relayout.Undo(edited, edits))) // Ghbdsn ys; j 8^30
+
+	// The name is only a doubt on the second line, and one answer repairs the title too.
+	typed = "Itdxtyrj\nGhbdsn Python Itdxtyrj Python"
+	proposal = must(repairer.Propose(typed))
+	picks := []relayout.Pick{{Choice: proposal.Doubts[0].Choices[0], Everywhere: true}}
+	edits = must(repairer.Combine(typed, proposal, proposal.Edits, picks))
+	fmt.Printf("%q\n", must(relayout.Apply(typed, edits))) // "Шевченко\nПривіт Python Шевченко Python"
 }
 ```
 
@@ -85,8 +92,10 @@ func main() {
 - An edit names the layout that it assumes. `IsGuess` marks a word that isn't in the Ukrainian list, and was judged by its spelling.
 - `Doubts` are the words that got no edit though others on their line did, and those whose edit keeps a mark that may be a letter, as `;` may be `ж`. Each has its choices, likeliest first. A choice is an edit, with the whole `Word` that it gives. It needn't be plausible, so only the pupil should pick one.
 - A word that's pointed at gets no edit, is no formula or smiley, and is offered choices under every layout, even guesses for a listed word. Pointing at a link, LaTeX or a span that you protect does nothing.
-- `Combine` takes the confirmed edits and the picks in any order, and returns the list for `Apply` and `Undo`. A pick takes the place of its word's edit. It refuses two picks for one word (`ErrSecondPick`), and anything that the proposal didn't offer (`ErrNotOffered`). It trusts the proposal, so keep that in your service, or make it again.
-- A megabyte of text takes about a second, even on one line, or a second and a half if it's all pointed at. Combining its edits takes under a second. It takes about a second to load a list of two million words, which needs about 300 MB. A megabyte of bracketed capitals takes several seconds.
+- `proposal.Combine` takes the confirmed edits and the picks in any order, and returns the list for `Apply` and `Undo`. A pick takes the place of its word's edit. It refuses two picks for one doubt (`ErrSecondPick`), and anything that the proposal didn't offer (`ErrNotOffered`). It trusts the proposal, so keep that in your service, or make it again.
+- `repairer.Combine` does the same, but each `Pick` may be marked `Everywhere`. Such a pick also repairs the other places where the same word stands, on any line, whether or not it's a doubt there. The same word is a whole word with the same bytes, so its capitals and the marks at its edges count. Each place gets an edit of its own, with the pick's layout and its mark for a guess, in place of the word's edit there. An ordinary pick wins at its own place, and two picks for everywhere for the same word are refused (`ErrSecondPick`).
+- Give `repairer.Combine` the original text, and that repairer's whole proposal for it, since it reads `Protected` too. It returns `ErrOtherText` if the doubts or the protected spans don't fit the text, but can't tell every wrong one.
+- A megabyte of text takes about a second, even on one line, or a second and a half if it's all pointed at. Combining its edits takes under a second, even with a pick for everywhere for each different word. It takes about a second to load a list of two million words, which needs about 300 MB. A megabyte of bracketed capitals takes several seconds.
 
 ## Layout tables and word lists
 Both are UTF-8. Blank lines, and lines that begin with `#`, are skipped.
@@ -108,6 +117,7 @@ Each word gets a cost as typed, and a cost as Ukrainian under each layout. A lis
 - A smiley that stands alone stays, so `;)` never becomes the label `ж)`.
 - On a German keyboard, `=` only becomes `)` after a listed word of four letters or more, in a bracket that began on the same line. So the labels `f=` and `1=` stay, unless the pupil points at them.
 - A line with no edits has no doubts, unless the pupil points.
+- A pick for everywhere skips the places where its word is protected, such as a formula. A guess for a listed word, such as `Знерщт` for `Python`, only reaches the places that the pupil pointed at. Otherwise it doesn't look at a word's neighbours, so `рук` for everywhere also replaces `her` in an English sentence.
 - Each layout offers a word retyped whole, and only the likeliest reading that keeps marks. So `ys;` is offered `ніж`, but `«ys;»` only becomes `«ні;»`, since no key types `«`.
 
 ## What's proved
@@ -118,14 +128,16 @@ Each word gets a cost as typed, and a cost as Ukrainian under each layout. A lis
 - **Foreign words.** If every run of letters that an edit replaces is in some list, then every run of letters in the replacement is in the Ukrainian list. The same goes for a choice, unless its word is pointed at. A lone letter counts as listed. This doesn't cover a listed word that's joined to an unlisted one.
 - **Ties.** If an edit replaces a listed word that has ordinary capitals, and at most quotes, brackets and sentence marks in their usual places, then the Ukrainian list rates each word of the replacement higher than any list rates the original. Other ties, such as between unlisted words, rest on the library's own scores. A replacement always scores strictly better, but that those scores are sensible is only tested.
 - **Undo.** `Apply` accepts exactly the lists of edits that are in order and quote the text. `Undo` then succeeds, and returns the original bytes. A proposal's edits always form such a list, and so does any selection from them.
-- **Picking.** Given a proposal as the library made it, `Combine` accepts exactly the edits and picks that it offered, with at most one pick for each doubt. Its list can always be applied and undone. That list has every pick, every confirmed edit that no pick overlaps, and nothing that wasn't confirmed or picked. A choice's `Word` is its doubt's word with that choice applied. That a pick always overlaps its own word's edit, and no other, is only tested.
+- **Picking.** Given a proposal as the library made it, `proposal.Combine` accepts exactly the edits and picks that it offered, with at most one pick for each doubt. Its list can always be applied and undone. That list has every pick, every confirmed edit that no pick overlaps, and nothing that wasn't confirmed or picked. A choice's `Word` is its doubt's word with that choice applied. That a pick always overlaps its own word's edit, and no other, is only tested.
+- **Picks for everywhere.** Given a proposal as the library made it, and its text, `repairer.Combine` accepts the same answers, except for two picks for everywhere for one word. Its list can always be applied and undone. That list has every pick, and every confirmed edit that nothing else in it overlaps. Any other edit in it is a copy of a pick for everywhere, as far into a word with the same bytes. Every such word gets one, unless it's protected, has its own pick, or is a listed word that would become a guess. The promises above on key presses, protected spans and foreign words hold for the whole list, where a word is pointed at place by place. Splitting a text into whole words is only tested. So is that a guess for a listed word does reach each place that's pointed at, and that no other pick is held back as one.
 
 The claims about lists and ties share three helpers with the code, which are only tested: finding runs of letters, ignoring case, and telling ordinary capitals from odd ones. They speak of the text that an edit replaces, and it's only tested that this is a whole word, apart from marks at its edges. All of the claims are about calls that return, and a library that never proposed an edit or a choice would meet them.
 
 ## What's only tested
 - That mistyped words are repaired at all, and into the right words, and that `IsGuess` marks the right edits.
 - Which words are doubts, which choices they get and in what order, by comparing with a slow model of the real keyboards.
-- That a word that's pointed at is no formula or smiley, makes none of its neighbours, and gets its choices. And that pointing at a protected word changes nothing.
+- That a word that's pointed at is no formula or smiley, makes none of its neighbours, and gets its choices. And that pointing at a protected word changes nothing, and pointing at an ordinary one changes no other edit.
+- The whole text that any picks for everywhere give, by comparing with a slow model.
 - That links and formulas are found: each common ending, operator, function and LaTeX delimiter, generated formulas that combine them, variables that stand apart from an equation, and LaTeX among prices and line breaks, all in a mistyped passage. These are rules of thumb, which NOTES.md lists, so protect any span that you know of.
 - That smileys stay, and that an `=` either becomes a German bracket or stays with its operand.
 - That under the US layout, generated texts are repaired alike however their quotes are curled.

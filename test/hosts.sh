@@ -58,5 +58,5 @@ cd ..
 mkdir -p tmp/example
 sed -n '/^```go$/,/^```$/p' README.md | grep -v '^```' >tmp/example/main.go
 (cd go && go build -o ../tmp/example/main ../tmp/example/main.go)
-sed -n 's|.*fmt\.Println.* // ||p' tmp/example/main.go >tmp/example/expected
+sed -n 's|.*fmt\.Print.* // ||p' tmp/example/main.go >tmp/example/expected
 tmp/example/main | diff - tmp/example/expected
