@@ -121,17 +121,23 @@ Each word gets a cost as typed, and a cost as Ukrainian under each layout. A lis
 - Each layout offers a word retyped whole, and only the likeliest reading that keeps marks. So `ys;` is offered `ніж`, but `«ys;»` only becomes `«ні;»`, since no key types `«`.
 
 ## What's proved
-- **Key presses.** Each character of a replacement, in an edit or a choice, comes from the same key press as the character that it replaces, under the Ukrainian table and the supplied table that the edit names. A stand-in that this table gives, such as `’` for `'`, counts as its key's press. A layout has exactly the presses and the stand-ins that its table's lines give, with Caps Lock reversing Shift on letters. Whether a table matches a real keyboard can't be proved. The four in layouts/ are tested key by key.
+- **Key presses.** Each character of an edit or a choice is what the same key press types under the Ukrainian table, given the supplied table that the edit names. A stand-in, such as `’` for `'`, counts as its key.
+- **Layouts.** A layout has exactly the keys and the stand-ins that its table gives, with Caps Lock reversing Shift on letters. Whether a table matches a real keyboard can't be proved. The four in layouts/ are tested key by key.
 - **Protected spans.** No edit or choice touches one, whether you gave it or the library found it, and every byte outside the edits stays as it was. Finding links, formulas and smileys is only tested, and so is telling a German bracket from a formula's `=`.
-- **Pointing.** No edit touches a span that's pointed at. Your spans, and the links and LaTeX that the library finds, are protected wherever the pupil points.
-- **Word lists.** Every list that you supply is used, and has exactly the words of its lines, each with the highest rating that a line gives it. Splitting a line into its word and its rating is only tested.
-- **Foreign words.** If every run of letters that an edit replaces is in some list, then every run of letters in the replacement is in the Ukrainian list. The same goes for a choice, unless its word is pointed at. A lone letter counts as listed. This doesn't cover a listed word that's joined to an unlisted one.
-- **Ties.** If an edit replaces a listed word that has ordinary capitals, and at most quotes, brackets and sentence marks in their usual places, then the Ukrainian list rates each word of the replacement higher than any list rates the original. Other ties, such as between unlisted words, rest on the library's own scores. A replacement always scores strictly better, but that those scores are sensible is only tested.
-- **Undo.** `Apply` accepts exactly the lists of edits that are in order and quote the text. `Undo` then succeeds, and returns the original bytes. A proposal's edits always form such a list, and so does any selection from them.
-- **Picking.** Given a proposal as the library made it, `proposal.Combine` accepts exactly the edits and picks that it offered, with at most one pick for each doubt. Its list can always be applied and undone. That list has every pick, every confirmed edit that no pick overlaps, and nothing that wasn't confirmed or picked. A choice's `Word` is its doubt's word with that choice applied. That a pick always overlaps its own word's edit, and no other, is only tested.
-- **Picks for everywhere.** Given a proposal as the library made it, and its text, `repairer.Combine` accepts the same answers, except for two picks for everywhere for one word. Its list can always be applied and undone. That list has every pick, and every confirmed edit that nothing else in it overlaps. Any other edit in it is a copy of a pick for everywhere, as far into a word with the same bytes. Every such word gets one, unless it's protected, has its own pick, or is a listed word that would become a guess. The promises above on key presses, protected spans and foreign words hold for the whole list, where a word is pointed at place by place. Splitting a text into whole words is only tested. So is that a guess for a listed word does reach each place that's pointed at, and that no other pick is held back as one.
+- **Pointing.** No proposed edit touches a span that's pointed at, so only a pick can change it. Pointing never frees your spans, or the links and LaTeX that the library finds. It can free other formulas and smileys, and how much of a formula it frees is only tested.
+- **Word lists.** Every list that you supply is used, and has exactly the words of its lines, each with the highest commonness that a line gives it. Splitting a line into its word and its commonness is only tested.
+- **Foreign words.** If a word is in any list, a proposed edit only replaces it with words from the Ukrainian list. The same goes for a choice, unless the word is pointed at. A lone letter counts as being in every list. This doesn't cover a listed word that's joined to an unlisted one, as in `herf,xbnfkf`.
+- **Ties.** A proposed edit only replaces a listed word with one that's more common in the Ukrainian list than the original is in any list. That's proved for a word with ordinary capitals, and no marks but quotes, brackets and sentence marks in their usual places. Other ties rest on the library's own scores: a proposed edit always scores strictly better, but that the scores are sensible is only tested. None of this applies to a choice, which may be less likely than what was typed.
+- **Undo.** `Apply` accepts a list of edits just when they're in order, don't overlap, and each `Before` matches the text. `Undo` with the same list then returns the original bytes. A proposal's edits are always such a list, and so is any selection from them.
+- **Picking.** `proposal.Combine` accepts exactly the edits and choices that were offered, with at most one pick for each doubt. Its list can always be applied and undone. It has every pick, every confirmed edit that no pick overlaps, and nothing else. A choice's `Word` is what its word becomes. That a pick replaces its own word's edit, and no other, is only tested.
+- **Picks for everywhere.** `repairer.Combine` accepts the same answers, except for two picks for everywhere for one word. Its list can always be applied and undone, and keeps the promises on key presses, protected spans and foreign words. It has every pick, and every confirmed edit that no pick or repeat overlaps. All that it adds are repeats: the same change as a pick for everywhere, in a word with the same bytes.
+- **How far such a pick reaches.** It's repeated in every word with the same bytes that isn't protected and has no pick of its own, unless the library takes it to be a guess for a listed word. It's only tested that no other pick is taken for such a guess, and that such a guess reaches each place that's pointed at.
 
-The claims about lists and ties share three helpers with the code, which are only tested: finding runs of letters, ignoring case, and telling ordinary capitals from odd ones. They speak of the text that an edit replaces, and it's only tested that this is a whole word, apart from marks at its edges. All of the claims are about calls that return, and a library that never proposed an edit or a choice would meet them.
+These limits apply to all of the above:
+- The proofs are about the Stet library, and about calls that return. The Go package that calls it is only tested.
+- The promises on picks need the whole proposal as the library made it. `repairer.Combine` also needs the same repairer and the same text.
+- What counts as a word is only tested: splitting a text into words, finding a word's letters, ignoring case, and telling ordinary capitals from odd ones. So is that an edit covers its whole word, apart from marks at its edges.
+- Nothing proves that a mistyped word is repaired. A library that never proposed an edit or a choice would keep every promise.
 
 ## What's only tested
 - That mistyped words are repaired at all, and into the right words, and that `IsGuess` marks the right edits.
