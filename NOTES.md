@@ -1,7 +1,7 @@
 # Notes
 
 ## Open questions about the spec
-- **Does pointing at a listed word once give it up everywhere?** We say no, since rule 5 outranks a pick for everywhere. If the pupil points at one `Python` and picks the guess `Знерщт` for everywhere, only the places that are pointed at change. The alternative is to take that pick as pointing at them all.
+None.
 
 ## Rules that must always hold
 1. A replacement is what my key presses would have typed under the Ukrainian layout, by the tables that were supplied. So is every choice that I'm offered.
@@ -61,5 +61,6 @@
 - Each place gets an edit of its own, with the pick's layout and its mark for a guess. That takes the place of the word's edit there, whether or not it was confirmed. An ordinary pick wins at its own place.
 - It skips a place where the word has a protected byte, as in a formula, in LaTeX or as a smiley. So `8:30` only reaches each `8^30` that's pointed at.
 - A guess for a listed word skips the places that aren't pointed at. As for choices, a lone letter or a word with no letters counts as listed. A pick that's no guess skips none of them, so `рук` reaches every `her`, even in an English sentence.
+- A pick for everywhere doesn't count as pointing at every place. If the pupil points at one `Python` and picks the guess `Знерщт` for everywhere, only the places that are pointed at change.
 - Two picks for everywhere for the same word are refused, even if they give the same word.
 - In the demo, `1!` also repairs the word at an earlier doubt that was answered with nothing.
