@@ -758,6 +758,22 @@ test "the words between two formulas are repaired" {
   expect fixed("{formula} ghbdsn cdsn$ {formula}") == "{formula} привіт світ; {formula}"
 }
 
+test "two formulas that touch spoil neither the later ones nor the prose" {
+  expect fixed("Ghbdsn $z$$^2$ cdsn\n$$ z \\cdot d $$ vfvf\n$$ f \\cdot z $$")
+    == "Привіт $z$$^2$ світ\n$$ z \\cdot d $$ мама\n$$ f \\cdot z $$"
+}
+
+test "a formula stays after a stray `$$`, and is offered no choice" {
+  stray = each("$$", "$$$")
+  proposal = sample().propose("Ghbdsn {stray} cdsn\n\n$$ z \\cdot d $$ vfvf")
+  expect proposal.text == "Привіт {stray} cdsn\n\n$$ z \\cdot d $$ мама".bytes
+  expect proposal.doubts == []
+}
+
+test "a formula between `$$`s may run over a blank line" {
+  expect fixed("Ghbdsn $$ z\n\nd $$ vfvf") == "Привіт $$ z\n\nd $$ мама"
+}
+
 test "a formula doesn't reach into the next line" {
   expect fixed("ajhvekf f =\nz k.,k.") == "формула f =\nя люблю"
 }
