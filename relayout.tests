@@ -770,8 +770,86 @@ test "a formula stays after a stray `$$`, and is offered no choice" {
   expect proposal.doubts == []
 }
 
+test "a formula that runs over a line break may touch another" {
+  formulas = "$z\nf${each("$ d $", "$$ d $$")}"
+  expect in_passage("{formulas} $ z $ cdsn $ f $") == "{formulas} $ z $ світ $ f $"
+}
+
+test "a semicolon's key just after a formula spoils no later one" {
+  first = each("$z$", "$$z$$", `\(z\)`)
+  expect keeps("{first}$ {each("s", "cdsn")} $ d $")
+  expect in_passage("{first}$ cdsn $d$") == "{first}$ світ $d$"
+}
+
 test "a formula between `$$`s may run over a blank line" {
   expect fixed("Ghbdsn $$ z\n\nd $$ vfvf") == "Привіт $$ z\n\nd $$ мама"
+}
+
+// Only its delimiters protect each of these.
+table Latex         | written: Str {
+  tight             | "$z f$"
+  power             | "$^2 d$"
+  negated           | "$-z f$"
+  spaced            | `$ z \cdot d $`
+  wrapped           | "$z\nf$"
+  named             | `$ mass \cdot d $`
+  bracketed         | `\( z f \)`
+  display           | `$$ z \cdot d $$`
+  tight_display     | "$$z f d$$"
+  lone_display      | "$$ z $$"
+  paragraph_display | "$$\nz\n\nd\n$$"
+}
+
+fn Latex.is_display(self) -> Bool { @written.starts_with("$$") }
+
+// What may come before a formula. It's mistyped, apart from any dollar signs.
+table Lead  | typed: Str    | meant: Str {
+  nothing   | ""            | ""
+  space     | " "           | " "
+  word      | " vfvf "      | " мама "
+  line      | " cdsn\n"     | " світ\n"
+  paragraph | "\n\nnfnj^\n" | "\n\nтато:\n"
+}
+
+test "any formulas stay and the prose between them is repaired, whether or not they touch" (
+  parts: List<(Lead, Latex)>,
+) {
+  var typed = "Ghbdsn ", meant = "Привіт "
+  for index, (lead, formula) in parts {
+    // The last sign of `$$$` may be a stray one, so the words up to the next formula may stay.
+    follows_display = index > 0 and parts[index - 1].1.is_display()
+    space = if follows_display and not formula.is_display() { " " } else { "" }
+    typed.add("{space}{lead.typed}{formula.written}")
+    meant.add("{space}{lead.meant}{formula.written}")
+  }
+
+  expect fixed("{typed} cdsn") == "{meant} світ"
+}
+
+table Stray | written: Str {
+  double    | " $$ cdsn "
+  triple    | " $$$ cdsn "
+  opening   | " $$cdsn "
+  closing   | " cdsn$$ nfnj "
+  bracketed | " ($$) cdsn\n\n"
+}
+
+test "no formula changes or is offered a choice, whichever stray `$$`s are around it" (
+  parts: List<(Stray?, Lead, Latex)>,
+  last: Stray?,
+) {
+  var text = "Ghbdsn ", written = List<Span>()
+  for (stray, lead, formula) in parts {
+    text.add("{stray?.written else ""}{lead.typed}")
+    written.push(Span { start: text.size, end: text.size + formula.written.size })
+    text.add(formula.written)
+  }
+
+  proposal = sample().propose("{text}{last?.written else ""} vfvf")
+  expect proposal.text.starts_with("Привіт ") and proposal.text.ends_with(" мама")
+  for change in proposal.edits + proposal.doubts.map(doubt => doubt.choices[0].change) {
+    expect not written.any(span => span.touches(place_of(change)))
+  }
 }
 
 test "a formula doesn't reach into the next line" {
