@@ -35,7 +35,7 @@ const before_bracket = ascii_set(`+-*/^<>([{`)
 const closing_brackets = ascii_set(`)]}|`)
 
 // The most letters in a row that are taken for a product of variables, such as `mgh`.
-const longest_product = 3
+pub const longest_product = 3
 
 // Says which words of one line are part of a formula.
 pub fn find_in_line(line: [Word]) -> List<Bool> {
