@@ -852,6 +852,22 @@ test "no formula changes or is offered a choice, whichever stray `$$`s are aroun
   }
 }
 
+test "a formula stays after a no-break space, or a thin one" {
+  space = each("\u{a0}", "\u{2009}", "\u{202f}")
+  formula = each(`$ z \cdot d $`, "$-z$")
+  expect fixed("Ghbdsn{space}{formula} cdsn") == "Привіт{space}{formula} світ"
+  expect fixed("Ghbdsn{space}$ z $ cdsn $ d $ vfvf") == "Привіт{space}$ z $ світ $ d $ мама"
+}
+
+test "a price with a no-break space opens no formula" {
+  expect fixed("Ghbdsn 5\u{a0}$ vfvf\nnfnj$") == "Привіт 5\u{a0}; мама\nтато;"
+}
+
+test "a formula stays after a byte order mark" {
+  formula = each("$-z$", "-z")
+  expect fixed("\u{feff}{formula} ghbdsn cdsn") == "\u{feff}{formula} привіт світ"
+}
+
 test "a formula doesn't reach into the next line" {
   expect fixed("ajhvekf f =\nz k.,k.") == "формула f =\nя люблю"
 }
