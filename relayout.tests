@@ -868,6 +868,48 @@ test "a formula stays after a byte order mark" {
   expect fixed("\u{feff}{formula} ghbdsn cdsn") == "\u{feff}{formula} привіт світ"
 }
 
+// Each character that parts words and doesn't end a line.
+const spaces: List<Char> = List
+  .filled_by(0x3001, code => Char.of(u32(code)) else panic("it's no surrogate"))
+  .filter(symbol => symbol != '\n' and words.split("a{symbol}b").size == 2)
+
+table Dollared | written: Str {
+  sign         | "$"
+  doubled      | "$$"
+  negated      | "$-z$"
+  spaced       | "$ z $"
+  price_first  | "$ 5 vfvf"
+  price_last   | "5 $ vfvf"
+  semicolon    | "nfnj$"
+  variable     | "z"
+  line         | "\n"
+  blank_line   | "\n \n"
+}
+
+test "any formulas and prices are read alike, whichever space parts their words" (
+  parts: List<Dollared>,
+  pick: u8,
+) {
+  text = "Ghbdsn {parts.map(part => part.written).join(" ")} cdsn"
+  space = "{spaces[pick % spaces.size]}"
+  expect fixed(text.replace(" ", space)) == fixed(text).replace(" ", space)
+}
+
+test "a byte order mark costs no formula its protection" (
+  atom: Atom,
+  steps: Steps,
+  latex_formula: Latex?,
+) {
+  var formula: Text = latex_formula?.written else atom.written
+  for step in steps { formula = step.around(formula) }
+
+  text = "{formula} ghbdsn cdsn"
+  marked = sample().propose("\u{feff}{text}").protected
+  for span in sample().propose(text).protected {
+    expect marked.any(found => found.start <= span.start + 3 and span.end + 3 <= found.end)
+  }
+}
+
 test "a formula doesn't reach into the next line" {
   expect fixed("ajhvekf f =\nz k.,k.") == "формула f =\nя люблю"
 }
