@@ -42,6 +42,7 @@ None.
 - An operator that begins a line is a bullet, unless it has `=`.
 - LaTeX's delimiters are `$`, `$$`, `\(`, `\[` and the environments for mathematics, such as `equation`, `cases` and `pmatrix`. An escaped `\$` neither opens nor closes a formula. A single `$` only opens a formula after a space or `(`, or between another mark and a term, since `cdsn$` is `світ;`.
 - A formula between single `$`s may run over line breaks, but not over a blank line. A `$` that only spaces part from a number may be a price, so it has to be closed on its line, even in `$2z`. Where it's unclear which signs pair up, as after a price, the words between the formulas of that paragraph may stay too.
+- Wherever a rule for LaTeX or prices speaks of a space, that's any character that parts words, other than a line feed. A formula is found as if the text had no byte order mark at its start, though otherwise that's part of the first word.
 - Formulas may touch, as in `$z$$^2$`, and the `$$` between them is then no delimiter. But if one has a space inside a delimiter, it has to look like a formula: it has a command, or no prose. Prose is a word with four letters in a row that's no function, and has no `\` or brace.
 - If the other `$$`s are odd in number, everything from the text's first `$$` to its last stays. If they're even, they pair up in order. What's between two pairs stays too if it has a command and no prose, or either of those when some pair doesn't look like a formula.
 - The last sign of `$$$`, or a `$` just after a formula, may open an inline formula or be a stray one. So the words up to the next `$` may stay.

@@ -146,6 +146,7 @@ These limits apply to all of the above:
 - That a word that's pointed at is no formula or smiley, makes none of its neighbours, and gets its choices. And that pointing at a protected word changes nothing, and pointing at an ordinary one changes no other edit.
 - The whole text that any picks for everywhere give, by comparing with a slow model.
 - That links and formulas are found: each common ending, operator, function and LaTeX delimiter, generated formulas that combine them, variables that stand apart from an equation, and LaTeX among prices, line breaks, stray `$$`s and formulas that touch, all in a mistyped passage. These are rules of thumb, which NOTES.md lists, so protect any span that you know of.
+- That formulas and prices are read alike with every kind of space, and that a byte order mark costs no formula its protection.
 - That smileys stay, and that an `=` either becomes a German bracket or stays with its operand.
 - That under the US layout, generated texts are repaired alike however their quotes are curled.
 - That a properly typed text stays, with any lone letters, numbers and marks between its words.

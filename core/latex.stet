@@ -1,12 +1,11 @@
 // Finds mathematics between LaTeX's delimiters.
 
-import unicode
 import ./formulas
 import ./letters
 import ./spans { Span }
+import ./words
 
-const blanks = ascii_set(" \t")
-const before_dollar = ascii_set(" \t\r\n(")
+const before_dollar = ascii_set(" \n(")
 const markup = ascii_set(`\{}`)
 
 // Each stands for the names that begin with it. Other environments, such as `itemize`, hold prose.
@@ -16,7 +15,9 @@ const environments: List<Text> = [
   "smallmatrix",
 ]
 
-pub fn find(text: [u8]) -> List<Span> {
+pub fn find(typed: [u8]) -> List<Span> {
+  // So the rules below only have to know one kind of space.
+  text = words.with_plain_spaces(typed)
   in_line = inline_formulas(text)
   in_line
     + display_formulas(text, in_line)
@@ -184,12 +185,12 @@ fn closing_sign(text: [u8], open: Size) -> Size? {
   if starts_with_digit(text[close + 1..]) or has_blank_line(inside) { return none }
 
   // A sign that's beside a number may be a price's, so it has to be closed on its line.
-  is_beside_number = follows_number(text, open) or starts_with_digit(inside.trim_chars(blanks))
+  is_beside_number = follows_number(text, open) or starts_with_digit(inside.trim_chars(" "))
   if is_beside_number and inside.has('\n') { none } else { close }
 }
 
 fn follows_number(text: [u8], dollar: Size) -> Bool {
-  ends_with_digit(text[..dollar].trim_chars(blanks))
+  ends_with_digit(text[..dollar].trim_chars(" "))
 }
 
 // Returns the sign that closes the last of some formulas that touch, as in `$z$$^2$`, given the
@@ -217,8 +218,7 @@ fn begins_variables(text: [u8], dollar: Size) -> Bool {
 
 fn has_blank_line(inside: [u8]) -> Bool {
   lines = inside.split('\n').list()
-  lines.size > 2
-    and lines[1..lines.size - 1].any(line => unicode.trim(line.utf8_lossy()).is_empty())
+  lines.size > 2 and lines[1..lines.size - 1].any(line => line.trim().is_empty())
 }
 
 // The key also types a semicolon: `cdsn$` is `світ;`, and `[ks,$` is `хліб;`.

@@ -42,13 +42,17 @@ fn find_in_line(line: [Word], in_latex: [Bool], prose: Set<Size>) -> List<Span> 
   }
 
   // The search for formulas and smileys sees a plain word in place of one that's known to be prose.
-  seen = line.map(word => if prose.has(word.start) { Word { ..word, text: "word" } } else { word })
+  bare = line.map(without_byte_order_mark)
+  seen = List.filled_by(line.size, index => {
+    if prose.has(line[index].start) { Word { ..bare[index], text: "word" } } else { bare[index] }
+  })
+
   in_formula = formulas.find_in_line(seen)
 
   // The plain word may be the longer of the two, and mustn't reach into what follows.
   latex_bytes = List.filled_by(
     line.size,
-    index => in_latex[line[index].start..min(line[index].end(), seen[index].end())],
+    index => in_latex[bare[index].start..min(bare[index].end(), seen[index].end())],
   )
   is_variable = equations.find_variables(seen, in_formula, latex_bytes)
   var found = List<Span>()
@@ -62,6 +66,13 @@ fn find_in_line(line: [Word], in_latex: [Bool], prose: Set<Size>) -> List<Span> 
   }
 
   found
+}
+
+// One that begins the text is part of the first word, but no part of a formula.
+fn without_byte_order_mark(word: Word) -> Word {
+  rest = word.text.trim_prefix(words.byte_order_mark)
+  if word.start > 0 or rest.is_empty() { return word }
+  Word { start: word.text.size - rest.size, text: rest }
 }
 
 // Returns the starts of the words that pointing turns into prose. Links, LaTeX and the caller's
@@ -114,7 +125,7 @@ pub fn open_words(text: [u8], text_words: [Word], protected: [Span]) -> List<Wor
 // to turn out to be a bracket.
 pub fn allows(word: Str, change: Edit) -> Bool {
   if word.has('=') and not brackets.is_closed_by(change) { return false }
-  if word.has('=') or formulas.may_be_formula(word) {
+  if word.has('=') or formulas.may_be_formula(word.trim_prefix(words.byte_order_mark)) {
     return not change.is_guess and is_one_word(change.after)
   }
 

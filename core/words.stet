@@ -2,6 +2,8 @@
 
 import unicode
 
+pub const byte_order_mark = "\u{feff}"
+
 // A word has its punctuation attached, since that may stand for letters.
 pub data Word { start: Size, text: Str }
 
@@ -44,6 +46,22 @@ pub fn split(text: [u8]) -> List<Word> {
 pub fn ends_line(text: [u8], words: [Word], index: Size) -> Bool {
   next = words.get(index + 1) else return true
   text[words[index].end()..next.start].has('\n')
+}
+
+// The text with ordinary spaces in place of all other white space but line feeds, and of a byte
+// order mark that begins it. Every other byte keeps its position.
+pub fn with_plain_spaces(text: [u8]) -> List<u8> {
+  var plain = copy text, at = 0
+  if text.starts_with(byte_order_mark) { plain[..byte_order_mark.size].fill(' ') }
+  while at < text.size {
+    start = skip_run(text, at, false)
+    at = skip_run(text, start, true)
+    for edit byte in plain[start..at] {
+      if byte != '\n' { byte = ' ' }
+    }
+  }
+
+  plain
 }
 
 // Returns where a run of white space ends, or a run of anything else.
