@@ -1122,6 +1122,18 @@ test "a text with no mistyped word stays, whatever lone letters, numbers and mar
   expect fixed("ghbdsn cdsn\nПривіт світ\n{text}") == "привіт світ\nПривіт світ\n{text}"
 }
 
+test "a properly typed text that ends in marks has no edit and no doubt" {
+  text = each("Я не знаю :/", "I love my dog :/", "Я не знаю ,-", "Я не знаю }}\n", ":/")
+  proposal = sample().propose(text)
+  expect proposal.edits == [] and proposal.doubts == []
+}
+
+test "marks are only repaired in a mistyped passage" {
+  expect fixed("Ghbdsn cdsn\nЯ не знаю :/") == "Привіт світ\nЯ не знаю :/"
+  expect fixed("Ghbdsn cdsn ]]") == "Привіт світ її"
+  expect fixed("Я не знаю ghbdsn") == "Я не знаю привіт"
+}
+
 type Wrong = Keyboard where it != :uk
 type Stroke = Int where 0 <= it < 33
 type Strokes = List<(Stroke, Bool)> where 2 <= it.size <= 8
