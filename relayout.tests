@@ -1134,6 +1134,65 @@ test "marks are only repaired in a mistyped passage" {
   expect fixed("Я не знаю ghbdsn") == "Я не знаю привіт"
 }
 
+// A word with no letters, from the marks and digits of a keyboard.
+type Marks { keyboard: Wrong, picks: MarkPicks }
+type MarkPicks = List<u8> where 1 <= it.size <= 4
+
+fn Marks.written(self) -> Text {
+  keys = @keyboard.symbols().filter(symbol => not unicode.is_letter(symbol))
+  Text.from_chars(@picks.map(pick => keys[pick % keys.size]))
+}
+
+// `cm` and `DJ` read a little better as Ukrainian, and `не знаю` reads as well on a Russian layout.
+table Sentence | written: Str {
+  empty        | ""
+  ukrainian    | "Я не знаю"
+  english      | "I love my dog"
+  russian      | "Ты сказал"
+  unit         | "It is 12 cm"
+  initials     | "DJ"
+  answers      | "мама D D D"
+}
+
+test "no marks make a properly typed text look mistyped, wherever they are" (
+  sentence: Sentence,
+  inserted: List<(u8, Marks)>,
+  penalty: u8,
+) {
+  var parts: List<Text> = sentence.written.words().map(word => copy word)
+  for (place, marks) in inserted { parts.insert(place % (parts.size + 1), marks.written()) }
+  text = parts.join(" ")
+  if sample().propose(sentence.written, [], penalty).edits.is_empty() {
+    expect sample().propose(text, [], penalty).edits == []
+  }
+}
+
+test "no marks are repaired if properly typed words part them from a mistyped passage" (
+  keyboard: Keyboard,
+  marks: List<Marks>,
+  is_last: Bool,
+) {
+  // On the Russian keyboard, these words may be part of the mistyped passage.
+  proper = if keyboard == :ru { "Привіт світ" } else { "Я не знаю" }
+  mistyped = keyboard.mistyped("привіт світ")
+  text = "{proper} {marks.map(word => word.written()).join(" ")}"
+  if is_last {
+    expect fixed("{mistyped}\n{text}") == "привіт світ\n{text}"
+  } else {
+    expect fixed("{mistyped}\n{text} {proper}\n{mistyped}").contains("привіт світ\n{text} {proper}")
+  }
+}
+
+test "marks need a word with letters that's really repaired, and one letter is enough" {
+  expect fixed("];f/ }}") == "їжа. ЇЇ"
+  expect fixed(") vfvf= yt }}") == ") vfvf= yt }}"
+}
+
+test "marks don't get a word repaired that would stay without them, or borrow another's layout" {
+  expect fixed("It is 12 cm :/") == "It is 12 cm :/"
+  expect fixed("Ghbdsn cdsn\nЯ не знаю \\") == "Привіт світ\nЯ не знаю \\"
+}
+
 type Wrong = Keyboard where it != :uk
 type Stroke = Int where 0 <= it < 33
 type Strokes = List<(Stroke, Bool)> where 2 <= it.size <= 8

@@ -314,3 +314,22 @@ func TestGoroutinesShareARepairerUntilItCloses(t *testing.T) {
 	repairer.Close()
 	done.Wait()
 }
+
+func TestNoRunOfMarksChangesAProperlyTypedText(t *testing.T) {
+	repairer := open(t, sampleConfig(t))
+	const marks = "`~!@#$%^&*()-_=+[]{}\\|;:'\",<.>/?"
+	runs := []string{""}
+	for next := 0; len(runs[next]) < 3; next++ {
+		for _, mark := range marks {
+			runs = append(runs, runs[next]+string(mark))
+		}
+	}
+	for _, run := range runs {
+		for _, text := range []string{run, "Я не знаю " + run, "I love my dog " + run} {
+			proposal, err := repairer.Propose(text)
+			if err != nil || len(proposal.Edits)+len(proposal.Doubts) > 0 {
+				t.Fatalf("%q gave %+v, %v", text, proposal, err)
+			}
+		}
+	}
+}
