@@ -1,23 +1,25 @@
 # Notes
 
 ## Open questions about the spec
-None.
+- **Does a line break part marks from a mistyped passage?** We say no, since a passage runs over line breaks for every other word. So in `Я не знаю :/` with `Ghbdsn cdsn` on the next line, the `:/` begins that passage, and still becomes `Ж.`. The alternative is to ask for a repaired word on the marks' own line, which would leave a `]]` that has a line to itself.
 
 ## Rules that must always hold
 1. A replacement is what my key presses would have typed under the Ukrainian layout, by the tables that were supplied. So is every choice that I'm offered.
-2. My links, my formulas and whatever the school protects never change, and no choice touches them, even if it's picked for everywhere. That includes a formula's variables that stand apart. A word that I point at is no formula, unless it's LaTeX. A `$` beside a number may be a price, even in `$2z`, so it's only LaTeX if it's closed on its line.
+2. My links, my formulas and whatever the school protects never change, and no choice touches them, even if it's picked for everywhere. That includes a formula's variables that stand apart, and holds whichever space or stray `$$` comes before a formula. A word that I point at is no formula, unless it's LaTeX. A `$` beside a number may be a price, even in `$2z`, so it's only LaTeX if it's closed on its line.
 3. A word that's equally plausible both ways stays as I typed it, even in a mistyped passage, unless I pick a choice for it, there or for everywhere.
 4. Whichever edits I confirm and choices I pick, for one place or for everywhere, they can be applied together. Undoing them gives me back exactly the bytes that I handed in, curled quotes included.
 5. A foreign word that's in a word list is never replaced by a guess, or offered one, unless I point at it in that place.
 6. Nothing that I'm only offered changes until I pick it, there or for everywhere.
 7. A pick for everywhere changes no word that differs from the one that I picked for.
+8. Marks by themselves never make my properly typed text look mistyped.
 
 ## Other rules
 - Only Ukrainian is recovered, so English that was typed under the Ukrainian layout (`руддщ`) stays.
 - Both sides say what's protected. The library finds links and formulas, and the caller can add spans.
 - A word is whatever lies between white space. It stays if any of its bytes is protected or isn't UTF-8, or if the layout changed partway through it.
 - A text is taken to begin properly typed, so a lone `z` or `D` stays.
-- Lone Latin letters, numbers and marks don't add up to a mistyped passage, so `1) D 2) D` stays too. Unless a longer word in their passage is repaired, each is judged as if it stood alone.
+- Lone Latin letters, numbers and marks don't add up to a mistyped passage, so `1) D 2) D` stays too. Unless a longer word in their passage is repaired, each letter is judged as if it stood alone.
+- A word with no letters only gets an edit in a passage that has a repaired word with letters, and is under one layout throughout. That word has to be repaired without the help of words that have no letters, so all of `It is 12 cm :/` stays. It still counts if it's pointed at, since pointing says nothing about its neighbours.
 - Every lone letter counts as a listed word, with a commonness of at least 3. So in a mistyped passage, a variable that stands alone, away from any equation, can be taken for a common word, as `z` is for `я`.
 - A list's entry with a hyphen or a dot lists each of its parts. If a word is listed twice, the higher commonness counts.
 - A guess has to be spelled more like Ukrainian than random letters are, have ordinary capitals, and win by more than 20.

@@ -115,6 +115,7 @@ Each word gets a cost as typed, and a cost as Ukrainian under each layout. A lis
 - A lone Latin letter beside an equation or an inequality stays, even if it was meant as a word. So the `s` in `z = 5 s f = 3` doesn't become `і`.
 - Inline LaTeX can't run over a blank line. A `$` beside a number may be a price, so it has to be closed on its line. That goes for `$2z` and `5 $z` too, so a formula that begins like that isn't protected if it runs over a line break.
 - With a stray `$$` or `$$$`, the text can't tell which signs pair up. No formula changes, but the words between such signs may stay too, from the first `$$` of the text to the last. Two stray signs look like a pair, so a formula between them is only found by what's in it. One that reads like prose, such as `$$ mass d $$`, may then be missed.
+- A word with no letters, such as `]]` for `її`, is only repaired in a passage where a word with letters is. Marks that touch such a passage are taken to be part of it, even over a line break.
 - A smiley that stands alone stays, so `;)` never becomes the label `ж)`.
 - On a German keyboard, `=` only becomes `)` after a listed word of four letters or more, in a bracket that began on the same line. So the labels `f=` and `1=` stay, unless the pupil points at them.
 - A line with no edits has no doubts, unless the pupil points.
@@ -149,7 +150,7 @@ These limits apply to all of the above:
 - That formulas and prices are read alike with every kind of space, and that a byte order mark costs no formula its protection.
 - That smileys stay, and that an `=` either becomes a German bracket or stays with its operand.
 - That under the US layout, generated texts are repaired alike however their quotes are curled.
-- That a properly typed text stays, with any lone letters, numbers and marks between its words.
+- That a properly typed text stays, with any lone letters, numbers and runs of marks between its words or at its ends.
 - That ties stay in mixed capitals, with generated words under the US, German and Russian layouts.
 - That the cheapest reading is found, by comparing with a search of every reading.
 - The Go package, including calls from several goroutines, megabyte texts and a million-word list. So are the demo and the program above.

@@ -161,12 +161,16 @@ export fn Repairer.propose(
   possible = @possible_closers(text, all_words)
   var protected = protect + protection.find(text, all_words, possible.union(pointed))
   open_words = protection.open_words(text, all_words, protected)
-  states = @states_of(open_words, switch_penalty)
+  costs = open_words.map(word => @costs_of(word))
+  var states =
+    @states_of(open_words, costs, spans.covered_bytes(text.size, protected), switch_penalty)
 
   // An `=` that doesn't become a bracket after all is a formula's, and keeps its operands.
   closers = @repaired_among(possible, open_words, states)
   if closers.size < possible.size {
     protected = protect + protection.find(text, all_words, closers.union(pointed))
+    states =
+      @states_of(open_words, costs, spans.covered_bytes(text.size, protected), switch_penalty)
   }
 
   covered = spans.covered_bytes(text.size, protected + point_at)
@@ -452,12 +456,61 @@ fn Repairer.repaired_among(
   repaired
 }
 
-// For each word, the states that it may be in, given the words around it.
-fn Repairer.states_of(self, open_words: [Word], switch_penalty: u32) -> List<List<Size>> {
-  costs = open_words.map(word => @costs_of(word))
-  best = switching.prefer_proven_layouts(switching.best_states(costs, switch_penalty))
+// For each word, the states that it may be in, given the words around it. Marks and numbers help to
+// read a mistyped passage, but can't show that there is one. That takes a word with letters that's
+// repaired with or without their evidence, and has no protected byte.
+fn Repairer.states_of(
+  self,
+  open_words: [Word],
+  costs: [Costs],
+  is_protected: [Bool],
+  switch_penalty: u32,
+) -> List<List<Size>> {
+  best = switching.best_states(costs, switch_penalty)
+  var states = @narrowed(best, open_words, costs, switch_penalty)
+
+  has_letters = open_words.map(word => word.text.chars.any(letters.is_letter))
+  if not has_letters.has(false) { return states }
+
+  state_count = 1 + @mappings.size
+  letter_costs = List.filled_by(costs.size, index => if has_letters[index] {
+    costs[index]
+  } else {
+    List<Cost?>.filled(state_count, 0)
+  })
+
+  by_letters = @narrowed(
+    switching.best_states(letter_costs, switch_penalty),
+    open_words,
+    letter_costs,
+    switch_penalty,
+  )
+  is_mistyped = switching.share_passage(best, state_count, index => {
+    has_letters[index]
+      and not open_words[index].has_byte_in(is_protected)
+      and @edit_for(open_words[index], states[index]) is not none
+      and (by_letters[index] == states[index]
+        or @edit_for(open_words[index], by_letters[index]) is not none)
+  })
+
+  for index, edit own in states {
+    if not is_mistyped[index] { own = [switching.as_typed] }
+  }
+
+  states
+}
+
+// Narrows the states of the cheapest readings to the proven layouts, and the passages with
+// witnesses.
+fn Repairer.narrowed(
+  self,
+  best: [List<Size>],
+  open_words: [Word],
+  costs: [Costs],
+  switch_penalty: u32,
+) -> List<List<Size>> {
   switching.require_witnesses(
-    best,
+    switching.prefer_proven_layouts(best),
     costs,
     switch_penalty,
     (index, states) => @is_witness(open_words[index], states),

@@ -88,6 +88,32 @@ pub fn require_witnesses(
   best
 }
 
+// Says for each word whether it's in a passage that's under one layout throughout, and has a word
+// that passes the test. Ukrainian that a Russian keyboard could have typed can otherwise join two
+// passages that have nothing to do with each other.
+pub fn share_passage(
+  best: [List<Size>],
+  state_count: Size,
+  passes: fn(Size) -> Bool,
+) -> List<Bool> {
+  var found = List.filled(best.size, false)
+  for state in as_typed + 1..state_count {
+    var start = 0
+    while start < best.size {
+      var end = start, has_passed = false
+      while end < best.size and best[end].has(state) and not best[end].has(as_typed) {
+        has_passed = has_passed or passes(end)
+        end += 1
+      }
+
+      if has_passed { found[start..end].fill(true) }
+      start = end + 1
+    }
+  }
+
+  found
+}
+
 fn pays_for_switch(costs: Costs, switch_penalty: u32) -> Bool {
   costs[as_typed] is some(typed) and least_of(costs) + switch_penalty < typed
 }
