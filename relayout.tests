@@ -264,6 +264,27 @@ test "no emoji stops a repair, however it's composed" (pick: u16, on_first_plane
   }
 }
 
+test "a word keeps its letters beside emoji" {
+  picture = each("❤️❤️", "👍🏽👍🏽", "👨‍👩‍👧")
+  expect fixed("Ghbdsn lzre.{picture}") == "Привіт дякую{picture}"
+  expect fixed("Ghbdsn {picture};bnnz") == "Привіт {picture}життя"
+  expect fixed("Wt vjz Erhf]yf/🇺🇦🇺🇦") == "Це моя Україна.🇺🇦🇺🇦"
+  expect fixed("Z k.,k. cdj. ,f,ec.❤️") == "Я люблю свою бабусю❤️"
+}
+
+test "a word with emoji is the doubt that it would be without them" {
+  proposal = sample().propose("Ghbdsn ys;❤️❤️ her❤️ Python❤️❤️ cdsn")
+  expect proposal.text == "Привіт ні;❤️❤️ her❤️ Python❤️❤️ світ".bytes
+  expect proposal.offers() == ["ys;❤️❤️ → ніж❤️❤️ us?", "her❤️ → рук❤️ us"]
+}
+
+test "emoji count in telling whether two words are the same" {
+  text = "Ghbdsn ceve.❤️ cdsn ceve. vfvf"
+  proposal = sample().propose(text)
+  expect after_answers(text, proposal, [], [proposal.pick_everywhere(0, "сумую❤️")])
+    == "Ghbdsn сумую❤️ cdsn ceve. vfvf"
+}
+
 test "a smiley stays, and doesn't interrupt a passage" {
   expect in_passage("vfvf :) z") == "мама :) я"
   expect in_passage(";)") == ";)"
