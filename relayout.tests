@@ -1866,6 +1866,77 @@ test "any word that's pointed at gets no edit, and is only protected if somethin
   }
 }
 
+table Picture  | written: Str {
+  face         | "🙂"
+  heart        | "❤\u{fe0f}"
+  plain_heart  | "❤"
+  text_heart   | "❤\u{fe0e}"
+  skin_tone    | "👍🏽"
+  flag         | "🇺🇦"
+  region_flag  | "🏴\u{e0067}\u{e0062}\u{e0073}\u{e0063}\u{e0074}\u{e007f}"
+  family       | "👨\u{200d}👩\u{200d}👧"
+  // Each of these has a digit, a key's mark, a letter or a mathematical sign in it.
+  digit_keycap | "1\u{fe0f}\u{20e3}"
+  hash_keycap  | "#\u{fe0f}\u{20e3}"
+  star_keycap  | "*\u{20e3}"
+  information  | "ℹ\u{fe0f}"
+  arrow        | "↔\u{fe0f}"
+  shaking_head | "🙂\u{200d}↔"
+  square       | "◾"
+}
+
+type Pictures = List<Picture> where it.size <= 4
+
+const plain_words: List<Str> = """
+  lzre. ;bnnz ,f,ec. Erhf]yf/ ys; «ys;» ceve. her Python [KS, pyf’ öbnny üks, свыт мама z 45? ]] :/
+  :) <3 = + -z |z| 8^30 5 $ $-z$ $z$ $$ )wt vfvf= vfvf.com xbnf.cz @vfvf@ wt+f sin
+  """.words()
+  .list()
+
+// What a proposal says of the word in this span, with positions counted from `origin`.
+fn Proposal.verdict(self, word: Span, origin: Int) -> (Bool, List<Edit>, List<Edit>) {
+  own = @edits.filter(change => place_of(change).touches(word))
+  choices = @doubts
+    .filter(doubt => doubt.start == word.start)
+    .flat_map(doubt => doubt.choices.map(choice => choice.change))
+  (
+    @protected.any(span => span.touches(word)),
+    own.map(change => Edit { ..change, start: change.start - origin }),
+    choices.map(change => Edit { ..change, start: change.start - origin }),
+  )
+}
+
+test "any words get the protection, edits and choices that they would without emoji at their edges" (
+  parts: List<(Pictures, u8, Pictures, Bool, Bool)>,
+  penalty: u8,
+) {
+  var plain = "ghbdsn ", adorned = "ghbdsn ", places = List<(Span, Span, Int)>()
+  var plain_pointed = List<Span>(), adorned_pointed = List<Span>()
+  for (first, pick, last, is_pointed, ends_line) in parts {
+    word = plain_words[pick % plain_words.size]
+    opening = first.map(picture => picture.written).join("")
+    whole = "{opening}{word}{last.map(picture => picture.written).join("")}"
+    plain_place = Span { start: plain.size, end: plain.size + word.size }
+    adorned_place = Span { start: adorned.size, end: adorned.size + whole.size }
+    places.push((plain_place, adorned_place, adorned.size + opening.size))
+    if is_pointed {
+      plain_pointed.push(plain_place)
+      adorned_pointed.push(adorned_place)
+    }
+
+    space = if ends_line { "\n" } else { " " }
+    plain.add("{word}{space}")
+    adorned.add("{whole}{space}")
+  }
+
+  expected = sample().propose(plain, [], penalty, plain_pointed)
+  proposal = sample().propose(adorned, [], penalty, adorned_pointed)
+  for (plain_place, adorned_place, origin) in places {
+    expect proposal.verdict(adorned_place, origin)
+      == expected.verdict(plain_place, plain_place.start)
+  }
+}
+
 test "pointing at any ordinary words leaves every other edit as it was" (
   entries: List<Entry>,
   penalty: u8,
