@@ -12,11 +12,14 @@
 6. Nothing that I'm only offered changes until I pick it, there or for everywhere.
 7. A pick for everywhere changes no word that differs from the one that I picked for.
 8. Marks by themselves never make my properly typed text look mistyped.
+9. Emoji at a word's edges never change, and never change how the word is repaired.
 
 ## Other rules
 - Only Ukrainian is recovered, so English that was typed under the Ukrainian layout (`руддщ`) stays.
 - Both sides say what's protected. The library finds links and formulas, and the caller can add spans.
 - A word is whatever lies between white space. It stays if any of its bytes is protected or isn't UTF-8, or if the layout changed partway through it.
+- A word is judged without the emoji at its start and end, also as a formula, a link or a smiley. But they're part of it for a span that's protected or pointed at, in a doubt's word and a choice's, and in telling whether two words are the same.
+- An emoji is what Unicode calls a pictograph, or a flag, a skin tone, a keycap or a joiner. So `©` is one, and `♡` isn't. A mathematical sign such as `↔` only counts where it's drawn as a picture.
 - A text is taken to begin properly typed, so a lone `z` or `D` stays.
 - Lone Latin letters, numbers and marks don't add up to a mistyped passage, so `1) D 2) D` stays too. Unless a longer word in their passage is repaired, each letter is judged as if it stood alone.
 - A word with no letters only gets an edit in a passage that has a repaired word with letters, and is under one layout throughout. That word has to be repaired without the help of words that have no letters, so all of `It is 12 cm :/` stays. It still counts if it's pointed at, since pointing says nothing about its neighbours.
@@ -63,7 +66,7 @@
 - A pick takes the place of its word's edit. Two picks of any kind for one doubt are refused, even if they're the same, but an edit that's confirmed twice counts once. An edit or a pick is refused unless the proposal offered it just so, with the same layout and the same mark for a guess.
 
 ### Picks for everywhere
-- A pick for everywhere also repairs the other places where its word stands, earlier or later, on any line, whether or not it's a doubt there. It's the same word if it's whole and has the same bytes, so capitals and the marks at its edges count.
+- A pick for everywhere also repairs the other places where its word stands, earlier or later, on any line, whether or not it's a doubt there. It's the same word if it's whole and has the same bytes, so capitals, and the marks and emoji at its edges, count.
 - Each place gets an edit of its own, with the pick's layout and its mark for a guess. That takes the place of the word's edit there, whether or not it was confirmed. An ordinary pick wins at its own place.
 - It skips a place where the word has a protected byte, as in a formula, in LaTeX or as a smiley. So `8:30` only reaches each `8^30` that's pointed at.
 - A guess for a listed word skips the places that aren't pointed at. As for choices, a lone letter or a word with no letters counts as listed. A pick that's no guess skips none of them, so `рук` reaches every `her`, even in an English sentence.

@@ -93,7 +93,7 @@ func main() {
 - `Doubts` are the words that got no edit though others on their line did, and those whose edit keeps a mark that may be a letter, as `;` may be `ж`. Each has its choices, likeliest first. A choice is an edit, with the whole `Word` that it gives. It needn't be plausible, so only the pupil should pick one.
 - A word that's pointed at gets no edit, is no formula or smiley, and is offered choices under every layout, even guesses for a listed word. Pointing at a link, LaTeX or a span that you protect does nothing.
 - `proposal.Combine` takes the confirmed edits and the picks in any order, and returns the list for `Apply` and `Undo`. A pick takes the place of its word's edit. It refuses two picks for one doubt (`ErrSecondPick`), and anything that the proposal didn't offer (`ErrNotOffered`). It trusts the proposal, so keep that in your service, or make it again.
-- `repairer.Combine` does the same, but each `Pick` may be marked `Everywhere`. Such a pick also repairs the other places where the same word stands, on any line, whether or not it's a doubt there. The same word is a whole word with the same bytes, so its capitals and the marks at its edges count. Each place gets an edit of its own, with the pick's layout and its mark for a guess, in place of the word's edit there. An ordinary pick wins at its own place, and two picks for everywhere for the same word are refused (`ErrSecondPick`).
+- `repairer.Combine` does the same, but each `Pick` may be marked `Everywhere`. Such a pick also repairs the other places where the same word stands, on any line, whether or not it's a doubt there. The same word is a whole word with the same bytes, so its capitals, and the marks and emoji at its edges, count. Each place gets an edit of its own, with the pick's layout and its mark for a guess, in place of the word's edit there. An ordinary pick wins at its own place, and two picks for everywhere for the same word are refused (`ErrSecondPick`).
 - Give `repairer.Combine` the original text, and that repairer's whole proposal for it, since it reads `Protected` too. It returns `ErrOtherText` if the doubts or the protected spans don't fit the text, but can't tell every wrong one.
 - A megabyte of text takes about a second, even on one line, or a second and a half if it's all pointed at. Combining its edits takes under a second, even with a pick for everywhere for each different word. It takes about a second to load a list of two million words, which needs about 300 MB. A megabyte of bracketed capitals takes several seconds.
 
@@ -138,7 +138,7 @@ Each word gets a cost as typed, and a cost as Ukrainian under each layout. A lis
 These limits apply to all of the above:
 - The proofs are about the Stet library, and about calls that return. The Go package that calls it is only tested.
 - The promises on picks need the whole proposal as the library made it. `repairer.Combine` also needs the same repairer and the same text.
-- What counts as a word is only tested: splitting a text into words, finding a word's letters, ignoring case, and telling ordinary capitals from odd ones. So is that an edit covers its whole word, apart from marks at its edges.
+- What counts as a word is only tested: splitting a text into words, finding a word's letters, ignoring case, and telling ordinary capitals from odd ones. So is that an edit covers its whole word, apart from marks and emoji at its edges.
 - Nothing proves that a mistyped word is repaired. A library that never proposed an edit or a choice would keep every promise.
 
 ## What's only tested
@@ -148,6 +148,7 @@ These limits apply to all of the above:
 - The whole text that any picks for everywhere give, by comparing with a slow model.
 - That links and formulas are found: each common ending, operator, function and LaTeX delimiter, generated formulas that combine them, variables that stand apart from an equation, and LaTeX among prices, line breaks, stray `$$`s and formulas that touch, all in a mistyped passage. These are rules of thumb, which NOTES.md lists, so protect any span that you know of.
 - That formulas and prices are read alike with every kind of space, and that a byte order mark costs no formula its protection.
+- That emoji at a word's edges stay, and that it gets the protection, the edit and the choices that it would without them.
 - That smileys stay, and that an `=` either becomes a German bracket or stays with its operand.
 - That under the US layout, generated texts are repaired alike however their quotes are curled.
 - That a properly typed text stays, with any lone letters, numbers and runs of marks between its words or at its ends.

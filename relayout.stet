@@ -469,7 +469,7 @@ fn Repairer.states_of(
   best = switching.best_states(costs, switch_penalty)
   var states = @narrowed(best, open_words, costs, switch_penalty)
 
-  has_letters = open_words.map(word => word.text.chars.any(letters.is_letter))
+  has_letters = open_words.map(word => word.bare().text.chars.any(letters.is_letter))
   if not has_letters.has(false) { return states }
 
   state_count = 1 + @mappings.size
@@ -520,17 +520,18 @@ fn Repairer.narrowed(
 // Whether the word shows that its passage was mistyped. A lone Latin letter, a number or a mark
 // doesn't, since a properly typed text may have many in a row, as in `1) D 2) D`.
 fn Repairer.is_witness(self, word: Word, states: [Size]) -> Bool {
-  typed_letters = word.text.char_list().filter(letters.is_letter)
+  typed_letters = word.bare().text.char_list().filter(letters.is_letter)
   (typed_letters.size >= 2 or typed_letters.any(letter => Int(letter) >= 128))
     and @edit_for(word, states) is not none
 }
 
 // What the word costs as typed, and then as mistyped under each layout.
 fn Repairer.costs_of(self, word: Word) -> Costs {
-  typed = @score_as_typed(word.text).cost
+  bare = word.bare().text
+  typed = @score_as_typed(bare).cost
 
   // An emoji or a dash wasn't typed by a key, and says nothing about the layout.
-  is_symbol = word.text.char_list().all(letters.is_punctuation)
+  is_symbol = bare.char_list().all(letters.is_punctuation)
 
   found = @mappings.map(mapping => readings.best_reading(word, mapping, @lexicons[..1]))
   var costs: Costs = [typed]
@@ -573,7 +574,7 @@ fn Repairer.edit_for(self, word: Word, states: [Size]) -> Edit? {
     }
   }
 
-  if not protection.allows(word.text, change) { return none }
+  if not protection.allows(word.bare().text, change) { return none }
   typed = @score_as_typed(change.before)
   if scoring.is_improvement(typed, @score_as_ukrainian(change.after)) { change } else { none }
 }

@@ -1425,7 +1425,7 @@ test "a word is a doubt if its edit keeps a mark whose key types a letter" {
   expect offers(two_doubts) == ["ys; → ніж us?", "her → рук us"]
   expect offers("ghbdsn,") == ["ghbdsn, → привітб us?"]
   expect offers("“ghbdsn”") == ["“ghbdsn” → ЄпривітЄ us?"]
-  expect offers("ghbdsn,🙂") == []
+  expect offers("ghbdsn,🙂") == ["ghbdsn,🙂 → привітб🙂 us?"]
 }
 
 test "only the likeliest reading that keeps marks counts, even if it's the word's edit" {

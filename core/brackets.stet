@@ -1,6 +1,7 @@
 // Finds the round brackets of a German keyboard, whose keys for `(` and `)` type `)` and `=`.
 
 import ./edits { Edit }
+import ./emoji
 import ./formulas
 import ./letters
 import ./smileys { is_smiley }
@@ -17,17 +18,19 @@ pub fn find_closers(text: [u8], text_words: [Word], can_repair: fn(Word) -> Bool
   // How many brackets of each kind are open on the line.
   var german = 0, ordinary = 0
   for index, word in text_words {
-    // The `)` in `( z + f )` opens nothing.
-    opened = word.text.skip(0, ")")
-    if opened > 0 and not (ordinary > 0 and formulas.is_term(word.text, 1)) { german += opened }
+    typed = emoji.trim(word.text)
 
-    if german > 0 and ends_with_equals(word.text) and can_repair(word) {
+    // The `)` in `( z + f )` opens nothing.
+    opened = typed.skip(0, ")")
+    if opened > 0 and not (ordinary > 0 and formulas.is_term(typed, 1)) { german += opened }
+
+    if german > 0 and ends_with_equals(typed) and can_repair(word) {
       closers.add(word.start)
       german -= 1
     }
 
-    if not is_smiley(word.text) {
-      ordinary = max(0, ordinary + word.text.count("(") - word.text.count(")"))
+    if not is_smiley(typed) {
+      ordinary = max(0, ordinary + typed.count("(") - typed.count(")"))
     }
 
     if words.ends_line(text, text_words, index) {

@@ -16,7 +16,7 @@ const environments: List<Text> = [
 ]
 
 pub fn find(typed: [u8]) -> List<Span> {
-  // So the rules below only have to know one kind of space.
+  // So the rules below only have to know one kind of space, and no emoji.
   text = words.with_plain_spaces(typed)
   in_line = inline_formulas(text)
   in_line

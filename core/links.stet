@@ -2,6 +2,7 @@
 //
 // A dot inside a word proves little, since its key types ю: `yfvfuf.cz` is `намагаюся`.
 
+import ./emoji
 import ./letters { Run }
 
 // None of these spells the end of a Ukrainian word after ю, as `cz` does.
@@ -12,7 +13,7 @@ const domains: List<Text> = [
 pub fn is_link(word: Str) -> Bool {
   if word.contains("://") or word.lower_ascii().contains("www.") { return true }
 
-  runs = letters.runs(word)
+  runs = letters.runs(emoji.trim(word))
   for index in 1..runs.size - 1 {
     if runs[index].text == "@" { return true }
     if not is_domain_dot(runs, index) { continue }

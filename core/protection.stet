@@ -42,7 +42,7 @@ fn find_in_line(line: [Word], in_latex: [Bool], prose: Set<Size>) -> List<Span> 
   }
 
   // The search for formulas and smileys sees a plain word in place of one that's known to be prose.
-  bare = line.map(without_byte_order_mark)
+  bare = line.map(formula_part)
   seen = List.filled_by(line.size, index => {
     if prose.has(line[index].start) { Word { ..bare[index], text: "word" } } else { bare[index] }
   })
@@ -68,11 +68,12 @@ fn find_in_line(line: [Word], in_latex: [Bool], prose: Set<Size>) -> List<Span> 
   found
 }
 
-// One that begins the text is part of the first word, but no part of a formula.
-fn without_byte_order_mark(word: Word) -> Word {
-  rest = word.text.trim_prefix(words.byte_order_mark)
-  if word.start > 0 or rest.is_empty() { return word }
-  Word { start: word.text.size - rest.size, text: rest }
+// The word without a byte order mark that begins the text, or the emoji at its edges, unless
+// there's no more to it than those.
+fn formula_part(word: Word) -> Word {
+  rest = if word.start == 0 { word.text.trim_prefix(words.byte_order_mark) } else { word.text }
+  bare = Word { start: word.end() - rest.size, text: rest }.bare()
+  if bare.text.is_empty() { word } else { bare }
 }
 
 // Returns the starts of the words that pointing turns into prose. Links, LaTeX and the caller's

@@ -45,7 +45,7 @@ pub spec fn is_inside(change: Edit, word: Word) -> Bool {
 }
 
 // Returns none if the word can't have been typed under the mapping's wrong layout, or not with its
-// edges treated in the only way that's asked for.
+// edges treated in the only way that's asked for. Emoji at its edges stay, and are no part of it.
 pub fn best_reading(
   word: Word,
   mapping: Mapping,
@@ -56,7 +56,8 @@ pub fn best_reading(
     is_retyping(reading.change, mapping) and is_inside(reading.change, word)
   }
 
-  (opening, rest) = unicode.split_prefix_where(word.text, letters.is_punctuation)
+  bare = word.bare()
+  (opening, rest) = unicode.split_prefix_where(bare.text, letters.is_punctuation)
   (_, closing) = unicode.split_suffix_where(rest, letters.is_punctuation)
 
   // Punctuation that stands alone is converted whole or not at all.
@@ -64,9 +65,9 @@ pub fn best_reading(
   tails = kept_sizes(closing.char_list().reversed())
 
   // One capital among small letters is just the start of a sentence or a name.
-  capitals = word.text.char_list().count(unicode.is_upper)
+  capitals = bare.text.char_list().count(unicode.is_upper)
   may_have_caps_lock =
-    capitals >= 2 or (capitals == 1 and not word.text.chars.any(unicode.is_lower))
+    capitals >= 2 or (capitals == 1 and not bare.text.chars.any(unicode.is_lower))
 
   var best: Reading? = none
   for caps_lock in [false, true] {
@@ -75,9 +76,9 @@ pub fn best_reading(
       for tail in tails {
         edges: Edges = if head + tail == 0 { :retyped } else { :kept }
         if only is some(wanted) and edges != wanted { continue }
-        end = word.text.size - tail
-        if not may_keep(word.text[..head], word.text[end..], mapping.wrong) { continue }
-        reading = read_part(word, head, end, caps_lock, mapping, ukrainian) else continue
+        end = bare.text.size - tail
+        if not may_keep(bare.text[..head], bare.text[end..], mapping.wrong) { continue }
+        reading = read_part(bare, head, end, caps_lock, mapping, ukrainian) else continue
         if best is some(rival) and rival.cost <= reading.cost { continue }
         best = reading
       }
@@ -108,13 +109,13 @@ fn may_keep(opening: Str, closing: Str, layout: Layout) -> Bool {
 
 // Whether the marks that an edit keeps at the word's edges could stay under this layout too.
 pub fn may_keep_marks(word: Word, change: Edit, layout: Layout) -> Bool {
-  (opening, closing) = kept_marks(word, change)
+  (opening, closing) = kept_marks(word.bare(), change)
   may_keep(opening, closing, layout)
 }
 
 // Whether an edit keeps a mark that may have been meant as a letter, as `;` may be `ж`.
 pub fn keeps_letter_key(word: Word, change: Edit, mapping: Mapping) -> Bool {
-  (opening, closing) = kept_marks(word, change)
+  (opening, closing) = kept_marks(word.bare(), change)
   (opening + closing).chars.any(
     mark => mapping.retype([mark], false) is some([meant]) and letters.is_letter(meant)
   )

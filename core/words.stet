@@ -1,6 +1,7 @@
 // Splits a text at its white space.
 
 import unicode
+import ./emoji
 
 pub const byte_order_mark = "\u{feff}"
 
@@ -8,6 +9,15 @@ pub const byte_order_mark = "\u{feff}"
 pub data Word { start: Size, text: Str }
 
 pub fn Word.end(self) -> Int { @start + @text.size }
+
+// The word without the emoji at its edges, which have no say in how it's read. It may be empty.
+pub fn Word.bare(self) -> Word {
+  claim @start <= result.start and result.end() <= @end()
+  claim result.text.bytes == @text.bytes[result.start - @start..result.end() - @start]
+
+  (start, end) = emoji.bare_range(@text)
+  Word { start: @start + start, text: @text[start..end] }
+}
 
 // `covered` has an item for each byte of the text.
 pub fn Word.has_byte_in(self, covered: [Bool]) -> Bool { covered[@start..@end()].has(true) }
@@ -48,16 +58,23 @@ pub fn ends_line(text: [u8], words: [Word], index: Size) -> Bool {
   text[words[index].end()..next.start].has('\n')
 }
 
-// The text with ordinary spaces in place of all other white space but line feeds, and of a byte
-// order mark that begins it. Every other byte keeps its position.
+// The text with ordinary spaces in place of all other white space but line feeds, of a byte order
+// mark that begins it, and of the emoji at its words' edges. Every other byte keeps its position.
 pub fn with_plain_spaces(text: [u8]) -> List<u8> {
-  var plain = copy text, at = 0
-  if text.starts_with(byte_order_mark) { plain[..byte_order_mark.size].fill(' ') }
+  var plain = copy text
+  var at = if text.starts_with(byte_order_mark) { byte_order_mark.size } else { 0 }
+  plain[..at].fill(' ')
   while at < text.size {
-    start = skip_run(text, at, false)
-    at = skip_run(text, start, true)
-    for edit byte in plain[start..at] {
+    start = skip_run(text, at, true)
+    for edit byte in plain[at..start] {
       if byte != '\n' { byte = ' ' }
+    }
+
+    at = skip_run(text, start, false)
+    bare = Word { start, text: text[start..at].utf8() else continue }.bare()
+    if not bare.text.is_empty() {
+      plain[start..bare.start].fill(' ')
+      plain[bare.end()..at].fill(' ')
     }
   }
 
