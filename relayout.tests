@@ -272,6 +272,12 @@ test "a word keeps its letters beside emoji" {
   expect fixed("Z k.,k. cdj. ,f,ec.❤️") == "Я люблю свою бабусю❤️"
 }
 
+test "a word keeps its letters when marks come outside its emoji, however many those are" {
+  pictures = each("🙂", "❤️", "👍🏽", "🇺🇦", "👨‍👩‍👧").repeat(each(1..=5))
+  expect fixed("Ghbdsn lzre.{pictures}! ({pictures};bnnz")
+    == "Привіт дякую{pictures}! ({pictures}життя"
+}
+
 test "a word with emoji is the doubt that it would be without them" {
   proposal = sample().propose("Ghbdsn ys;❤️❤️ her❤️ Python❤️❤️ cdsn")
   expect proposal.text == "Привіт ні;❤️❤️ her❤️ Python❤️❤️ світ".bytes
