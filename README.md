@@ -120,7 +120,7 @@ Each word gets a cost as typed, and a cost as Ukrainian under each layout. A lis
 - On a German keyboard, `=` only becomes `)` after a listed word of four letters or more, in a bracket that began on the same line. So the labels `f=` and `1=` stay, unless the pupil points at them.
 - A line with no edits has no doubts, unless the pupil points.
 - A pick for everywhere skips the places where its word is protected, such as a formula. A guess for a listed word, such as `Знерщт` for `Python`, only reaches the places that the pupil pointed at. Otherwise it doesn't look at a word's neighbours, so `рук` for everywhere also replaces `her` in an English sentence.
-- Each layout offers a word retyped whole, and only the likeliest reading that keeps marks. So `ys;` is offered `ніж`, but `«ys;»` only becomes `«ні;»`, since no key types `«`.
+- Each layout offers a word retyped whole, and only the likeliest reading that keeps marks. So `ys;` is offered `ніж`, but `«ys;»` only becomes `«ні;»`, since no key types `«`. An emoji with a mark outside it counts as a kept mark in the same way, so `ys;❤️` is offered `ніж❤️`, but `ys;❤️!` isn't offered `ніж❤️!`.
 
 ## What's proved
 - **Key presses.** Each character of an edit or a choice is what the same key press types under the Ukrainian table, given the supplied table that the edit names. A stand-in, such as `’` for `'`, counts as its key.

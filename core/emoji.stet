@@ -41,17 +41,20 @@ fn is_in_emoji(text: Str, at: Size, symbol: Char) -> Bool {
     return text[at + 1..].trim_prefix(picture_style).starts_with(keycap)
   }
 
-  // This spares most of a text the searches.
-  if Int(symbol) < 128 or symbol is 'Ѐ'..='ӿ' { return false }
-  if not is_among(symbol, pictographs) {
-    return is_among(symbol, components) or symbol == text_style
-  }
+  if not may_be_in_emoji(symbol) { return false }
 
   // A sign such as ↔ is a formula's, unless it's drawn as a picture.
   unicode.category(symbol) != :math_symbol
     or is_among(symbol, shown_as_pictures)
     or text[at + symbol.utf8_size()..].starts_with(picture_style)
     or text[..at].ends_with(joiner)
+}
+
+// This leaves out the digit or the mark that a keycap shows.
+pub fn may_be_in_emoji(symbol: Char) -> Bool {
+  // Ruling out Cyrillic here spares most of a text the searches.
+  if Int(symbol) < 128 or symbol is 'Ѐ'..='ӿ' { return false }
+  is_among(symbol, pictographs) or is_among(symbol, components) or symbol == text_style
 }
 
 fn is_among(symbol: Char, ranges: [Int]) -> Bool {

@@ -2,6 +2,7 @@
 
 import unicode
 import ./edits { Edit }
+import ./emoji
 import ./layouts { Layout, Mapping }
 import ./letters
 import ./lexicon { Lexicon }
@@ -89,12 +90,14 @@ pub fn best_reading(
 }
 
 // How many bytes of the marks at a word's edge might stay as they are, given the outermost first.
-// Trying every count would take quadratic time, so beyond three it's all of them.
+// Trying every count would take quadratic time, so beyond three it's all of them. An emoji has to
+// stay, so the three are counted from the innermost.
 fn kept_sizes(marks: [Char]) -> List<Size> {
+  forced = marks.find_last_where(emoji.may_be_in_emoji).map(index => index + 1) else 0
   var sizes: List<Size> = [0], size = 0
   for index, mark in marks {
     size += mark.utf8_size()
-    if index < 3 or index == marks.size - 1 { sizes.push(size) }
+    if forced - 1 <= index < forced + 3 or index == marks.size - 1 { sizes.push(size) }
   }
 
   sizes
