@@ -49,6 +49,29 @@ func TestMegabyteTexts(t *testing.T) {
 	}
 }
 
+// Returns the proposal and how long it took. A slow one gets a second try, in case the machine was busy.
+func timed(t *testing.T, repairer *relayout.Repairer, text string, limit time.Duration) (relayout.Proposal, time.Duration) {
+	for try := 1; ; try++ {
+		start := time.Now()
+		proposal, err := repairer.Propose(text)
+		if err != nil {
+			t.Fatal(err)
+		}
+		if took := time.Since(start); took <= limit || try == 2 {
+			return proposal, took
+		}
+	}
+}
+
+func TestFormulasAfterManySpaces(t *testing.T) {
+	const limit = 2 * time.Second
+	text := strings.Repeat(" ", 500_000) + strings.Repeat("$z$ ", 125_000)
+	proposal, took := timed(t, open(t, sampleConfig(t)), text, limit)
+	if len(proposal.Edits) != 0 || len(proposal.Protected) != 125_000 || took > limit {
+		t.Fatalf("got %d edits and %d spans in %v", len(proposal.Edits), len(proposal.Protected), took)
+	}
+}
+
 // Each text is one line, and every doubt's first choice is picked.
 func TestMegabytesOfDoubts(t *testing.T) {
 	repairer := open(t, sampleConfig(t))
