@@ -72,6 +72,30 @@ func TestFormulasAfterManySpaces(t *testing.T) {
 	}
 }
 
+// If something in one half of a text searches the other again each time, the whole takes far longer
+// than its halves do apart.
+func TestNoHalfOfATextSlowsTheOther(t *testing.T) {
+	repairer := open(t, sampleConfig(t))
+	fillers := []string{" ", "\u00a0", "\n", `\`, "$", "5", "❤️"}
+	patterns := []string{"$z$ ", "$z$", "5 $ ", "$$ z ", "$$$ ", `\(z\)$ `, "$z\n", "z = ", "]] "}
+	half := func(part string) string { return strings.Repeat(part, 60_000/len(part)) }
+
+	alone := map[string]time.Duration{}
+	for _, part := range append(fillers, patterns...) {
+		_, alone[part] = timed(t, repairer, half(part), time.Minute)
+	}
+	for _, filler := range fillers {
+		for _, pattern := range patterns {
+			limit := 5*(alone[filler]+alone[pattern]) + 500*time.Millisecond
+			for _, pair := range [][2]string{{filler, pattern}, {pattern, filler}} {
+				if _, took := timed(t, repairer, half(pair[0])+half(pair[1]), limit); took > limit {
+					t.Errorf("%q and then %q took %v", pair[0], pair[1], took)
+				}
+			}
+		}
+	}
+}
+
 // Each text is one line, and every doubt's first choice is picked.
 func TestMegabytesOfDoubts(t *testing.T) {
 	repairer := open(t, sampleConfig(t))
