@@ -154,6 +154,6 @@ These limits apply to all of the above:
 - That a properly typed text stays, with any lone letters, numbers and runs of marks between its words or at its ends.
 - That ties stay in mixed capitals, with generated words under the US, German and Russian layouts.
 - That the cheapest reading is found, by comparing with a search of every reading.
-- The Go package, including calls from several goroutines, megabyte texts and a million-word list. So are the demo and the program above.
+- The Go package, including calls from several goroutines, megabyte texts, the time that texts of two patterns take, and a million-word list. So are the demo and the program above.
 
 Before the rules for variables that stand apart, smileys, German brackets and curled quotes, it was also measured by hand on translated software messages, with rated lists of 5,600 to 9,300 words taken from other messages. Of 30,000 words mistyped under the US layout, it recovered 98.2%, left 1.3% and made 0.4% wrong changes. It recovered 96.7% under the German layout, and 94% under the Russian one. It changed 4 of 30,000 properly typed Ukrainian, English and German messages, and 12 of 10,000 Russian ones. It hasn't been tried on real homework.

@@ -153,7 +153,9 @@ fn between_dollars(text: [u8], may_wrap: Bool) -> List<Span> {
     if not may_open(text, open) and opens_term(text, next) { continue }
     if not may_wrap and text[at..next].has('\n') and signs_at(text, next) == 1 { continue }
 
-    touching = if count % 2 == 1 { last_touching(text, open, next) } else { none }
+    // Trying again from each of a row of formulas would take quadratic time.
+    is_first = count % 2 == 1 and not text[..first].ends_with("$")
+    touching = if is_first { last_touching(text, open, next) } else { none }
     close = touching else next
     found.push(Span { start: open, end: close + 1 })
 
@@ -190,7 +192,7 @@ fn closing_sign(text: [u8], open: Size) -> Size? {
 }
 
 fn follows_number(text: [u8], dollar: Size) -> Bool {
-  ends_with_digit(text[..dollar].trim_chars(" "))
+  text[..dollar].last_where(byte => byte != ' ') is some(last) and last.is_digit()
 }
 
 // Returns the sign that closes the last of some formulas that touch, as in `$z$$^2$`, given the
@@ -239,4 +241,3 @@ fn starts_term(text: [u8]) -> Bool {
 }
 
 fn starts_with_digit(text: [u8]) -> Bool { text.first() is some(byte) and byte.is_digit() }
-fn ends_with_digit(text: [u8]) -> Bool { text.last() is some(byte) and byte.is_digit() }
