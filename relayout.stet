@@ -182,11 +182,17 @@ export fn Repairer.propose(
       spans.are_clear_of(protected, change.start, change.before.size)
     }
 
+    invariant every change in changes {
+      spans.are_clear_of(point_at, change.start, change.before.size)
+    }
+
     invariant edits.fit(text, changes)
     invariant every later in open_words[index..] { edits.end_of(changes) <= later.start }
 
     if word.has_byte_in(covered) { continue }
+    prove spans.are_clear_of(protected + point_at, word.start, word.text.size)
     prove spans.are_clear_of(protected, word.start, word.text.size)
+    prove spans.are_clear_of(point_at, word.start, word.text.size)
     if @edit_for(word, states[index]) is some(change) { changes.push(change) }
   }
 
