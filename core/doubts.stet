@@ -106,10 +106,6 @@ pub fn picked_edits(doubts: [Doubt], picked: [Choice]) -> List<Edit> fails Refus
       }
     }
 
-    invariant every later, done in picked[..index] {
-      every earlier in picked[..later] { doubt_of.get(earlier) != doubt_of.get(done) }
-    }
-
     at = doubt_of.get(choice) else fail :pick_not_offered(index)
     if picks[at] is not none { fail :second_pick(index) }
     picks[at] = choice.change

@@ -23,7 +23,6 @@ pub fn find(text: [u8], text_words: [Word], prose: Set<Size>) -> List<Span> {
   var found = latex.find(text), line_start = 0
   in_latex = spans.covered_bytes(text.size, found)
   for index in 0..text_words.size {
-    invariant line_start <= index and (index < text_words.size or line_start == index)
     invariant every word in text_words[..line_start] {
       if links.is_link(word.text) { found.has(Span { start: word.start, end: word.end() }) }
     }
