@@ -33,6 +33,13 @@ func TestMegabyteTexts(t *testing.T) {
 		")wt vfvf= s ":                    "(це мама) і ",
 		")z= vfvf= hello= z\n":            ")z= мама) hello= z\n",
 		"dbdxf’vj “vfvf” ":                "вивчаємо “мама” ",
+		"$z$":                             "$z$",
+		"$z$$^2$ cdsn $$ z $$ ":           "$z$$^2$ світ $$ z $$ ",
+		"ghbdsn\u00a0$-z$ ":               "привіт\u00a0$-z$ ",
+		":/ ":                             ":/ ",
+		"ghbdsn ]] ":                      "привіт її ",
+		"❤️":                              "❤️",
+		"🇺🇦;bnnz lzre.❤️❤️ ":              "🇺🇦життя дякую❤️❤️ ",
 		"\xff":                            "\xff",
 	} {
 		t.Run(fmt.Sprintf("%q", typed), func(t *testing.T) {
