@@ -2,6 +2,7 @@
 
 ## Open questions about the spec
 - **Does a line break part marks from a mistyped passage?** We say no, since a passage runs over line breaks for every other word. So in `Я не знаю :/` with `Ghbdsn cdsn` on the next line, the `:/` begins that passage, and still becomes `Ж.`. The alternative is to ask for a repaired word on the marks' own line, which would leave a `]]` that has a line to itself.
+- **Should the words between any two `$$` formulas stay, in case two signs are stray?** We say no, since that would leave most prose between formulas wrong. Two stray signs can't be told from a pair, so a formula between them is found by what's in it, and one that reads like prose, such as `$$ mass d $$`, can still change. That falls short of rule 2.
 
 ## Rules that must always hold
 1. A replacement is what my key presses would have typed under the Ukrainian layout, by the tables that were supplied. So is every choice that I'm offered.
@@ -45,7 +46,7 @@
 - Each German bracket is closed only once, and the `)` in `( z + f )` opens none. If the word isn't repaired after all, say because its passage isn't German, its `=` is a formula's.
 - An operator may have several marks, as in `<=>`, or a space on one side only, as in `z <5`. But `z/ f`, `z^ f` and `z- f` are prose, since those keys end a clause.
 - An operator that begins a line is a bullet, unless it has `=`.
-- LaTeX's delimiters are `$`, `$$`, `\(`, `\[` and the environments for mathematics, such as `equation`, `cases` and `pmatrix`. An escaped `\$` neither opens nor closes a formula. A single `$` only opens a formula after a space or `(`, or between another mark and a term, since `cdsn$` is `світ;`.
+- LaTeX's delimiters are `$`, `$$`, `\(`, `\[` and the environments for mathematics, such as `equation`, `cases` and `pmatrix`. An escaped `\$` neither opens nor closes a formula. A single `$` only opens a formula after a space, a `(` or another formula, or between another mark and a term, since `cdsn$` is `світ;`.
 - A formula between single `$`s may run over line breaks, but not over a blank line. A `$` that only spaces part from a number may be a price, so it has to be closed on its line, even in `$2z`. Where it's unclear which signs pair up, as after a price, the words between the formulas of that paragraph may stay too.
 - Wherever a rule for LaTeX or prices speaks of a space, that's any character that parts words, other than a line feed. A formula is found as if the text had no byte order mark at its start, though otherwise that's part of the first word.
 - Formulas may touch, as in `$z$$^2$`, and the `$$` between them is then no delimiter. But if one has a space inside a delimiter, it has to look like a formula: it has a command, or no prose. Prose is a word with four letters in a row that's no function, and has no `\` or brace.

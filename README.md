@@ -114,7 +114,7 @@ Each word gets a cost as typed, and a cost as Ukrainian under each layout. A lis
 ## Limits
 - A lone Latin letter beside an equation or an inequality stays, even if it was meant as a word. So the `s` in `z = 5 s f = 3` doesn't become `і`.
 - Inline LaTeX can't run over a blank line. A `$` beside a number may be a price, so it has to be closed on its line. That goes for `$2z` and `5 $z` too, so a formula that begins like that isn't protected if it runs over a line break.
-- With a stray `$$` or `$$$`, the text can't tell which signs pair up. No formula changes, but the words between such signs may stay too, from the first `$$` of the text to the last. Two stray signs look like a pair, so a formula between them is only found by what's in it. One that reads like prose, such as `$$ mass d $$`, may then be missed.
+- With a stray `$$` or `$$$`, the text can't tell which signs pair up. No formula changes, but the words between such signs may stay too, from the first `$$` of the text to the last. Two stray signs look like a pair, so a formula between them is only found by what's in it. One that reads like prose, such as `$$ mass d $$`, may then be missed. So may a spaced one like it, `$ mass d $`, if it touches another formula.
 - A word with no letters, such as `]]` for `її`, is only repaired in a passage where a word with letters is. Marks that touch such a passage are taken to be part of it, even over a line break.
 - A smiley that stands alone stays, so `;)` never becomes the label `ж)`.
 - On a German keyboard, `=` only becomes `)` after a listed word of four letters or more, in a bracket that began on the same line. So the labels `f=` and `1=` stay, unless the pupil points at them.
@@ -148,7 +148,7 @@ These limits apply to all of the above:
 - The whole text that any picks for everywhere give, by comparing with a slow model.
 - That links and formulas are found: each common ending, operator, function and LaTeX delimiter, generated formulas that combine them, variables that stand apart from an equation, and LaTeX among prices, line breaks, stray `$$`s and formulas that touch, all in a mistyped passage. These are rules of thumb, which NOTES.md lists, so protect any span that you know of.
 - That formulas and prices are read alike with every kind of space, and that a byte order mark costs no formula its protection.
-- That emoji at a word's edges stay, and that it gets the protection, the edit and the choices that it would without them.
+- That emoji at a word's edges stay, and that the word gets the protection, the edit and the choices that it would without them.
 - That smileys stay, and that an `=` either becomes a German bracket or stays with its operand.
 - That under the US layout, generated texts are repaired alike however their quotes are curled.
 - That a properly typed text stays, with any lone letters, numbers and runs of marks between its words or at its ends.
