@@ -43,6 +43,7 @@ func TestMegabyteTexts(t *testing.T) {
 		"\xff":                            "\xff",
 	} {
 		t.Run(fmt.Sprintf("%q", typed), func(t *testing.T) {
+			t.Parallel()
 			count := size / len(typed)
 			text := strings.Repeat(typed, count)
 			proposal, err := repairer.Propose(text)
