@@ -1,12 +1,11 @@
 # Notes
 
 ## Open questions about the spec
-- **Does a line break part marks from a mistyped passage?** We say no, since a passage runs over line breaks for every other word. So in `Я не знаю :/` with `Ghbdsn cdsn` on the next line, the `:/` begins that passage, and still becomes `Ж.`. The alternative is to ask for a repaired word on the marks' own line, which would leave a `]]` that has a line to itself.
-- **Should the words between any two `$$` formulas stay, in case two signs are stray?** We say no, since that would leave most prose between formulas wrong. Two stray signs can't be told from a pair, so a formula between them is found by what's in it, and one that reads like prose, such as `$$ mass d $$`, can still change. That falls short of rule 2.
+There are none.
 
 ## Rules that must always hold
 1. A replacement is what my key presses would have typed under the Ukrainian layout, by the tables that were supplied. So is every choice that I'm offered.
-2. My links, my formulas and whatever the school protects never change, and no choice touches them, even if it's picked for everywhere. That includes a formula's variables that stand apart, and holds whichever space or stray `$$` comes before a formula. A word that I point at is no formula, unless it's LaTeX. A `$` beside a number may be a price, even in `$2z`, so it's only LaTeX if it's closed on its line.
+2. My links, my formulas and whatever the school protects never change, and no choice touches them, even if it's picked for everywhere. That includes a formula's variables that stand apart, and holds whichever space or stray `$$` comes before a formula. A word that I point at is no formula, unless it's LaTeX. A `$` beside a number may be a price, even in `$2z`, so it's only LaTeX if it's closed on its line. The limits in README.md name the links and formulas that the library misses.
 3. A word that's equally plausible both ways stays as I typed it, even in a mistyped passage, unless I pick a choice for it, there or for everywhere.
 4. Whichever edits I confirm and choices I pick, for one place or for everywhere, they can be applied together. Undoing them gives me back exactly the bytes that I handed in, curled quotes included.
 5. A foreign word that's in a word list is never replaced by a guess, or offered one, unless I point at it in that place.
@@ -24,6 +23,7 @@
 - A text is taken to begin properly typed, so a lone `z` or `D` stays.
 - Lone Latin letters, numbers and marks don't add up to a mistyped passage, so `1) D 2) D` stays too. Unless a longer word in their passage is repaired, each letter is judged as if it stood alone.
 - A word with no letters only gets an edit in a passage that has a repaired word with letters, and is under one layout throughout. That word has to be repaired without the help of words that have no letters, so all of `It is 12 cm :/` stays. It still counts if it's pointed at, since pointing says nothing about its neighbours.
+- A passage runs over line breaks, for marks as for any other word. So a `]]` that has a line to itself is repaired between two mistyped lines.
 - Every lone letter counts as a listed word, with a commonness of at least 3. So in a mistyped passage, a variable that stands alone, away from any equation, can be taken for a common word, as `z` is for `я`.
 - A list's entry with a hyphen or a dot lists each of its parts. If a word is listed twice, the higher commonness counts.
 - A guess has to be spelled more like Ukrainian than random letters are, have ordinary capitals, and win by more than 20.
@@ -51,6 +51,7 @@
 - Wherever a rule for LaTeX or prices speaks of a space, that's any character that parts words, other than a line feed. A formula is found as if the text had no byte order mark at its start, though otherwise that's part of the first word.
 - Formulas may touch, as in `$z$$^2$`, and the `$$` between them is then no delimiter. But if one has a space inside a delimiter, it has to look like a formula: it has a command, or no prose. Prose is a word with four letters in a row that's no function, and has no `\` or brace.
 - If the other `$$`s are odd in number, everything from the text's first `$$` to its last stays. If they're even, they pair up in order. What's between two pairs stays too if it has a command and no prose, or either of those when some pair doesn't look like a formula.
+- The words between two `$$` formulas are otherwise repaired, though two of the signs may be stray.
 - The last sign of `$$$`, or a `$` just after a formula, may open an inline formula or be a stray one. So the words up to the next `$` may stay.
 - A word that only might be a link or a formula, such as `seznam.cz` or `ab+cd`, can become a listed word, but never a guess. What might be a formula can't become two words, so `wt+f` stays, and so does `xfc(b)` for `час(и)`.
 
