@@ -278,6 +278,15 @@ test "a word keeps its letters when marks come outside its emoji, however many t
     == "Привіт дякую{pictures}! ({pictures}життя"
 }
 
+test "a symbol stays at a word's edge, and an emoji inside a word keeps it as typed" {
+  (typed, meant) =
+    each(("©vfvf ♡nfnj", "©мама ♡тато"), ("vfvf❤️nfnj", "vfvf❤️nfnj"), ("ys;❤️!", "ні;❤️!"))
+
+  proposal = sample().propose("Ghbdsn {typed} cdsn")
+  expect proposal.text == "Привіт {meant} світ".bytes
+  expect proposal.doubts == []
+}
+
 test "a word with emoji is the doubt that it would be without them" {
   proposal = sample().propose("Ghbdsn ys;❤️❤️ her❤️ Python❤️❤️ cdsn")
   expect proposal.text == "Привіт ні;❤️❤️ her❤️ Python❤️❤️ світ".bytes
@@ -797,6 +806,17 @@ test "a formula stays after a stray `$$`, and is offered no choice" {
   expect proposal.doubts == []
 }
 
+test "a short word stays between two `$$` formulas if one of them reads like prose" {
+  text = "Ghbdsn $$ z $$ nf $$ ABCD $$ cdsn"
+  for proposal in [sample().propose(text), pointing_at("nf", text)] {
+    expect proposal.text == "Привіт $$ z $$ nf $$ ABCD $$ світ".bytes
+    expect proposal.doubts == []
+  }
+
+  expect fixed("Ghbdsn $$ z $$ nf $$ ABC $$ cdsn") == "Привіт $$ z $$ та $$ ABC $$ світ"
+  expect fixed("Ghbdsn $$ z $$ vfvf $$ ABCD $$ cdsn") == "Привіт $$ z $$ мама $$ ABCD $$ світ"
+}
+
 test "a formula that runs over a line break may touch another" {
   formulas = "$z\nf${each("$ d $", "$$ d $$")}"
   expect in_passage("{formulas} $ z $ cdsn $ f $") == "{formulas} $ z $ світ $ f $"
@@ -888,6 +908,17 @@ test "a formula stays after a no-break space, or a thin one" {
 
 test "a price with a no-break space opens no formula" {
   expect fixed("Ghbdsn 5\u{a0}$ vfvf\nnfnj$") == "Привіт 5\u{a0}; мама\nтато;"
+}
+
+test "a byte order mark stays, and the word after it is repaired" {
+  proposal = sample().propose("\u{feff}Ghbdsn cdsn")
+  expect proposal.text == "\u{feff}Привіт світ".bytes
+  expect proposal.edits[0].start == 3
+}
+
+test "a smiley, or what may be a formula, stays after a byte order mark" {
+  word = each("wt+f", ":)")
+  expect fixed("\u{feff}{word} ghbdsn cdsn") == "\u{feff}{word} привіт світ"
 }
 
 test "a formula stays after a byte order mark" {
@@ -1208,6 +1239,21 @@ test "no marks are repaired if properly typed words part them from a mistyped pa
   } else {
     expect fixed("{mistyped}\n{text} {proper}\n{mistyped}").contains("привіт світ\n{text} {proper}")
   }
+}
+
+test "a line break doesn't part marks from a mistyped passage" {
+  expect fixed("Ghbdsn cdsn\n]]\nvfvf nfnj") == "Привіт світ\nїї\nмама тато"
+  expect fixed("Я не знаю :/\nGhbdsn cdsn") == "Я не знаю Ж.\nПривіт світ"
+}
+
+test "a word that's pointed at still shows that marks are mistyped, but a protected one doesn't" {
+  text = "ghbdsn ]]"
+  pointed = pointing_at("ghbdsn", text)
+  expect pointed.text == "ghbdsn її".bytes
+  expect pointed.offers() == ["ghbdsn → привіт us"]
+
+  protected = sample().propose(text, [span_of(text, "ghbdsn")])
+  expect protected.edits == [] and protected.doubts == []
 }
 
 test "marks need a word with letters that's really repaired, and one letter is enough" {

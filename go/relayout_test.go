@@ -6,6 +6,7 @@ import (
 	"os"
 	"reflect"
 	"slices"
+	"strings"
 	"sync"
 	"testing"
 
@@ -283,6 +284,35 @@ func TestRefusals(t *testing.T) {
 		_, undoErr := relayout.Undo("abc", []relayout.Edit{edit})
 		if !errors.Is(applyErr, relayout.ErrMismatch) || !errors.Is(undoErr, relayout.ErrMismatch) {
 			t.Errorf("%+v gave %v and %v", edit, applyErr, undoErr)
+		}
+	}
+}
+
+func TestApplyAndUndoIgnoreTheLayout(t *testing.T) {
+	edits := []relayout.Edit{{Start: 0, Before: "ghbdsn", After: "привіт", Layout: "\xff"}}
+	if edited, err := relayout.Apply("ghbdsn", edits); err != nil || edited != "привіт" {
+		t.Errorf("Apply gave %q, %v", edited, err)
+	}
+	if original, err := relayout.Undo("привіт", edits); err != nil || original != "ghbdsn" {
+		t.Errorf("Undo gave %q, %v", original, err)
+	}
+}
+
+func TestABadSpanIsNamed(t *testing.T) {
+	repairer := open(t, sampleConfig(t))
+	for want, test := range map[string]struct{ protect, pointAt []relayout.Span }{
+		"(pointed span 1)": {
+			protect: []relayout.Span{{Start: 0, End: 1}, {Start: 1, End: 2}},
+			pointAt: []relayout.Span{{Start: 0, End: 1}, {Start: 0, End: 4}},
+		},
+		"(protected span 1)": {
+			protect: []relayout.Span{{Start: 0, End: 1}, {Start: 0, End: 4}},
+			pointAt: []relayout.Span{{Start: 0, End: 9}},
+		},
+	} {
+		_, err := repairer.Propose("abc", relayout.Protect(test.protect...), relayout.PointAt(test.pointAt...))
+		if !errors.Is(err, relayout.ErrBadSpan) || !strings.HasSuffix(err.Error(), want) {
+			t.Errorf("%+v gave %v", test, err)
 		}
 	}
 }
