@@ -24,8 +24,35 @@ fn sample() -> Repairer {
   with_lists(samples.uk_words, [samples.en_words, samples.ru_words])
 }
 
-fn Repairer.fixed(self, text: Str) -> Text { @propose(text).text.utf8_lossy() }
-fn fixed(text: Str) -> Text { sample().fixed(text) }
+fn fixed(text: Str, repairer: Repairer = sample()) -> Text {
+  repairer.propose(text).text.utf8_lossy()
+}
+
+// A keyboard whose layout may have been selected by mistake.
+type Wrong = Keyboard where it != :uk
+
+// The words that a test puts around its text, as they were meant, and the keyboard that types them.
+data Passage {
+  before: Text = "Привіт мама ",
+  after: Text = " привіт світ",
+  keyboard: Wrong = :us,
+  penalty: u32? = none,
+}
+
+// What a text becomes in the middle of a mistyped passage. The words around it have to be repaired,
+// unless the test sets a penalty, which may be too high for that.
+fn in_passage(text: Str, repairer: Repairer = sample(), passage: Passage = Passage {}) -> Text {
+  Passage { before, after, keyboard, penalty } = passage
+  typed = "{keyboard.mistyped(before)}{text}{keyboard.mistyped(after)}"
+  whole = repairer.propose(typed, [], penalty else default_switch_penalty).text.utf8_lossy()
+  if penalty is none { expect whole.starts_with(before) and whole.ends_with(after) }
+
+  // A key press is one character under any layout.
+  symbols = whole.char_list()
+  Text.from_chars(symbols[before.char_count()..symbols.size - after.char_count()])
+}
+
+fn keeps(text: Str) -> Bool { in_passage(text) == text }
 
 test "a mistyped passage is recovered, with the punctuation keys that stand for letters" {
   expect fixed("Ghbdsn? cdsn! Z k.,k. cdj. ,f,ec./") == "Привіт, світ! Я люблю свою бабусю."
@@ -118,7 +145,7 @@ test "no key types a curled quote under a table that doesn't say so" {
   keys = samples.us_table.lines().filter(line => not line.contains(" means ")).join("\n")
   plain = Source { name: "us", text: keys }
   repairer = Repairer(uk, Source { name: "words", text: samples.uk_words }, [plain], [])
-  expect repairer.in_passage("dbdxf’vj vj’") == "dbdxf’vj мо’"
+  expect in_passage("dbdxf’vj vj’", repairer) == "dbdxf’vj мо’"
   expect fixed("öbnny vfvf’ öbnny") == "життя мама’ життя"
 }
 
@@ -188,45 +215,45 @@ test "an edit says where it is, which layout it assumes, and whether it's a gues
 
 test "a word that's equally plausible both ways stays, even in a mistyped passage" {
   text = "ghbdsn here cdsn"
-  expect with_words("привіт\nсвіт\nруку", "here").fixed(text) == "привіт here світ"
-  expect with_words("привіт\nсвіт\nруку 5", "here 5").fixed(text) == "привіт here світ"
-  expect with_words("привіт\nсвіт\nруку 6", "here 5").fixed(text) == "привіт руку світ"
+  expect fixed(text, with_words("привіт\nсвіт\nруку", "here")) == "привіт here світ"
+  expect fixed(text, with_words("привіт\nсвіт\nруку 5", "here 5")) == "привіт here світ"
+  expect fixed(text, with_words("привіт\nсвіт\nруку 6", "here 5")) == "привіт руку світ"
 }
 
 test "a word is kept by whichever foreign list has it" {
   // `here` ties with a listed word, and `xbnfkf` would be a guess.
   text = "ghbdsn here xbnfkf cdsn"
   var lists: List<Str> = ["hello", "hallo", "witaj"]
-  expect with_lists(samples.uk_words, lists).fixed(text) == "привіт руку читала світ"
+  expect fixed(text, with_lists(samples.uk_words, lists)) == "привіт руку читала світ"
 
   lists[each(0..3)] = "here 5\nxbnfkf 1"
-  expect with_lists(samples.uk_words, lists).fixed(text) == "привіт here xbnfkf світ"
+  expect fixed(text, with_lists(samples.uk_words, lists)) == "привіт here xbnfkf світ"
 }
 
 test "a word that's in several foreign lists has the highest of its ratings" {
   var lists: List<Str> = ["here 4", "here 4", "here 4"]
-  expect with_lists(samples.uk_words, lists).fixed("ghbdsn here cdsn") == "привіт руку світ"
+  expect fixed("ghbdsn here cdsn", with_lists(samples.uk_words, lists)) == "привіт руку світ"
 
   lists[each(0..3)] = "here 5"
-  expect with_lists(samples.uk_words, lists).fixed("ghbdsn here cdsn") == "привіт here світ"
+  expect fixed("ghbdsn here cdsn", with_lists(samples.uk_words, lists)) == "привіт here світ"
 }
 
 test "an unlisted word is kept by whichever foreign list it's spelled like" {
   var lists: List<Str> = ["hello", "hallo", "witaj"]
-  expect with_lists(samples.uk_words, lists).fixed("ghbdsn xbnfkf") == "привіт читала"
+  expect fixed("ghbdsn xbnfkf", with_lists(samples.uk_words, lists)) == "привіт читала"
 
   lists[each(0..3)] = "xbnfkfs\naxbnfkf"
-  expect with_lists(samples.uk_words, lists).fixed("ghbdsn xbnfkf") == "привіт xbnfkf"
+  expect fixed("ghbdsn xbnfkf", with_lists(samples.uk_words, lists)) == "привіт xbnfkf"
 }
 
 test "a word in a foreign list is no replacement, even if it's in Cyrillic" {
   repairer = with_lists("привіт", ["hello", "руку 8"])
-  expect repairer.fixed("ghbdsn here") == "привіт here"
+  expect fixed("ghbdsn here", repairer) == "привіт here"
 }
 
 test "a word stays if two layouts make different words of it, equally well" {
-  expect with_words("ня\nян", "").fixed("yz") == "yz"
-  expect with_words("ня 5\nян", "").fixed("yz") == "ня"
+  expect fixed("yz", with_words("ня\nян", "")) == "yz"
+  expect fixed("yz", with_words("ня 5\nян", "")) == "ня"
 }
 
 test "a mark that two layouts read differently doesn't stop a repair" {
@@ -324,7 +351,7 @@ test "any smileys stay, and the passage goes on around them" (
 
 test "a smiley's keys are read as usual in any other word" {
   (typed, meant) = each(("^)", ":)"), ("(nt;)", "(теж)"), (":bnnz", "Життя"), ("z <3", "z <3"))
-  expect with_words("{samples.uk_words}теж", "").in_passage(typed) == meant
+  expect in_passage(typed, with_words("{samples.uk_words}теж", "")) == meant
 }
 
 test "a properly typed word does interrupt a passage" {
@@ -333,7 +360,7 @@ test "a properly typed word does interrupt a passage" {
 }
 
 test "a repairer needs no foreign lists" {
-  expect with_lists("привіт", []).fixed("ghbdsn") == "привіт"
+  expect fixed("ghbdsn", with_lists("привіт", [])) == "привіт"
 }
 
 test "bytes that aren't UTF-8 are carried through" {
@@ -383,17 +410,11 @@ test "what may be a formula doesn't become two words with its operator between t
 
 test "what may be a formula can become one listed word" {
   expect fixed("öbnny Rb+d") == "життя Київ"
-  expect with_words("ґав-ґав", "").fixed(`\fd-\fd`) == "ґав-ґав"
+  expect fixed(`\fd-\fd`, with_words("ґав-ґав", "")) == "ґав-ґав"
 }
 
 test "a formula in a mistyped passage stays, though its letters would be words" {
-  formula = each("z = f + d", "f(z)", "E=mc^2", "z - e", `$f \cdot z \, d$`)
-  expect fixed("ajhvekf {formula} ljhsdy.'") == "формула {formula} дорівнює"
-}
-
-// A formula has to come through a mistyped passage whole, and not take the words around it along.
-fn keeps(formula: Str) -> Bool {
-  fixed("ajhvekf {formula} ljhsdy.'") == "формула {formula} дорівнює"
+  expect keeps(each("z = f + d", "f(z)", "E=mc^2", "z - e", `$f \cdot z \, d$`))
 }
 
 test "variables stay on both sides of any operator" {
@@ -534,18 +555,9 @@ test "any formula of operators, brackets and functions stays" (atom: Atom, steps
   var formula: Text = atom.written
   for step in steps.first_items(8) {
     formula = step.around(formula)
-    expect repairer.fixed("ajhvekf {formula} ljhsdy.'") == "формула {formula} дорівнює"
+    expect in_passage(formula, repairer) == formula
   }
 }
-
-// What a text becomes in the middle of a mistyped passage.
-fn Repairer.in_passage(self, text: Str) -> Text {
-  whole = @fixed("Ghbdsn vfvf {text} ghbdsn cdsn")
-  whole.strip_prefix("Привіт мама ")?.strip_suffix(" привіт світ")
-    else panic("the passage wasn't repaired: {whole}")
-}
-
-fn in_passage(text: Str) -> Text { sample().in_passage(text) }
 
 test "an equation or an inequality keeps the variables that stand apart" {
   text = each(
@@ -563,12 +575,12 @@ test "an equation or an inequality keeps the variables that stand apart" {
     `s \( z \le 5 \)`,
   )
 
-  expect in_passage(text) == text
+  expect keeps(text)
 }
 
 test "a percent sign after a variable is an operator" {
   text = each("z % 2 = 0", "z % f", "z %2", "z% f", "z%f", "(z + 1) % f", "|z| % f", "z % f % d")
-  expect in_passage(text) == text
+  expect keeps(text)
 }
 
 test "a lone letter is repaired if it's parted from an equation, or is beside anything else" {
@@ -634,19 +646,19 @@ test "any equation stays whole, and reaches no further than its clause" (
 ) {
   repairer = sample()
   equation = "{left.written()} {relation.written} {right.written()}"
-  expect repairer.in_passage(equation) == equation
-  expect repairer.in_passage("z\n{equation}\nz") == "я\n{equation}\nя"
+  expect in_passage(equation, repairer) == equation
+  expect in_passage("z\n{equation}\nz", repairer) == "я\n{equation}\nя"
 
   // A mark may be meant as it appears, or be what its key types on either keyboard.
   for mark in ".,;:!?…".char_list()
       + (Keyboard.us.mistyped(".,;:?") + Keyboard.de.mistyped(".,?")).char_list() {
-    expect repairer.in_passage("{equation}{mark} z nfnj") == "{equation}{mark} я тато"
+    expect in_passage("{equation}{mark} z nfnj", repairer) == "{equation}{mark} я тато"
   }
 }
 
 test "any remainder of a variable stays" (pick: Letter, spacing: Spacing, divisor: Atom) {
   formula = "{spelled([pick], latin)}{spacing.before}%{spacing.after}{divisor.written}"
-  expect in_passage(formula) == formula
+  expect keeps(formula)
 }
 
 const latex_body: Str = `f \cdot z \, d`
@@ -725,7 +737,7 @@ test "LaTeX stays after a stray dollar sign" { expect keeps("$, ${latex_body}$")
 
 test "inline LaTeX stays when it holds an escaped dollar or runs over a line break" {
   text = each(`$f \$ z$`, "$z\nf d$", "$z\r\nf d$", "5\n$z\nf d$")
-  expect in_passage(text) == text
+  expect keeps(text)
 }
 
 test "a dollar sign doesn't reach over a blank line, or over any line break if it may be a price" {
@@ -989,12 +1001,13 @@ test "a bad source is refused by its name and line" {
 test "every sample word of four letters or more is recovered, with any punctuation after it" {
   // `here` is the one English sample that's more common than its Ukrainian reading.
   repairer = with_words(samples.uk_words, samples.en_words.replace("\nhere 6\n", "\n"))
+  passage = Passage { before: "привіт ", after: " світ" }
   mark = each("", ".", ",", "?", "!", ":", ";")
   for line in samples.uk_words.lines()[1..] {
     (word, _) = line.cut(' ')
     if word.char_count() < 4 { continue }
-    meant = "привіт {word}{mark} світ"
-    expect repairer.fixed(Keyboard.us.mistyped(meant)) == meant
+    meant = "{word}{mark}"
+    expect in_passage(Keyboard.us.mistyped(meant), repairer, passage) == meant
   }
 }
 
@@ -1006,7 +1019,7 @@ test "every sample word of five letters or more is recovered from a German keybo
     if word.char_count() < 5 { continue }
     phrase = "життя {word}, хліб."
     meant = if caps_lock { unicode.upper(phrase) } else { phrase }
-    expect repairer.fixed(Keyboard.de.mistyped(meant, caps_lock)) == meant
+    expect fixed(Keyboard.de.mistyped(meant, caps_lock), repairer) == meant
   }
 }
 
@@ -1042,7 +1055,7 @@ test "every other `=` is a formula's" {
     ("( z + f ) vfvf= s", "( z + f ) vfvf= s"),
   )
 
-  expect fixed("Ghbdsn {typed} cdsn") == "Привіт {meant} світ"
+  expect in_passage(typed) == meant
 }
 
 test "an `=` that isn't repaired as a bracket keeps its operand" {
@@ -1051,7 +1064,7 @@ test "an `=` that isn't repaired as a bracket keeps its operand" {
 
   // No supplied layout types it for a bracket.
   repairer = Repairer(uk, Source { name: "words", text: samples.uk_words }, [us, ru], [])
-  expect repairer.fixed("Ghbdsn )vfvf= z cdsn") == "Привіт )vfvf= z світ"
+  expect fixed("Ghbdsn )vfvf= z cdsn", repairer) == "Привіт )vfvf= z світ"
 
   // The caller protects it.
   expect sample().propose("öbnny )vfvf= s öbnny", [Span { start: 8, end: 9 }]).text
@@ -1065,7 +1078,7 @@ test "every sample word of four letters or more is recovered before a German bra
     (word, _) = line.cut(' ')
     if word.char_list().count(letters.is_letter) < 4 { continue }
     meant = "життя {opening}{word}){mark} і хліб"
-    expect repairer.fixed(Keyboard.de.mistyped(meant)) == meant
+    expect fixed(Keyboard.de.mistyped(meant), repairer) == meant
   }
 }
 
@@ -1112,8 +1125,8 @@ const cyrillic = "йцукенгшщзфівапролдячсмить"
 test "any word that both lists rate alike stays" (picks: Letters, rating: Rating, penalty: u32) {
   typed = spelled(picks, latin)
   repairer = with_words("привіт\n{spelled(picks, cyrillic)} {rating}", "{typed} {rating}")
-  expect repairer.propose("ghbdsn {typed} ghbdsn", [], penalty).edits
-    .all(change => change.start != 7)
+  passage = Passage { before: "привіт ", after: " привіт", penalty }
+  expect in_passage(typed, repairer, passage) == typed
 }
 
 test "any listed foreign word stays unless it's listed Ukrainian too" (
@@ -1123,8 +1136,8 @@ test "any listed foreign word stays unless it's listed Ukrainian too" (
   typed = spelled(picks, latin)
   lookalike = spelled(picks, cyrillic).repeat(2)
   repairer = with_words("привіт 1\n{lookalike}", "{typed} 1")
-  expect repairer.propose("ghbdsn {typed} ghbdsn", [], penalty).edits
-    .all(change => change.start != 7)
+  passage = Passage { before: "привіт ", after: " привіт", penalty }
+  expect in_passage(typed, repairer, passage) == typed
 }
 
 type Product = List<Letter> where 1 <= it.size <= 3
@@ -1134,9 +1147,10 @@ test "any two products with an operator between them stay, even if both spell li
   right: Product,
 ) {
   repairer = with_lists("привіт\n{spelled(left, cyrillic)} 8\n{spelled(right, cyrillic)} 8", [])
+  passage = Passage { before: "привіт ", after: " привіт" }
   for operator in "+*/^_".chars {
     formula = "{spelled(left, latin)}{operator}{spelled(right, latin)}"
-    expect repairer.fixed("ghbdsn {formula} ghbdsn") == "привіт {formula} привіт"
+    expect in_passage(formula, repairer, passage) == formula
   }
 }
 
@@ -1266,7 +1280,6 @@ test "marks don't get a word repaired that would stay without them, or borrow an
   expect fixed("Ghbdsn cdsn\nЯ не знаю \\") == "Привіт світ\nЯ не знаю \\"
 }
 
-type Wrong = Keyboard where it != :uk
 type Stroke = Int where 0 <= it < 33
 type Strokes = List<(Stroke, Bool)> where 2 <= it.size <= 8
 
@@ -1302,11 +1315,9 @@ test "a listed word that shows Caps Lock comes back in capitals" (
   }
 }
 
-// The word as it comes out of a passage that was mistyped on this keyboard.
-fn Repairer.fixed_among(self, keyboard: Wrong, word: Str, penalty: u32) -> Text {
-  around = keyboard.mistyped("її привіт")
-  repaired = @propose("{around}\n{word}\n{around}", [], penalty).text.utf8_lossy()
-  repaired.lines()[1]
+// A passage that only this keyboard can have typed, around a word that has a line to itself.
+fn lines_typed_on(keyboard: Wrong, penalty: u32) -> Passage {
+  Passage { before: "її привіт\n", after: "\nїї привіт", keyboard, penalty }
 }
 
 const edge_marks: List<(Text, Text)> = [
@@ -1339,7 +1350,7 @@ test "a tie stays on any keyboard, in any capitals, and with any ordinary punctu
   repairer = with_lists("її 1\nпривіт 1\n{meant} {rating}", ["{typed} 1", "{typed} {rating}", ""])
   for (opening, closing) in edge_marks {
     word = "{opening}{typed}{closing}"
-    expect repairer.fixed_among(keyboard, word, penalty) == word
+    expect in_passage(word, repairer, lines_typed_on(keyboard, penalty)) == word
   }
 }
 
@@ -1376,12 +1387,13 @@ test "a listed foreign word is never guessed at, whatever marks are around it" {
   (keyboard, caps_lock) = (each(Keyboard.us, :de, :ru), each(false, true))
   meant = if caps_lock { "ЧИТАЛІ" } else { "Читалі" }
   typed = keyboard.mistyped(meant, caps_lock)
-  expect with_words(samples.uk_words, "").fixed_among(keyboard, typed, 0) == meant
+  passage = lines_typed_on(keyboard, 0)
+  expect in_passage(typed, with_words(samples.uk_words, ""), passage) == meant
 
   repairer = with_lists(samples.uk_words, [samples.en_words, "{unicode.lower(typed)} 1"])
   for mark in keyboard.symbols().filter(symbol => not unicode.is_letter(symbol)) {
     for word in ["{mark}{typed}", "{typed}{mark}", "{mark}{typed}{mark}"] {
-      expect repairer.fixed_among(keyboard, word, 0) == word
+      expect in_passage(word, repairer, passage) == word
     }
   }
 }
