@@ -1552,9 +1552,9 @@ test "a listed word is offered no guess, but any other word is" {
     == ["Itdxtyrj → Шевченко us?", "xbnf.cz → читаюся us?", "wt+f → це+а us"]
 }
 
-fn Proposal.choice(self, word: Str) -> Choice {
-  @doubts.flat_map(doubt => doubt.choices).first_where(choice => choice.word == word)
-    else panic("it's offered")
+// The choice that gives this word, at the doubt with this index.
+fn choice_at(proposal: Proposal, at: Size, word: Str) -> Choice {
+  proposal.doubts[at].choices.first_where(choice => choice.word == word) else panic("it's offered")
 }
 
 // The text that the edits give, once it's checked that undoing them gives the typed one back.
@@ -1566,7 +1566,7 @@ fn applied(typed: [u8], changes: [Edit]) -> List<u8> {
 
 test "confirmed edits and picks are combined in any order, and a pick replaces its word's edit" {
   proposal = sample().propose(two_doubts)
-  (hands, knife) = (proposal.choice("рук"), proposal.choice("ніж"))
+  (hands, knife) = (choice_at(proposal, 1, "рук"), choice_at(proposal, 0, "ніж"))
   confirmed = each(proposal.edits, proposal.edits.reversed(), proposal.edits + proposal.edits)
   expect applied(two_doubts, proposal.combine(confirmed, [hands, knife]))
     == "Я люблю ніж свою рук бабусю.".bytes
@@ -1578,19 +1578,21 @@ test "confirmed edits and picks are combined in any order, and a pick replaces i
 test "undoing a pick gives a curled quote back" {
   typed = "Z k.,k. pyf’ cdj. ,f,ec./"
   proposal = sample().propose(typed)
-  expect applied(typed, proposal.combine(proposal.edits, [proposal.choice("знає")]))
+  expect applied(typed, proposal.combine(proposal.edits, [choice_at(proposal, 0, "знає")]))
     == "Я люблю знає свою бабусю.".bytes
 }
 
 test "two picks for one word are refused" {
   proposal = sample().propose(three_doubts)
-  picked = ["сумую", "рук", each("суму.", "сумую")].map(word => proposal.choice(word))
+  picked = [(0, "сумую"), (1, "рук"), (0, each("суму.", "сумую"))].map(
+    ((at, word)) => choice_at(proposal, at, word)
+  )
   expect proposal.combine([], picked) fails :second_pick(2)
 }
 
 test "a pick that wasn't offered is refused" {
   proposal = sample().propose(three_doubts)
-  hands = proposal.choice("рук")
+  hands = choice_at(proposal, 1, "рук")
   python = Edit {
     start: span_of(three_doubts, "Python").start,
     before: "Python",
@@ -1606,12 +1608,12 @@ test "a pick that wasn't offered is refused" {
     Choice { ..hands, change: Edit { ..hands.change, layout: "de" } },
   )
 
-  expect proposal.combine([], [proposal.choice("45,"), forged]) fails :pick_not_offered(1)
+  expect proposal.combine([], [choice_at(proposal, 2, "45,"), forged]) fails :pick_not_offered(1)
 }
 
 test "an edit that wasn't offered is refused, even if a pick would take its place" {
   proposal = sample().propose(two_doubts)
-  knife = proposal.choice("ніж")
+  knife = choice_at(proposal, 0, "ніж")
   forged = each(
     knife.change,
     Edit { ..proposal.edits[2], after: "так" },
@@ -2070,14 +2072,8 @@ test "any answers give just the words that were confirmed or picked, and can be 
     == expected.join(" ")
 }
 
-// A pick of the choice that gives this word, at the doubt with this index.
-fn Proposal.pick_once(self, at: Size, word: Str) -> Pick {
-  choice = @doubts[at].choices.first_where(choice => choice.word == word) else panic("it's offered")
-  Pick { choice }
-}
-
 fn Proposal.pick_everywhere(self, at: Size, word: Str) -> Pick {
-  Pick { ..@pick_once(at, word), is_everywhere: true }
+  Pick { choice: choice_at(self, at, word), is_everywhere: true }
 }
 
 fn after_answers(text: Str, proposal: Proposal, confirmed: [Edit], picks: [Pick]) -> Text {
@@ -2097,8 +2093,9 @@ test "a pick for everywhere repairs its word earlier, later and where it's no do
 
 test "an ordinary pick repairs just its own place" {
   proposal = sample().propose(three_places)
-  expect after_answers(three_places, proposal, proposal.edits, [proposal.pick_once(0, "сумую")])
-    == "Я люблю сумую свою ceve. бабусю.\nceve."
+  expect after_answers(three_places, proposal, proposal.edits, [
+    Pick { choice: choice_at(proposal, 0, "сумую") },
+  ]) == "Я люблю сумую свою ceve. бабусю.\nceve."
 }
 
 test "each place gets its own edit, with the pick's layout and its mark for a guess" {
@@ -2136,7 +2133,10 @@ test "a pick for everywhere keeps the same marks at each place, and skips a word
 
 test "an ordinary pick wins at its place, in either order" {
   proposal = sample().propose(three_places)
-  picks: List<Pick> = [proposal.pick_everywhere(0, "сумую"), proposal.pick_once(1, "суму.")]
+  picks: List<Pick> = [
+    proposal.pick_everywhere(0, "сумую"),
+    Pick { choice: choice_at(proposal, 1, "суму.") },
+  ]
   expect after_answers(three_places, proposal, proposal.edits, each(picks, picks.reversed()))
     == "Я люблю сумую свою суму. бабусю.\nсумую"
 }
@@ -2144,11 +2144,9 @@ test "an ordinary pick wins at its place, in either order" {
 test "two picks for everywhere for one word are refused, and so are any two for one doubt" {
   proposal = sample().propose(three_places)
   word = each("сумую", "суму.")
-  other = each(
-    proposal.pick_everywhere(1, word),
-    proposal.pick_everywhere(0, word),
-    proposal.pick_once(0, word),
-  )
+  other = each(proposal.pick_everywhere(1, word), proposal.pick_everywhere(0, word), Pick {
+    choice: choice_at(proposal, 0, word),
+  })
 
   picks: List<Pick> = [proposal.pick_everywhere(0, "сумую"), other]
   expect sample()
@@ -2157,7 +2155,7 @@ test "two picks for everywhere for one word are refused, and so are any two for 
 
 test "a pick for everywhere is refused at a place where it wasn't offered" {
   proposal = sample().propose(three_places)
-  choice = proposal.choice("сумую")
+  choice = choice_at(proposal, 0, "сумую")
   on_last_line = Choice { ..choice, change: Edit { ..choice.change, start: 33 } }
   picks = [Pick { choice: on_last_line, is_everywhere: true }]
   expect sample().combine(three_places, proposal, [], picks) fails :pick_not_offered(0)
