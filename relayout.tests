@@ -762,38 +762,46 @@ table Joint      | written: Str {
 }
 
 // How a formula is delimited. A formula that's numbered or begins with a digit may be a price.
-table Dollars  | open: Str | close: Str | may_wrap: Bool {
-  tight        | "$"       | "$"        | true
-  spaced       | "$ "      | " $"       | true
-  after_dollar | "$"       | ` \$$`     | true
-  after_row    | "$"       | ` \\$`     | true
-  doubled      | "$$ "     | " $$"      | true
-  numbered     | "1 $ "    | " $"       | false
-  multiplied   | "$2 "     | " $"       | false
+table Delimiters | open: Str | close: Str | may_wrap: Bool {
+  tight          | "$"       | "$"        | true
+  spaced         | "$ "      | " $"       | true
+  after_dollar   | "$"       | ` \$$`     | true
+  after_row      | "$"       | ` \\$`     | true
+  doubled        | "$$ "     | " $$"      | true
+  numbered       | "1 $ "    | " $"       | false
+  multiplied     | "$2 "     | " $"       | false
 }
 
-table Prose   | written: Str {
-  word        | " vfvf "
-  line        | "\n"
-  semicolon   | " cdsn$ "
-  price_first | " $5, "
-  price_last  | " 5 $, "
+// Mistyped prose that may come before a formula, and what was meant by it.
+table Gap     | typed: Str    | meant: Str {
+  nothing     | ""            | ""
+  space       | " "           | " "
+  line_break  | "\n"          | "\n"
+  word        | " vfvf "      | " мама "
+  last_word   | " cdsn\n"     | " світ\n"
+  paragraph   | "\n\nnfnj^\n" | "\n\nтато:\n"
+  semicolon   | " cdsn$ "     | " світ; "
+  price_first | " $5, "       | " $5, "
+  price_last  | " 5 $, "      | " 5 $, "
 }
+
+type NonEmptyGap = Gap where it != :nothing
+type SignlessGap = Gap where not it.typed.has('$')
 
 type Joints = List<Joint> where it.size <= 4
 
 test "any LaTeX between dollars stays, whatever formulas and prices are around it" (
-  parts: List<(Prose, Dollars, Joints)>,
+  parts: List<(NonEmptyGap, Delimiters, Joints)>,
 ) {
   var text = "ghbdsn", written = List<Span>()
-  for (prose, dollars, joints) in parts {
+  for (gap, delimiters, joints) in parts {
     body = joints.map(joint => "{joint.written}z").join("")
-    if body.has('\n') and not dollars.may_wrap { continue }
-    text.add("{prose.written}{dollars.open}")
+    if body.has('\n') and not delimiters.may_wrap { continue }
+    text.add("{gap.typed}{delimiters.open}")
     start = text.size
     text.add("z{body}")
     written.push(Span { start, end: text.size })
-    text.add(dollars.close)
+    text.add(delimiters.close)
   }
 
   for change in sample().propose("{text} ghbdsn").edits {
@@ -845,7 +853,7 @@ test "a formula between `$$`s may run over a blank line" {
 }
 
 // Only its delimiters protect each of these.
-table Latex         | written: Str {
+table WholeFormula  | written: Str {
   tight             | "$z f$"
   power             | "$^2 d$"
   negated           | "$-z f$"
@@ -859,47 +867,38 @@ table Latex         | written: Str {
   paragraph_display | "$$\nz\n\nd\n$$"
 }
 
-fn Latex.is_display(self) -> Bool { @written.starts_with("$$") }
-
-// What may come before a formula. It's mistyped, apart from any dollar signs.
-table Lead  | typed: Str    | meant: Str {
-  nothing   | ""            | ""
-  space     | " "           | " "
-  word      | " vfvf "      | " мама "
-  line      | " cdsn\n"     | " світ\n"
-  paragraph | "\n\nnfnj^\n" | "\n\nтато:\n"
-}
+fn WholeFormula.is_display(self) -> Bool { @written.starts_with("$$") }
 
 test "any formulas stay and the prose between them is repaired, whether or not they touch" (
-  parts: List<(Lead, Latex)>,
+  parts: List<(SignlessGap, WholeFormula)>,
 ) {
   var typed = "Ghbdsn ", meant = "Привіт "
-  for index, (lead, formula) in parts {
+  for index, (gap, formula) in parts {
     // The last sign of `$$$` may be a stray one, so the words up to the next formula may stay.
     follows_display = index > 0 and parts[index - 1].1.is_display()
     space = if follows_display and not formula.is_display() { " " } else { "" }
-    typed.add("{space}{lead.typed}{formula.written}")
-    meant.add("{space}{lead.meant}{formula.written}")
+    typed.add("{space}{gap.typed}{formula.written}")
+    meant.add("{space}{gap.meant}{formula.written}")
   }
 
   expect fixed("{typed} cdsn") == "{meant} світ"
 }
 
-table Stray | written: Str {
-  double    | " $$ cdsn "
-  triple    | " $$$ cdsn "
-  opening   | " $$cdsn "
-  closing   | " cdsn$$ nfnj "
-  bracketed | " ($$) cdsn\n\n"
+table StrayDouble | written: Str {
+  double          | " $$ cdsn "
+  triple          | " $$$ cdsn "
+  opening         | " $$cdsn "
+  closing         | " cdsn$$ nfnj "
+  bracketed       | " ($$) cdsn\n\n"
 }
 
 test "no formula changes or is offered a choice, whichever stray `$$`s are around it" (
-  parts: List<(Stray?, Lead, Latex)>,
-  last: Stray?,
+  parts: List<(StrayDouble?, SignlessGap, WholeFormula)>,
+  last: StrayDouble?,
 ) {
   var text = "Ghbdsn ", written = List<Span>()
-  for (stray, lead, formula) in parts {
-    text.add("{stray?.written else ""}{lead.typed}")
+  for (stray, gap, formula) in parts {
+    text.add("{stray?.written else ""}{gap.typed}")
     written.push(Span { start: text.size, end: text.size + formula.written.size })
     text.add(formula.written)
   }
@@ -943,7 +942,8 @@ const spaces: List<Char> = List
   .filled_by(0x3001, code => Char.of(u32(code)) else panic("it's no surrogate"))
   .filter(symbol => symbol != '\n' and words.split("a{symbol}b").size == 2)
 
-table Dollared | written: Str {
+// These are joined by spaces in any order, so their signs needn't pair up.
+table Fragment | written: Str {
   sign         | "$"
   doubled      | "$$"
   negated      | "$-z$"
@@ -957,7 +957,7 @@ table Dollared | written: Str {
 }
 
 test "any formulas and prices are read alike, whichever space parts their words" (
-  parts: List<Dollared>,
+  parts: List<Fragment>,
   pick: u8,
 ) {
   text = "Ghbdsn {parts.map(part => part.written).join(" ")} cdsn"
@@ -968,7 +968,7 @@ test "any formulas and prices are read alike, whichever space parts their words"
 test "a byte order mark costs no formula its protection" (
   atom: Atom,
   steps: Steps,
-  latex_formula: Latex?,
+  latex_formula: WholeFormula?,
 ) {
   var formula: Text = latex_formula?.written else atom.written
   for step in steps { formula = step.around(formula) }
