@@ -117,17 +117,19 @@ test "under the US layout, any text is repaired alike however its quotes are cur
     })
     .join("")
 
+  ukrainian = "{samples.uk_words}рукує 3"
   repairer = Repairer(
     uk,
-    Source { name: "words", text: "{samples.uk_words}рукує 3" },
+    Source { name: "words", text: ukrainian },
     [us],
     [Source { name: "foreign", text: samples.en_words }],
   )
 
   // Listed words that only `‘` parts are never guessed at, as the next test shows.
+  lists = [Lexicon.parse("words", ukrainian), Lexicon.parse("foreign", samples.en_words)]
   has_parted_words = words.split(curled).any(word => {
     letters.runs(word.text).size != letters.runs(keyboards.straightened(word.text)).size
-      and scoring.score(word.text, repairer.lexicons).standing == :listed
+      and scoring.score(word.text, lists).standing == :listed
   })
 
   if has_parted_words { return }
@@ -317,13 +319,13 @@ test "a symbol stays at a word's edge, and an emoji inside a word keeps it as ty
 test "a word with emoji is the doubt that it would be without them" {
   proposal = sample().propose("Ghbdsn ys;❤️❤️ her❤️ Python❤️❤️ cdsn")
   expect proposal.text == "Привіт ні;❤️❤️ her❤️ Python❤️❤️ світ".bytes
-  expect proposal.offers() == ["ys;❤️❤️ → ніж❤️❤️ us?", "her❤️ → рук❤️ us"]
+  expect offers_in(proposal) == ["ys;❤️❤️ → ніж❤️❤️ us?", "her❤️ → рук❤️ us"]
 }
 
 test "emoji count in telling whether two words are the same" {
   text = "Ghbdsn ceve.❤️ cdsn ceve. vfvf"
   proposal = sample().propose(text)
-  expect after_answers(text, proposal, [], [proposal.pick_everywhere(0, "сумую❤️")])
+  expect after_answers(text, proposal, [], [pick_everywhere(proposal, 0, "сумую❤️")])
     == "Ghbdsn сумую❤️ cdsn ceve. vfvf"
 }
 
@@ -636,7 +638,7 @@ fn Side.written(self) -> Text {
 }
 
 fn apart(variables: Variables) -> List<Text> {
-  variables.map(((pick, is_capital)) => Token.letter(pick, is_capital).written())
+  variables.map(((pick, is_capital)) => lone_letter(pick, is_capital))
 }
 
 test "any equation stays whole, and reaches no further than its clause" (
@@ -906,7 +908,7 @@ test "no formula changes or is offered a choice, whichever stray `$$`s are aroun
   proposal = sample().propose("{text}{last?.written else ""} vfvf")
   expect proposal.text.starts_with("Привіт ") and proposal.text.ends_with(" мама")
   for change in proposal.edits + proposal.doubts.map(doubt => doubt.choices[0].change) {
-    expect not written.any(span => span.touches(place_of(change)))
+    expect not written.any(span => overlap(span, place_of(change)))
   }
 }
 
@@ -1122,6 +1124,10 @@ fn spelled(picks: Letters, alphabet: Str) -> Text {
 const latin = "qwertyuiopasdfghjklzxcvbnm"
 const cyrillic = "йцукенгшщзфівапролдячсмить"
 
+fn lone_letter(pick: Letter, is_capital: Bool) -> Text {
+  spelled([pick], if is_capital { latin.upper_ascii() } else { latin })
+}
+
 test "any word that both lists rate alike stays" (picks: Letters, rating: Rating, penalty: u32) {
   typed = spelled(picks, latin)
   repairer = with_words("привіт\n{spelled(picks, cyrillic)} {rating}", "{typed} {rating}")
@@ -1172,9 +1178,8 @@ fn Token.written(self) -> Text {
   match self {
     :ukrainian => "мама"
     :english => "hello"
-    :letter(pick, is_capital) =>
-      spelled([pick], if is_capital { latin.upper_ascii() } else { latin })
-    :label(pick, is_capital) => "{Token.letter(pick, is_capital).written()})"
+    :letter(pick, is_capital) => lone_letter(pick, is_capital)
+    :label(pick, is_capital) => "{lone_letter(pick, is_capital)})"
     :numbered(number) => "{number})"
     :price(number) => "{number}$"
     :rank(number) => "#{number}"
@@ -1264,7 +1269,7 @@ test "a word that's pointed at still shows that marks are mistyped, but a protec
   text = "ghbdsn ]]"
   pointed = pointing_at("ghbdsn", text)
   expect pointed.text == "ghbdsn її".bytes
-  expect pointed.offers() == ["ghbdsn → привіт us"]
+  expect offers_in(pointed) == ["ghbdsn → привіт us"]
 
   protected = sample().propose(text, [span_of(text, "ghbdsn")])
   expect protected.edits == [] and protected.doubts == []
@@ -1465,8 +1470,8 @@ test "each edit of a jumble is a whole word, retyped as the real keyboards have 
 }
 
 // Each doubt on a line, with the word that each choice gives, its layout, and `?` if it's a guess.
-fn Proposal.offers(self) -> List<Text> {
-  @doubts.map(doubt => {
+fn offers_in(proposal: Proposal) -> List<Text> {
+  proposal.doubts.map(doubt => {
     shown = doubt.choices.map(
       choice => "{choice.word} {choice.change.layout}{if choice.change.is_guess { "?" } else { "" }}"
     )
@@ -1474,7 +1479,7 @@ fn Proposal.offers(self) -> List<Text> {
   })
 }
 
-fn offers(text: Str) -> List<Text> { sample().propose(text).offers() }
+fn offers(text: Str) -> List<Text> { offers_in(sample().propose(text)) }
 
 const three_doubts = "Z k.,k. ceve. cdj. her vfvf Python nfnj 45? ,f,ec./"
 const two_doubts = "Z k.,k. ys; cdj. her ,f,ec./"
@@ -1631,13 +1636,13 @@ test "a word that's pointed at is no formula, and is read under every layout" {
   proposal = pointing_at("^", "Z k.,k. cdj. ,f,ec. j 8^30 cdsn")
   expect proposal.text == "Я люблю свою бабусю о 8^30 світ".bytes
   expect proposal.protected == []
-  expect proposal.offers() == ["8^30 → 8:30 us | 8'30 de"]
+  expect offers_in(proposal) == ["8^30 → 8:30 us | 8'30 de"]
 }
 
 test "a listed word that's pointed at is offered guesses, even on a line with no edits" {
   proposal = pointing_at("Python", "Python")
   expect proposal.text == "Python".bytes
-  expect proposal.offers() == ["Python → Знерщт us? | Зяерщт de?"]
+  expect offers_in(proposal) == ["Python → Знерщт us? | Зяерщт de?"]
 }
 
 test "a word that's pointed at makes no formula of its neighbours" {
@@ -1647,7 +1652,7 @@ test "a word that's pointed at makes no formula of its neighbours" {
 
   proposal = pointing_at("1=", text)
   expect proposal.text == "Привіт мама\n1= Я люблю свою бабусю.".bytes
-  expect proposal.offers() == ["1= → 1) de"]
+  expect offers_in(proposal) == ["1= → 1) de"]
 }
 
 test "the rest of a formula stays if it's one without the word that's pointed at" {
@@ -1663,34 +1668,35 @@ test "a smiley that's pointed at is a word" {
   proposal = pointing_at(";)", "ghbdsn ;) z")
   expect proposal.text == "привіт ;) я".bytes
   expect proposal.protected == []
-  expect proposal.offers() == [";) → ж) us | Б( de"]
+  expect offers_in(proposal) == [";) → ж) us | Б( de"]
 }
 
 test "a word that's pointed at gets no edit, and so makes no doubts of the others on its line" {
   proposal = pointing_at("g", "ghbdsn her")
   expect proposal.edits == []
-  expect proposal.offers() == ["ghbdsn → привіт us"]
+  expect offers_in(proposal) == ["ghbdsn → привіт us"]
   expect pointing_at("g", "ghbdsn z").text == "ghbdsn я".bytes
 }
 
 test "pointing at a German bracket's `=` doesn't make it a formula's" {
   proposal = pointing_at("=", "öbnny )wt vfvf= s nfnj")
   expect proposal.text == "життя (це vfvf= і тато".bytes
-  expect proposal.offers() == ["vfvf= → мама) de | мама= us"]
+  expect offers_in(proposal) == ["vfvf= → мама) de | мама= us"]
 }
 
 test "the likeliest choice comes first, whichever layout gives it" {
-  expect pointing_at("v", "vjy").offers() == ["vjy → моя de | мон us?"]
-  expect pointing_at("v", "vfvf.").offers() == ["vfvf. → мама. us | мамаю us?"]
+  expect offers_in(pointing_at("v", "vjy")) == ["vjy → моя de | мон us?"]
+  expect offers_in(pointing_at("v", "vfvf.")) == ["vfvf. → мама. us | мамаю us?"]
 
   // Keeping the quote would be likelier, but the US layout has to read it as a key.
-  expect pointing_at("v", "vfvf’").offers() == ["vfvf’ → мамає us? | мама’ de"]
+  expect offers_in(pointing_at("v", "vfvf’")) == ["vfvf’ → мамає us? | мама’ de"]
 }
 
 test "of two layouts that give the same word, the one that was supplied first is named" {
   repairer = Repairer(uk, Source { name: "words", text: samples.uk_words }, [de, us], [])
-  expect repairer.propose("her", point_at: [Span { start: 0, end: 1 }]).offers() == ["her → рук de"]
-  expect pointing_at("h", "her").offers() == ["her → рук us"]
+  expect offers_in(repairer.propose("her", point_at: [Span { start: 0, end: 1 }]))
+    == ["her → рук de"]
+  expect offers_in(pointing_at("h", "her")) == ["her → рук us"]
 }
 
 test "pointing at LaTeX, a link or a protected word does nothing" {
@@ -1779,7 +1785,7 @@ fn homework(entries: [Entry]) -> (Text, List<Span>) {
   (text, found)
 }
 
-fn Repairer.propose_for(self, entries: [Entry], penalty: u32) -> Proposal {
+fn propose_for(repairer: Repairer, entries: [Entry], penalty: u32) -> Proposal {
   (text, places) = homework(entries)
   var protect = List<Span>(), point_at = List<Span>()
   for index, entry in entries {
@@ -1788,10 +1794,10 @@ fn Repairer.propose_for(self, entries: [Entry], penalty: u32) -> Proposal {
     if entry.marking is :pointed_at | :both { point_at.push(last_byte) }
   }
 
-  @propose(text, protect, penalty, point_at)
+  repairer.propose(text, protect, penalty, point_at)
 }
 
-fn Span.touches(self, other: Span) -> Bool { max(@start, other.start) < min(@end, other.end) }
+fn overlap(one: Span, other: Span) -> Bool { max(one.start, other.start) < min(one.end, other.end) }
 
 fn place_of(change: Edit) -> Span {
   Span { start: change.start, end: change.start + change.before.size }
@@ -1801,7 +1807,7 @@ type ModelReading { word: Text, keyboard: Keyboard, cost: Cost, is_guess: Bool }
 
 // A slow model of an entry's readings on a real keyboard: whole, and then the likeliest with a mark
 // kept.
-fn Repairer.model_readings(self, entry: Entry, keyboard: Keyboard) -> List<ModelReading> {
+fn model_readings(entry: Entry, keyboard: Keyboard, ukrainian: [Lexicon]) -> List<ModelReading> {
   typed = entry.written()
   (opening, closing) = (entry.opening.written, entry.closing.written)
   last_marks = if entry.stem == :sign { "={closing}" } else { "{closing}" }
@@ -1822,8 +1828,9 @@ fn Repairer.model_readings(self, entry: Entry, keyboard: Keyboard) -> List<Model
         }
 
         word = "{head}{keyboard.meant(middle, caps_lock)}{tail}"
-        score = @score_as_ukrainian(
-          "{keyboard.pressed(head)}{keyboard.meant(middle, caps_lock)}{keyboard.pressed(tail)}"
+        score = scoring.score(
+          "{keyboard.pressed(head)}{keyboard.meant(middle, caps_lock)}{keyboard.pressed(tail)}",
+          ukrainian,
         )
         reading = ModelReading {
           word,
@@ -1845,15 +1852,15 @@ fn Repairer.model_readings(self, entry: Entry, keyboard: Keyboard) -> List<Model
 }
 
 // A slow model of an unprotected entry's choices, given its own edit and those of its line.
-fn Repairer.model_choices(
-  self,
+fn model_choices(
   entry: Entry,
   place: Span,
   line_edits: [Edit],
+  ukrainian: [Lexicon],
 ) -> List<ModelReading> {
   typed = entry.written()
   var taken: List<Text> = [typed]
-  if line_edits.first_where(change => place_of(change).touches(place)) is some(change) {
+  if line_edits.first_where(change => overlap(place_of(change), place)) is some(change) {
     (head, tail) =
       (typed[..change.start - place.start], typed[place_of(change).end - place.start..])
     keyboard = Keyboard.from_name(change.layout) else panic("it's a supplied layout")
@@ -1865,7 +1872,7 @@ fn Repairer.model_choices(
   var choices = List<ModelReading>()
   for keyboard in [Keyboard.us, :de, :ru] {
     if not is_pointed and not line_edits.any(change => change.layout == keyboard.name) { continue }
-    for reading in @model_readings(entry, keyboard) {
+    for reading in model_readings(entry, keyboard, ukrainian) {
       if taken.has(reading.word) or (reading.is_guess and entry.is_listed() and not is_pointed) {
         continue
       }
@@ -1882,20 +1889,20 @@ test "any homework has the doubts and choices that a slow model gives" (
   entries: List<Entry>,
   penalty: u8,
 ) {
-  repairer = sample()
+  ukrainian = [Lexicon.parse("uk", samples.uk_words)]
   (text, places) = homework(entries)
-  proposal = repairer.propose_for(entries, penalty)
+  proposal = propose_for(sample(), entries, penalty)
   for index, entry in entries {
     place = places[index]
     line = text.bytes[..place.start].count(byte => byte == '\n')
     line_edits = proposal.edits.filter(
       change => text.bytes[..change.start].count(byte => byte == '\n') == line
     )
-    is_protected = proposal.protected.any(span => span.touches(place))
+    is_protected = proposal.protected.any(span => overlap(span, place))
     modeled: List<ModelReading> = if is_protected or entry.stem == :latex {
       []
     } else {
-      repairer.model_choices(entry, place, line_edits)
+      model_choices(entry, place, line_edits, ukrainian)
     }
 
     var expected =
@@ -1923,12 +1930,12 @@ test "any word that's pointed at gets no edit, and is only protected if somethin
   entries: List<Entry>,
 ) {
   (text, places) = homework(entries)
-  proposal = sample().propose_for(entries, default_switch_penalty)
+  proposal = propose_for(sample(), entries, default_switch_penalty)
   for index, entry in entries {
     if entry.marking != :pointed_at { continue }
-    is_outranked = entry.stem == :link or latex.find(text).any(span => span.touches(places[index]))
-    expect proposal.protected.any(span => span.touches(places[index])) == is_outranked
-    expect not proposal.edits.any(change => place_of(change).touches(places[index]))
+    is_outranked = entry.stem == :link or latex.find(text).any(span => overlap(span, places[index]))
+    expect proposal.protected.any(span => overlap(span, places[index])) == is_outranked
+    expect not proposal.edits.any(change => overlap(place_of(change), places[index]))
   }
 }
 
@@ -1961,12 +1968,12 @@ const plain_words: List<Str> = """
 
 // What a proposal says of the word in this span, with positions counted from `origin`.
 fn Proposal.verdict(self, word: Span, origin: Int) -> (Bool, List<Edit>, List<Edit>) {
-  own = @edits.filter(change => place_of(change).touches(word))
+  own = @edits.filter(change => overlap(place_of(change), word))
   choices = @doubts
     .filter(doubt => doubt.start == word.start)
     .flat_map(doubt => doubt.choices.map(choice => choice.change))
   (
-    @protected.any(span => span.touches(word)),
+    @protected.any(span => overlap(span, word)),
     own.map(change => Edit { ..change, start: change.start - origin }),
     choices.map(change => Edit { ..change, start: change.start - origin }),
   )
@@ -2013,13 +2020,13 @@ test "pointing at any ordinary words leaves every other edit as it was" (
   var point_at = List<Span>()
   for index, entry in entries {
     if entry.marking != :pointed_at { continue }
-    if not before.protected.any(span => span.touches(places[index])) {
+    if not before.protected.any(span => overlap(span, places[index])) {
       point_at.push(places[index])
     }
   }
 
   expect sample().propose(text, [], penalty, point_at).edits
-    == before.edits.filter(change => not point_at.any(span => span.touches(place_of(change))))
+    == before.edits.filter(change => not point_at.any(span => overlap(span, place_of(change))))
 }
 
 test "pointing at any protected word of the school's, or any link, changes nothing" (
@@ -2031,8 +2038,8 @@ test "pointing at any protected word of the school's, or any link, changes nothi
     else => entry
   })
 
-  expect sample().propose_for(entries, default_switch_penalty)
-    == sample().propose_for(unpointed, default_switch_penalty)
+  expect propose_for(sample(), entries, default_switch_penalty)
+    == propose_for(sample(), unpointed, default_switch_penalty)
 }
 
 test "any answers give just the words that were confirmed or picked, and can be undone" (
@@ -2041,13 +2048,13 @@ test "any answers give just the words that were confirmed or picked, and can be 
 ) {
   entries = answered.map(((entry, _, _)) => entry)
   (text, places) = homework(entries)
-  proposal = sample().propose_for(entries, 0)
+  proposal = propose_for(sample(), entries, 0)
 
   var confirmed = List<Edit>(), picked = List<Choice>(), expected: List<Text> = ["ghbdsn?"]
   for index, (entry, confirms, pick) in answered {
     var word = entry.written()
     if confirms
-        and proposal.edits.first_where(change => place_of(change).touches(places[index]))
+        and proposal.edits.first_where(change => overlap(place_of(change), places[index]))
           is some(change) {
       confirmed.push(change)
       word = edits.apply(word, [Edit { ..change, start: change.start - places[index].start }])
@@ -2072,8 +2079,8 @@ test "any answers give just the words that were confirmed or picked, and can be 
     == expected.join(" ")
 }
 
-fn Proposal.pick_everywhere(self, at: Size, word: Str) -> Pick {
-  Pick { choice: choice_at(self, at, word), is_everywhere: true }
+fn pick_everywhere(proposal: Proposal, at: Size, word: Str) -> Pick {
+  Pick { choice: choice_at(proposal, at, word), is_everywhere: true }
 }
 
 fn after_answers(text: Str, proposal: Proposal, confirmed: [Edit], picks: [Pick]) -> Text {
@@ -2086,7 +2093,7 @@ test "a pick for everywhere repairs its word earlier, later and where it's no do
   proposal = sample().propose(three_places)
   expect proposal.doubts.map(doubt => doubt.start) == [8, 19]
 
-  pick = proposal.pick_everywhere(each(0, 1), "сумую")
+  pick = pick_everywhere(proposal, each(0, 1), "сумую")
   expect after_answers(three_places, proposal, proposal.edits, [pick])
     == "Я люблю сумую свою сумую бабусю.\nсумую"
 }
@@ -2103,7 +2110,7 @@ test "each place gets its own edit, with the pick's layout and its mark for a gu
   proposal = sample().propose(text)
   expect proposal.doubts.size == 1
 
-  picks = [proposal.pick_everywhere(0, "Твір")]
+  picks = [pick_everywhere(proposal, 0, "Твір")]
   title = Edit { start: 0, before: "Твыр", after: "Твір", layout: "ru", is_guess: true }
   expect sample().combine(text, proposal, [], picks) == [title, Edit { ..title, start: 22 }]
   expect after_answers(text, proposal, [], picks) == "Твір\nПривыт Твір свыт"
@@ -2112,7 +2119,7 @@ test "each place gets its own edit, with the pick's layout and its mark for a gu
 test "a pick for everywhere takes the place of its word's edit at each place" {
   text = "Z k.,k. ys; cdj. ys; ,f,ec./"
   proposal = sample().propose(text)
-  combined = sample().combine(text, proposal, proposal.edits, [proposal.pick_everywhere(0, "ніж")])
+  combined = sample().combine(text, proposal, proposal.edits, [pick_everywhere(proposal, 0, "ніж")])
   expect applied(text, combined) == "Я люблю ніж свою ніж бабусю.".bytes
   expect combined.map(change => change.after) == ["Я", "люблю", "ніж", "свою", "ніж", "бабусю."]
 }
@@ -2120,21 +2127,23 @@ test "a pick for everywhere takes the place of its word's edit at each place" {
 test "a pick for everywhere leaves a word with other capitals, marks or letters" {
   text = "Z k.,k. ceve. cdj. Ceve. (ceve.) ceve.nm ,f,ec./"
   proposal = sample().propose(text)
-  expect after_answers(text, proposal, [], [proposal.pick_everywhere(0, "сумую")])
+  expect after_answers(text, proposal, [], [pick_everywhere(proposal, 0, "сумую")])
     == "Z k.,k. сумую cdj. Ceve. (ceve.) ceve.nm ,f,ec./"
 }
 
 test "a pick for everywhere keeps the same marks at each place, and skips a word with a bad byte" {
   text = concat(["«her»\r\nZ k.,k. «her» cdj.\n", [0xff], "«her»\u{a0}«her»"])
   proposal = sample().propose(text)
-  expect applied(text, sample().combine(text, proposal, [], [proposal.pick_everywhere(0, "«рук»")]))
-    == concat(["«рук»\r\nZ k.,k. «рук» cdj.\n", [0xff], "«her»\u{a0}«рук»"])
+  expect applied(
+    text,
+    sample().combine(text, proposal, [], [pick_everywhere(proposal, 0, "«рук»")]),
+  ) == concat(["«рук»\r\nZ k.,k. «рук» cdj.\n", [0xff], "«her»\u{a0}«рук»"])
 }
 
 test "an ordinary pick wins at its place, in either order" {
   proposal = sample().propose(three_places)
   picks: List<Pick> = [
-    proposal.pick_everywhere(0, "сумую"),
+    pick_everywhere(proposal, 0, "сумую"),
     Pick { choice: choice_at(proposal, 1, "суму.") },
   ]
   expect after_answers(three_places, proposal, proposal.edits, each(picks, picks.reversed()))
@@ -2144,11 +2153,11 @@ test "an ordinary pick wins at its place, in either order" {
 test "two picks for everywhere for one word are refused, and so are any two for one doubt" {
   proposal = sample().propose(three_places)
   word = each("сумую", "суму.")
-  other = each(proposal.pick_everywhere(1, word), proposal.pick_everywhere(0, word), Pick {
+  other = each(pick_everywhere(proposal, 1, word), pick_everywhere(proposal, 0, word), Pick {
     choice: choice_at(proposal, 0, word),
   })
 
-  picks: List<Pick> = [proposal.pick_everywhere(0, "сумую"), other]
+  picks: List<Pick> = [pick_everywhere(proposal, 0, "сумую"), other]
   expect sample()
     .combine(three_places, proposal, [], each(picks, picks.reversed())) fails :second_pick(1)
 }
@@ -2172,7 +2181,7 @@ test "a pick for everywhere leaves its word in LaTeX, and where the school prote
   text = "Z k.,k. ceve. cdj.\n$$ ceve. $$ ceve.\nceve."
   kept_dot = Span { start: text.size - 1, end: text.size }
   proposal = sample().propose(text, [kept_dot])
-  expect after_answers(text, proposal, [], [proposal.pick_everywhere(0, "суму.")])
+  expect after_answers(text, proposal, [], [pick_everywhere(proposal, 0, "суму.")])
     == "Z k.,k. суму. cdj.\n$$ ceve. $$ суму.\nceve."
 }
 
@@ -2184,7 +2193,7 @@ test "a pick for everywhere leaves a formula or a smiley that isn't pointed at" 
   )
 
   proposal = pointing_at(part, text)
-  expect after_answers(text, proposal, [], [proposal.pick_everywhere(0, word)]) == expected
+  expect after_answers(text, proposal, [], [pick_everywhere(proposal, 0, word)]) == expected
 }
 
 test "a guess for a listed word only reaches the places that are pointed at" {
@@ -2192,7 +2201,7 @@ test "a guess for a listed word only reaches the places that are pointed at" {
   text = "{word} ghbdsn {word}\n{word}"
   point_at = [Span { start: 0, end: 1 }, Span { start: text.size - 1, end: text.size }]
   proposal = sample().propose(text, point_at: point_at)
-  expect after_answers(text, proposal, [], [proposal.pick_everywhere(0, guess)])
+  expect after_answers(text, proposal, [], [pick_everywhere(proposal, 0, guess)])
     == "{guess} ghbdsn {word}\n{guess}"
 }
 
@@ -2200,7 +2209,7 @@ test "any other pick for a word that's pointed at reaches the places that aren't
   (word, meant) = each(("Itdxtyrj", "Шевченко"), ("her", "рук"))
   text = "{word}\n{word}"
   proposal = pointing_at(word, text)
-  expect after_answers(text, proposal, [], [proposal.pick_everywhere(0, meant)])
+  expect after_answers(text, proposal, [], [pick_everywhere(proposal, 0, meant)])
     == "{meant}\n{meant}"
 }
 
@@ -2221,14 +2230,14 @@ test "any picks for everywhere give the words that a slow model does, and can be
 
   repairer = sample()
   (text, places) = homework(entries)
-  proposal = repairer.propose_for(entries, 0)
+  proposal = propose_for(repairer, entries, 0)
 
   // What each word becomes by its own answer, and the picks with the indexes of their entries.
   var expected = entries.map(entry => entry.written())
   var confirmed = List<Edit>(), picks = List<(Size, Pick)>(), refused = List<Pick>()
   for index, place in answered {
     if place.answer == :declined { continue }
-    if proposal.edits.first_where(change => place_of(change).touches(places[index]))
+    if proposal.edits.first_where(change => overlap(place_of(change), places[index]))
         is some(change) {
       confirmed.push(change)
       own = Edit { ..change, start: change.start - places[index].start }
@@ -2258,7 +2267,7 @@ test "any picks for everywhere give the words that a slow model does, and can be
     for index, entry in entries {
       if not pick.is_everywhere or entry.written() != entries[at].written() { continue }
       if picks.any(((other, _)) => other == index) { continue }
-      if proposal.protected.any(span => span.touches(places[index])) { continue }
+      if proposal.protected.any(span => overlap(span, places[index])) { continue }
       if entry.is_listed() and pick.choice.change.is_guess and entry.marking != :pointed_at {
         continue
       }
