@@ -4,6 +4,7 @@
 // and each of the others takes it to be mistyped under one layout. The reading costs what its words
 // cost in their states, and a penalty for each change of state. It begins in state 0.
 
+import ./spans { Span }
 import ./spelling { Cost }
 
 pub const as_typed = 0
@@ -60,61 +61,62 @@ pub fn prefer_proven_layouts(best: [List<Size>]) -> List<List<Size>> {
   })
 }
 
-// A passage is a run of words that no cheapest reading takes as typed. Small gains only add up in
-// one that has a witness. In any other, a word stays unless it would pay for a switch by itself.
-pub fn require_witnesses(
-  take best: List<List<Size>>,
-  words: [Costs],
-  switch_penalty: u32,
-  is_witness: fn(Size, [Size]) -> Bool,
-) -> List<List<Size>> {
-  var start = 0
-  while start < best.size {
-    var end = start, has_witness = false
-    while end < best.size and not best[end].has(as_typed) {
-      has_witness = has_witness or is_witness(end, best[end])
-      end += 1
-    }
-
-    for index in start..end {
-      if not has_witness and not pays_for_switch(words[index], switch_penalty) {
-        best[index] = [as_typed]
-      }
-    }
-
-    start = end + 1
-  }
-
-  best
+// A passage is a longest run of words that no cheapest reading takes as typed. These spans count
+// words, and so do those below.
+pub fn passages(best: [List<Size>]) -> List<Span> {
+  runs_where(best, states => not states.has(as_typed))
 }
 
-// Says for each word whether it's in a passage that's under one layout throughout, and has a word
-// that passes the test. Ukrainian that a Russian keyboard could have typed can otherwise join two
-// passages that have nothing to do with each other.
-pub fn share_passage(
-  best: [List<Size>],
-  state_count: Size,
-  passes: fn(Size) -> Bool,
-) -> List<Bool> {
-  var found = List.filled(best.size, false)
+// A stretch is a longest part of a passage that one layout fits throughout, so stretches may
+// overlap. Ukrainian that a Russian keyboard could have typed can join two of them into one
+// passage, though they have nothing to do with each other.
+pub fn stretches(best: [List<Size>], state_count: Size) -> List<Span> {
+  var found = List<Span>()
   for state in as_typed + 1..state_count {
-    var start = 0
-    while start < best.size {
-      var end = start, has_passed = false
-      while end < best.size and best[end].has(state) and not best[end].has(as_typed) {
-        has_passed = has_passed or passes(end)
-        end += 1
-      }
-
-      if has_passed { found[start..end].fill(true) }
-      start = end + 1
-    }
+    found.append(runs_where(best, states => states.has(state) and not states.has(as_typed)))
   }
 
   found
 }
 
-fn pays_for_switch(costs: Costs, switch_penalty: u32) -> Bool {
+inline fn runs_where(best: [List<Size>], belongs: fn([Size]) -> Bool) -> List<Span> {
+  var found = List<Span>(), start = 0
+  while start < best.size {
+    var end = start
+    while end < best.size and belongs(best[end]) { end += 1 }
+    if end > start { found.push(Span { start, end }) }
+    start = end + 1
+  }
+
+  found
+}
+
+// Takes a word as typed after all, unless one of the runs has both it and a witness, or it needs
+// none. The functions are given a word's index, and the first is given its states too.
+pub fn require_witnesses(
+  take states: List<List<Size>>,
+  runs: [Span],
+  is_witness: fn(Size, [Size]) -> Bool,
+  needs_none: fn(Size) -> Bool,
+) -> List<List<Size>> {
+  var is_witnessed = List.filled(states.size, false)
+  for run in runs {
+    for index in run.start..run.end {
+      if not is_witness(index, states[index]) { continue }
+      is_witnessed[run.start..run.end].fill(true)
+      break
+    }
+  }
+
+  for index, edit own in states {
+    if not (is_witnessed[index] or own.has(as_typed) or needs_none(index)) { own = [as_typed] }
+  }
+
+  states
+}
+
+// Whether the word gains enough, all by itself, to pay for a change of layout.
+pub fn pays_for_switch(costs: Costs, switch_penalty: u32) -> Bool {
   costs[as_typed] is some(typed) and least_of(costs) + switch_penalty < typed
 }
 

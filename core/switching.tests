@@ -13,6 +13,19 @@ test "a tie between wrong layouts goes to the one that's seen elsewhere" {
     == [[2], [0], [2], [0, 2], [1, 3]]
 }
 
+test "a passage has a stretch for each layout that fits some of it" {
+  best: List<List<Size>> = [[1], [1, 2], [2], [0, 2], [1]]
+  expect passages(best) == [Span { start: 0, end: 3 }, Span { start: 4, end: 5 }]
+  expect stretches(best, 3)
+    == [Span { start: 0, end: 2 }, Span { start: 4, end: 5 }, Span { start: 1, end: 3 }]
+}
+
+test "a word is taken as typed unless one of its runs has a witness, or it needs none" {
+  runs = [Span { start: 0, end: 2 }, Span { start: 1, end: 4 }]
+  expect require_witnesses([[1], [1, 2], [2], [2]], runs, (at, _) => at == 0, at => at == 3)
+    == [[1], [1, 2], [0], [2]]
+}
+
 // Tries every way to put the words in three states.
 fn best_states_by_trying_all(words: [Costs], switch_penalty: u32) -> List<Set<Int>> {
   var least = Int.max_value(), best = List<Set<Int>>()
