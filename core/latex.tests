@@ -16,6 +16,16 @@ test math_in {
   `\( z`               => []
 }
 
+test "a `$$` with no partner stays, unless it follows a word" {
+  expect math_in("vfvf $$ cdsn") == ["$$"]
+  expect math_in("vfvf$$ cdsn") == []
+}
+
+test "`$5` lets its closing sign open a formula too, but `$ 5` doesn't" {
+  expect math_in("$5 z $ f $") == ["$5 z $", "$ f $"]
+  expect math_in("$ 5 z $ f $") == ["$ 5 z $"]
+}
+
 expect math_in("$$\nz f\n$$").has("$$\nz f\n$$")
 
 test "a spaced formula may begin a line, or follow a tab" {
