@@ -1,7 +1,6 @@
 // Finds the round brackets of a German keyboard, whose keys for `(` and `)` type `)` and `=`.
 
 import ./edits { Edit }
-import ./emoji
 import ./formulas
 import ./letters
 import ./smileys { is_smiley }
@@ -18,7 +17,7 @@ pub fn find_closers(text: [u8], text_words: [Word], can_repair: fn(Word) -> Bool
   // How many brackets of each kind are open on the line.
   var german = 0, ordinary = 0
   for index, word in text_words {
-    typed = emoji.trim(word.text)
+    typed = word.bare().text
 
     // The `)` in `( z + f )` opens nothing.
     opened = typed.skip(0, ")")

@@ -29,12 +29,6 @@ pub fn bare_range(word: Str) -> (Size, Size) {
   (start, end)
 }
 
-// The word without the emoji at its edges.
-pub fn trim(word: Str) -> Str {
-  (start, end) = bare_range(word)
-  word[start..end]
-}
-
 // Whether the symbol, which is at this position in the text, is an emoji or a part of one.
 fn is_in_emoji(text: Str, at: Size, symbol: Char) -> Bool {
   if symbol is '0'..='9' | '#' | '*' {

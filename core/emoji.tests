@@ -1,4 +1,9 @@
-test trim {
+fn bare_part(word: Str) -> Str {
+  (start, end) = bare_range(word)
+  word[start..end]
+}
+
+test bare_part {
   ""          => ""
   "❤️👍🏽"      => ""
   "🇺🇦a❤️b.🙂" => "a❤️b."

@@ -13,7 +13,7 @@ const environments: List<Text> = [
 
 pub fn find(typed: [u8]) -> List<Span> {
   // So the rules below only have to know one kind of space, and no emoji.
-  text = words.with_plain_spaces(typed)
+  text = words.only_formula_parts(typed)
   dollars.find(text)
     + between(text, `\(`, `\)`)
     + between(text, `\[`, `\]`)

@@ -2,18 +2,20 @@
 //
 // A dot inside a word proves little, since its key types ю: `yfvfuf.cz` is `намагаюся`.
 
-import ./emoji
 import ./letters { Run }
+import ./words { Word }
 
 // None of these spells the end of a Ukrainian word after ю, as `cz` does.
 const domains: List<Text> = [
   "com", "org", "net", "edu", "gov", "info", "io", "eu", "ua", "pl", "de", "uk", "fr",
 ]
 
-pub fn is_link(word: Str) -> Bool {
+pub fn is_link(word: Word) -> Bool { is_address(word.bare().text) }
+
+fn is_address(word: Str) -> Bool {
   if word.contains("://") or word.lower_ascii().contains("www.") { return true }
 
-  runs = letters.runs(emoji.trim(word))
+  runs = letters.runs(word)
   for index in 1..runs.size - 1 {
     if runs[index].text == "@" { return true }
     if not is_domain_dot(runs, index) { continue }

@@ -1,4 +1,4 @@
-test is_link {
+test is_address {
   "https://uk.wikipedia.org/wiki/Rb]d" => true
   "(WWW.ghbdsn.cz)"                    => true
   "vfvf@seznam.cz,"                    => true

@@ -17,14 +17,14 @@ pub fn find(text: [u8], text_words: [Word], prose: Set<Size>) -> List<Span> {
   // Whatever is called prose, LaTeX and links are protected.
   claim every span in latex.find(text) { result.has(span) }
   claim every word in text_words {
-    if links.is_link(word.text) { result.has(Span { start: word.start, end: word.end() }) }
+    if links.is_link(word) { result.has(Span { start: word.start, end: word.end() }) }
   }
 
   var found = latex.find(text), line_start = 0
   in_latex = spans.covered_bytes(text.size, found)
   for index in 0..text_words.size {
     invariant every word in text_words[..line_start] {
-      if links.is_link(word.text) { found.has(Span { start: word.start, end: word.end() }) }
+      if links.is_link(word) { found.has(Span { start: word.start, end: word.end() }) }
     }
 
     if not words.ends_line(text, text_words, index) { continue }
@@ -37,11 +37,11 @@ pub fn find(text: [u8], text_words: [Word], prose: Set<Size>) -> List<Span> {
 
 fn find_in_line(line: [Word], in_latex: [Bool], prose: Set<Size>) -> List<Span> {
   claim every word in line {
-    if links.is_link(word.text) { result.has(Span { start: word.start, end: word.end() }) }
+    if links.is_link(word) { result.has(Span { start: word.start, end: word.end() }) }
   }
 
   // The search for formulas and smileys sees a plain word in place of one that's known to be prose.
-  bare = line.map(formula_part)
+  bare = line.map(word => word.formula_part())
   seen = List.filled_by(line.size, index => {
     if prose.has(line[index].start) { Word { ..bare[index], text: "word" } } else { bare[index] }
   })
@@ -58,21 +58,13 @@ fn find_in_line(line: [Word], in_latex: [Bool], prose: Set<Size>) -> List<Span> 
   for index, word in line {
     if in_formula[index]
         or is_variable[index]
-        or links.is_link(word.text)
+        or links.is_link(word)
         or is_smiley(seen[index].text) {
       found.push(Span { start: word.start, end: word.end() })
     }
   }
 
   found
-}
-
-// The word without a byte order mark that begins the text, or the emoji at its edges, unless
-// there's no more to it than those.
-fn formula_part(word: Word) -> Word {
-  rest = if word.start == 0 { word.text.trim_prefix(words.byte_order_mark) } else { word.text }
-  bare = Word { start: word.end() - rest.size, text: rest }.bare()
-  if bare.text.is_empty() { word } else { bare }
 }
 
 // Returns the starts of the words that pointing turns into prose. Links, LaTeX and the caller's
@@ -95,7 +87,7 @@ pub fn pointed_words(
 
   pointed = spans.covered_bytes(text.size, point_at)
   for word in open_words(text, text_words, protect + latex.find(text)) {
-    if word.has_byte_in(pointed) and not links.is_link(word.text) { starts.add(word.start) }
+    if word.has_byte_in(pointed) and not links.is_link(word) { starts.add(word.start) }
   }
 
   starts
@@ -123,13 +115,14 @@ pub fn open_words(text: [u8], text_words: [Word], protected: [Span]) -> List<Wor
 // What only might be a link or a formula is never replaced by a guess. And a formula's operators
 // have to turn out to be part of one word, as in `Rb+d`, since `wt+f` would be `це+а`. An `=` has
 // to turn out to be a bracket.
-pub fn allows(word: Str, change: Edit) -> Bool {
-  if word.has('=') and not brackets.is_closed_by(change) { return false }
-  if word.has('=') or formulas.may_be_formula(word.trim_prefix(words.byte_order_mark)) {
+pub fn allows(word: Word, change: Edit) -> Bool {
+  typed = word.bare().without_byte_order_mark().text
+  if typed.has('=') and not brackets.is_closed_by(change) { return false }
+  if typed.has('=') or formulas.may_be_formula(typed) {
     return not change.is_guess and is_one_word(change.after)
   }
 
-  not (change.is_guess and links.may_be_link(word))
+  not (change.is_guess and links.may_be_link(typed))
 }
 
 fn is_one_word(text: Str) -> Bool {

@@ -1,9 +1,10 @@
-// Splits a text at its white space.
+// Splits a text at its white space, and takes off a word what isn't judged with it. Only this
+// module takes off emoji or a byte order mark.
 
 import unicode
 import ./emoji
 
-pub const byte_order_mark = "\u{feff}"
+const byte_order_mark = "\u{feff}"
 
 // A word has its punctuation attached, since that may stand for letters.
 pub data Word { start: Size, text: Str }
@@ -17,6 +18,19 @@ pub fn Word.bare(self) -> Word {
 
   (start, end) = emoji.bare_range(@text)
   Word { start: @start + start, text: @text[start..end] }
+}
+
+// A byte order mark is otherwise a mark of its word, and would hide what the word begins with.
+pub fn Word.without_byte_order_mark(self) -> Word {
+  rest = @text.trim_prefix(byte_order_mark)
+  Word { start: @end() - rest.size, text: rest }
+}
+
+// What the searches for formulas, LaTeX and smileys see of the word. That leaves out a byte order
+// mark that begins the text, and the emoji at the word's edges, unless there's no more to it.
+pub fn Word.formula_part(self) -> Word {
+  part = if @start == 0 { @without_byte_order_mark().bare() } else { @bare() }
+  if part.text.is_empty() { self } else { part }
 }
 
 // `covered` has an item for each byte of the text.
@@ -58,9 +72,10 @@ pub fn ends_line(text: [u8], words: [Word], index: Size) -> Bool {
   text[words[index].end()..next.start].has('\n')
 }
 
-// The text with ordinary spaces in place of all other white space but line feeds, of a byte order
-// mark that begins it, and of the emoji at its words' edges. Every other byte keeps its position.
-pub fn with_plain_spaces(text: [u8]) -> List<u8> {
+// The text with an ordinary space in place of each byte that's outside its words' formula parts,
+// other than a line feed. A word that isn't UTF-8 only loses a byte order mark that begins the
+// text.
+pub fn only_formula_parts(text: [u8]) -> List<u8> {
   var plain = copy text
   var at = if text.starts_with(byte_order_mark) { byte_order_mark.size } else { 0 }
   plain[..at].fill(' ')
@@ -71,11 +86,9 @@ pub fn with_plain_spaces(text: [u8]) -> List<u8> {
     }
 
     at = skip_run(text, start, false)
-    bare = Word { start, text: text[start..at].utf8() else continue }.bare()
-    if not bare.text.is_empty() {
-      plain[start..bare.start].fill(' ')
-      plain[bare.end()..at].fill(' ')
-    }
+    part = Word { start, text: text[start..at].utf8() else continue }.formula_part()
+    plain[start..part.start].fill(' ')
+    plain[part.end()..at].fill(' ')
   }
 
   plain

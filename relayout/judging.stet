@@ -51,7 +51,7 @@ fn Repairer.edit_for(self, word: Word, states: [Size]) -> Edit? {
     }
   }
 
-  if not protection.allows(word.bare().text, change) { return none }
+  if not protection.allows(word, change) { return none }
   typed = @score_as_typed(change.before)
   if scoring.is_improvement(typed, @score_as_ukrainian(change.after)) { change } else { none }
 }

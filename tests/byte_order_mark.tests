@@ -1,7 +1,7 @@
 // A byte order mark at the start of a text.
 
 import ./support/generated_formulas { Atom, Steps, WholeFormula }
-import ./support/helpers { fixed, sample }
+import ./support/helpers { fixed, keeps, sample }
 
 test "a byte order mark stays, and the word after it is repaired" {
   proposal = sample().propose("\u{feff}Ghbdsn cdsn")
@@ -12,6 +12,10 @@ test "a byte order mark stays, and the word after it is repaired" {
 test "a smiley, or what may be a formula, stays after a byte order mark" {
   word = each("wt+f", ":)")
   expect fixed("\u{feff}{word} ghbdsn cdsn") == "\u{feff}{word} привіт світ"
+}
+
+test "a byte order mark doesn't hide what may be a LaTeX command, wherever it is" {
+  expect keeps("\u{feff}\\dbdxfnb")
 }
 
 test "a formula stays after a byte order mark" {
