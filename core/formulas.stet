@@ -37,10 +37,24 @@ const closing_brackets = ascii_set(`)]}|`)
 // The most letters in a row that are taken for a product of variables, such as `mgh`.
 pub const longest_product = 3
 
-// Says which words of one line are part of a formula.
-pub fn find_in_line(line: [Word]) -> List<Bool> {
+// Says which words of one line are part of a formula, given which are known to be prose. No formula
+// has one of those or reaches past one, so the words between them are searched apart.
+pub fn find_in_line(line: [Word], is_prose: [Bool]) -> List<Bool> {
+  var found = List<Bool>()
+  for index in 0..line.size {
+    if not is_prose[index] { continue }
+    found.append(find_among(line[found.size..index], begins_line: found.is_empty()))
+    found.push(false)
+  }
+
+  found.append(find_among(line[found.size..], begins_line: found.is_empty()))
+  found
+}
+
+// From here on, `line` may be just the part of one that's between two words of prose.
+fn find_among(line: [Word], begins_line: Bool) -> List<Bool> {
   var found = line.map(word => is_formula(word.text))
-  mark_operands(line, edit found)
+  mark_operands(line, begins_line, edit found)
   mark_bracketed(line, edit found)
   mark_remainders(line, edit found)
   mark_uneven_operators(line, edit found)
@@ -49,12 +63,12 @@ pub fn find_in_line(line: [Word]) -> List<Bool> {
   found
 }
 
-fn mark_operands(line: [Word], edit found: [Bool]) {
+fn mark_operands(line: [Word], begins_line: Bool, edit found: [Bool]) {
   for index, word in line {
     is_infix = is_operator(word.text)
 
     // A line may begin with an operator as a bullet.
-    if is_infix and index == 0 and not word.text.contains("=") { continue }
+    if is_infix and begins_line and index == 0 and not word.text.contains("=") { continue }
 
     if (is_infix or starts_with_sign(word.text)) and index > 0 {
       if is_term(line[index - 1].text, longest_product) { found[index - 1] = true }

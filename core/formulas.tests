@@ -1,8 +1,8 @@
-// The words of the line that are taken for a formula.
-fn formula_in(line: Str) -> Text {
+// The words of the line that are taken for a formula, if the word `prose` is known to be prose.
+fn formula_in(line: Str, prose: Str = "") -> Text {
   line_words = words.split(line)
   var found = List<Str>()
-  for index, is_found in find_in_line(line_words) {
+  for index, is_found in find_in_line(line_words, line_words.map(word => word.text == prose)) {
     if is_found { found.push(line_words[index].text) }
   }
 
@@ -61,6 +61,12 @@ test formula_in {
   "= vt"                  => "= vt"
   "Rb+d sv^y ++"          => ""
   ",elm-kfcrf nfr^ 2024/" => ""
+}
+
+test "no formula reaches past prose, and an operator after prose is no bullet" {
+  expect formula_in("z = f", prose: "=") == ""
+  expect formula_in("(z, f, d)", prose: "f,") == ""
+  expect formula_in("z * f", prose: "z") == "* f"
 }
 
 test may_be_formula {

@@ -40,26 +40,16 @@ fn find_in_line(line: [Word], in_latex: [Bool], prose: Set<Size>) -> List<Span> 
     if links.is_link(word) { result.has(Span { start: word.start, end: word.end() }) }
   }
 
-  // The search for formulas and smileys sees a plain word in place of one that's known to be prose.
-  bare = line.map(word => word.formula_part())
-  seen = List.filled_by(line.size, index => {
-    if prose.has(line[index].start) { Word { ..bare[index], text: "word" } } else { bare[index] }
-  })
-
-  in_formula = formulas.find_in_line(seen)
-
-  // The plain word may be the longer of the two, and mustn't reach into what follows.
-  latex_bytes = List.filled_by(
-    line.size,
-    index => in_latex[bare[index].start..min(bare[index].end(), seen[index].end())],
-  )
-  is_variable = equations.find_variables(seen, in_formula, latex_bytes)
+  parts = line.map(word => word.formula_part())
+  is_prose = line.map(word => prose.has(word.start))
+  in_formula = formulas.find_in_line(parts, is_prose)
+  is_variable = equations.find_variables(parts, is_prose, in_formula, in_latex)
   var found = List<Span>()
   for index, word in line {
     if in_formula[index]
         or is_variable[index]
         or links.is_link(word)
-        or is_smiley(seen[index].text) {
+        or (not is_prose[index] and is_smiley(parts[index].text)) {
       found.push(Span { start: word.start, end: word.end() })
     }
   }

@@ -55,6 +55,12 @@ test "an `=` that isn't repaired as a bracket keeps its operand" {
     == "життя )vfvf= s життя".bytes
 }
 
+test "what may close a bracket only joins a letter to an equation if LaTeX covers its start" {
+  // The `s` stays either way, but if it isn't joined at first, it tips the word before it.
+  expect fixed("DJ s )$$vfvf= z = 5 $$") == "DJ s )$$vfvf= z = 5 $$"
+  expect fixed("DJ s )vfvf=$$ z = 5 $$") == "ВО s )vfvf=$$ z = 5 $$"
+}
+
 test "every sample word of four letters or more is recovered before a German bracket" {
   repairer = with_words(samples.uk_words, samples.en_words.replace("\nhere 6\n", "\n"))
   (opening, mark) = (each("(", "(це "), each("", ".", ",", "?", "!", ":", ";", "..."))
