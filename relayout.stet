@@ -132,7 +132,7 @@ export fn Repairer.propose(
   }
 
   // Choices are key presses too, and a listed word is only offered a guess if it's pointed at.
-  claim if succeeds { result.is_for(text) }
+  claim if succeeds { result.edits_and_choices_fit(text) }
   claim if succeeds {
     every doubt in result.doubts {
       spans.are_clear_of(result.protected, doubt.start, doubt.word.size)
@@ -142,7 +142,7 @@ export fn Repairer.propose(
 
   // The doubts are whole words, so a pick for everywhere can be told from its repeats.
   claim if succeeds {
-    result.may_be_for(text) and doubts.are_among(result.doubts, words.split(text))
+    result.spans_and_doubts_match(text) and doubts.are_among(result.doubts, words.split(text))
   }
 
   if (protect + point_at).find_where(span => not span.is_within(text.size)) is some(index) {
@@ -201,12 +201,14 @@ export fn Repairer.propose(
 // and `undo`. A pick takes the place of its word's edit.
 export fn Proposal.combine(self, confirmed: [Edit], picked: [Choice]) -> List<Edit> fails Refusal {
   claim every text: List<u8> {
-    if @is_for(text) {
+    if @edits_and_choices_fit(text) {
       succeeds == @allows(confirmed, picked) and (fails or edits.fit(text, result))
     }
   }
 
-  claim if succeeds and any text: List<u8> { @is_for(text) } { edits.are_in_order(result) }
+  claim if succeeds and any text: List<u8> { @edits_and_choices_fit(text) } {
+    edits.are_in_order(result)
+  }
 
   // Nothing changes unless it was confirmed or picked.
   claim if succeeds {
@@ -220,7 +222,7 @@ export fn Proposal.combine(self, confirmed: [Edit], picked: [Choice]) -> List<Ed
     every choice in picked { result.has(choice.change) }
   }
 
-  claim if succeeds and any text: List<u8> { @is_for(text) } {
+  claim if succeeds and any text: List<u8> { @edits_and_choices_fit(text) } {
     every change in confirmed {
       if every choice in picked { edits.are_apart(change, choice.change) } { result.has(change) }
     }
@@ -239,7 +241,7 @@ export fn Proposal.combine(self, confirmed: [Edit], picked: [Choice]) -> List<Ed
 
   combined = edits.merge(ordered, doubts.picked_edits(@doubts, picked))
   prove every text: List<u8> {
-    if @is_for(text) { edits.fit(text, combined) }
+    if @edits_and_choices_fit(text) { edits.fit(text, combined) }
   } by {
     edits.ordered_edits_fit(text, combined)
   }
@@ -258,9 +260,10 @@ export fn Repairer.combine(
   picks: [Pick],
 ) -> List<Edit> fails Refusal {
   spec text_words = words.split(text)
-  spec is_sound = proposal.is_for(text) and doubts.are_among(proposal.doubts, text_words)
+  spec is_sound =
+    proposal.edits_and_choices_fit(text) and doubts.are_among(proposal.doubts, text_words)
 
-  claim if is_sound and proposal.may_be_for(text) {
+  claim if is_sound and proposal.spans_and_doubts_match(text) {
     succeeds == proposal.allows_picks(confirmed, picks) and (fails or edits.fit(text, result))
   }
 
@@ -306,7 +309,7 @@ export fn Repairer.combine(
     }
   }
 
-  if not proposal.may_be_for(text) { fail :other_text }
+  if not proposal.spans_and_doubts_match(text) { fail :other_text }
 
   combined = proposal.combine(confirmed, picks.map(pick => pick.choice))
   open_words = protection.open_words(text, words.split(text), proposal.protected)
@@ -347,8 +350,9 @@ export fn Repairer.combine(
   merged
 }
 
-// Whether the text has room for the protected spans, and has each doubt's word in its place.
-fn Proposal.may_be_for(self, text: [u8]) -> Bool {
+// Whether the text has room for the protected spans, and has each doubt's word in its place. This
+// is all that `combine` tests of the text, so it can't tell every wrong one.
+fn Proposal.spans_and_doubts_match(self, text: [u8]) -> Bool {
   @protected.all(span => span.is_within(text.size))
     and @doubts.all(
       doubt => text.slice(doubt.start, doubt.start + doubt.word.size) == doubt.word.bytes

@@ -15,7 +15,12 @@ pub data Edit {
 }
 
 // Where `before` ends in the original text.
-pub fn Edit.end(self) -> Int { @start + @before.size }
+pub fn Edit.end(self) -> Int {
+  // The code and its claims both use this, so a slip here would otherwise change them alike.
+  claim result == @start + @before.size
+
+  @start + @before.size
+}
 
 // The edit at this index is out of order, overlaps the one before it, or isn't for this text.
 pub data Mismatch { index: Size }
@@ -23,7 +28,7 @@ pub data Mismatch { index: Size }
 // Where the last edit ends in the original text.
 pub spec fn end_of(edits: [Edit]) -> Int {
   last = edits.last() else return 0
-  last.start + last.before.size
+  last.end()
 }
 
 // Whether the edits are in order, don't overlap, and each quote the text.
@@ -63,14 +68,13 @@ export fn apply(text: [u8], edits: [Edit]) -> List<u8> fails Mismatch {
     // This is what `undo` relies on: the output so far is the earlier edits' part of the result.
     invariant edited == edited_part(text, edits[..index])
 
-    end = change.start + change.before.size
-    if change.start < copied or text.slice(change.start, end) != change.before.bytes {
+    if change.start < copied or text.slice(change.start, change.end()) != change.before.bytes {
       fail Mismatch { index }
     }
 
     edited.extend(text[copied..change.start])
     edited.extend(change.after)
-    copied = end
+    copied = change.end()
   }
 
   edited.extend(text[copied..])

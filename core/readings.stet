@@ -39,10 +39,8 @@ pub spec fn is_retyping(change: Edit, mapping: Mapping) -> Bool {
 
 // Whether the edit only touches the word's own bytes, and quotes them. It has at least one.
 pub spec fn is_inside(change: Edit, word: Word) -> Bool {
-  offset = change.start - word.start
-  not change.before.is_empty()
-    and 0 <= offset <= word.text.size - change.before.size
-    and word.text.bytes[offset..offset + change.before.size] == change.before.bytes
+  word.start <= change.start < change.end() <= word.end()
+    and word.text.bytes[change.start - word.start..change.end() - word.start] == change.before.bytes
 }
 
 // Returns none if the word can't have been typed under the mapping's wrong layout, or not with its
@@ -132,8 +130,7 @@ pub fn edited_word(word: Word, change: Edit) -> Text {
 
 // What an edit inside the word leaves before it, and after it.
 fn kept_marks(word: Word, change: Edit) -> (Str, Str) {
-  start = change.start - word.start
-  (word.text[..start], word.text[start + change.before.size..])
+  (word.text[..change.start - word.start], word.text[change.end() - word.start..])
 }
 
 // Converts the word's bytes from `start` to `end`, and scores them with the rest as it is.

@@ -2,20 +2,11 @@
 
 part of relayout
 
-// Undoing a proposal's edits succeeds, and gives the text that it was made for.
-pub proof fn proposal_is_reversible(
-  repairer: Repairer,
-  text: [u8],
-  protect: [Span],
-  penalty: u32,
-  point_at: [Span],
-) {
-  claim if repairer.propose(text, protect, penalty, point_at) returns proposal {
-    edits.undo(proposal.text, proposal.edits) == text
-  }
-}
+// There's a law of undoing for each way to get a list of edits: selecting from a proposal's own,
+// `Proposal.combine` and `Repairer.combine`.
 
-// Whichever of a proposal's edits are confirmed, applying them succeeds, and so does undoing them.
+// Whichever of a proposal's edits are confirmed, even all or none, applying them succeeds, and
+// undoing them gives the text that it was made for.
 pub proof fn confirmed_edits_are_reversible(
   repairer: Repairer,
   text: [u8],

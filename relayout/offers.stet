@@ -12,10 +12,7 @@ fn Repairer.doubts_among(
   pointed: Set<Size>,
 ) -> List<Doubt> {
   claim every doubt in result { @is_fair(doubt, pointed) }
-  claim every doubt in result {
-    any word in open_words { word.start == doubt.start and word.text == doubt.word }
-  }
-
+  claim doubts.are_among(result, open_words)
   claim if words.are_in_order(text, open_words) { doubts.are_in_order(result) }
 
   var found = List<Doubt>(), line_end = 0, line_layouts = Set<Str>()

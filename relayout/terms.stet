@@ -35,13 +35,12 @@ spec fn Repairer.is_commoner(self, change: Edit) -> Bool {
 // Whether a choice is the same key presses as some of the word, and shows the whole word that it
 // gives. Unless the word is pointed at, it has to respect the lists as an edit does.
 spec fn Repairer.may_offer(self, word: Word, choice: Choice, is_pointed: Bool) -> Bool {
-  offset = choice.change.start - word.start
   @is_retyping(choice.change)
     and readings.is_inside(choice.change, word)
     and choice.word.bytes
-      == word.text.bytes[..offset]
+      == word.text.bytes[..choice.change.start - word.start]
         + choice.change.after.bytes
-        + word.text.bytes[offset + choice.change.before.size..]
+        + word.text.bytes[choice.change.end() - word.start..]
     and (is_pointed or @respects_lists(choice.change))
 }
 
@@ -53,7 +52,7 @@ spec fn Repairer.is_fair(self, doubt: Doubt, pointed: Set<Size>) -> Bool {
 
 // Whether the edits and the doubts are each in the order of this text, and all that's offered
 // quotes it.
-spec fn Proposal.is_for(self, text: [u8]) -> Bool {
+spec fn Proposal.edits_and_choices_fit(self, text: [u8]) -> Bool {
   edits.are_in_order(@edits)
     and doubts.are_in_order(@doubts)
     and (every change in @edits { edits.quotes(text, change) })

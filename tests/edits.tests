@@ -90,7 +90,7 @@ test "each edit of a jumble is a whole word, retyped as the real keyboards have 
     named = Keyboard.from_name(change.layout) else panic("it's a supplied layout")
     expect [false, true].any(lock => named.meant(change.before, lock) == change.after)
 
-    end = change.start + change.before.size
+    end = change.end()
     word = words.split(text).first_where(word => word.end() >= end) else panic("it's in a word")
     kept = concat([text[word.start..change.start], text[end..word.end()]]).utf8_lossy()
     expect not kept.chars.any(symbol => unicode.is_letter(symbol) or symbol.is_digit())

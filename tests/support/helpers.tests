@@ -67,9 +67,7 @@ pub fn overlap(one: Span, other: Span) -> Bool {
   max(one.start, other.start) < min(one.end, other.end)
 }
 
-pub fn place_of(change: Edit) -> Span {
-  Span { start: change.start, end: change.start + change.before.size }
-}
+pub fn place_of(change: Edit) -> Span { Span { start: change.start, end: change.end() } }
 
 // The proposal when the pupil points at the first place where the text has this part.
 pub fn pointing_at(part: Str, text: Str) -> Proposal {
