@@ -91,12 +91,9 @@ func newHandle(config Config) (*handle, error) {
 	heap := newHeap()
 	var result C.relayout_RepairerOrSetupError
 	err := call(func(pins *loan) C.relayout_TryStatus {
-		sources := make([]C.relayout_Source, len(all))
-		for i, source := range all {
-			sources[i] = C.relayout_Source{name: cText(pins, source.Name), text: cText(pins, source.Text)}
-		}
-		layouts, lists := sources[2:2+len(config.OtherLayouts)], sources[2+len(config.OtherLayouts):]
-		return C.relayout_try_Repairer_new(heap, &sources[0], &sources[1], cSources(layouts), cSources(lists), &result)
+		layout, words := cSource(pins, config.UkrainianLayout), cSource(pins, config.UkrainianWords)
+		layouts, lists := cSources(pins, config.OtherLayouts), cSources(pins, config.ForeignWords)
+		return C.relayout_try_Repairer_new(heap, &layout, &words, layouts, lists, &result)
 	})
 	if err == nil && result.kind == C.relayout_RepairerOrSetupError_failed {
 		failure := (*C.relayout_SetupError)(unsafe.Pointer(&result.anon0))
@@ -116,8 +113,8 @@ func (h *handle) propose(text string, chosen options) (Proposal, error) {
 	heap := newHeap()
 	defer freeHeap(heap)
 	var result C.relayout_ProposalOrBadSpan
-	if err := call(func(*loan) C.relayout_TryStatus {
-		protect, pointAt := cSpans(chosen.protect), cSpans(chosen.pointAt)
+	if err := call(func(pins *loan) C.relayout_TryStatus {
+		protect, pointAt := cSpans(pins, chosen.protect), cSpans(pins, chosen.pointAt)
 		return C.relayout_try_Repairer_propose(heap, &h.repairer, cBytes(text), protect, C.uint32_t(chosen.switchPenalty), pointAt, &result)
 	}); err != nil {
 		return Proposal{}, err
@@ -152,6 +149,38 @@ func canPass(position int, texts ...string) bool {
 }
 
 func combine(proposal Proposal, confirmed []Edit, picked []Choice) ([]Edit, error) {
+	return combineWith(proposal, confirmed, picked, func(c *combining) C.relayout_TryStatus {
+		var picks C.relayout_ChoiceSlice
+		picks.data, picks.size = lend(c.pins, picked, cChoice)
+		return C.relayout_try_Proposal_combine(c.heap, c.offered, c.confirmed, picks, c.result)
+	})
+}
+
+// combine only reads the repairer, as propose does.
+func (h *handle) combine(text string, proposal Proposal, confirmed []Edit, picked []Pick) ([]Edit, error) {
+	choices := make([]Choice, len(picked))
+	for i, pick := range picked {
+		choices[i] = pick.Choice
+	}
+	return combineWith(proposal, confirmed, choices, func(c *combining) C.relayout_TryStatus {
+		c.offered.protected_.data, c.offered.protected_.size = lend(c.pins, proposal.Protected, cSpan)
+		var picks C.relayout_PickSlice
+		picks.data, picks.size = lend(c.pins, picked, cPick)
+		return C.relayout_try_Repairer_combine(c.heap, &h.repairer, cBytes(text), c.offered, c.confirmed, picks, c.result)
+	})
+}
+
+// combining holds what both of the library's ways to combine answers are passed.
+type combining struct {
+	heap      *C.relayout_Heap
+	pins      *loan
+	offered   *C.relayout_Proposal
+	confirmed C.relayout_EditSlice
+	result    *C.relayout_EditListOrRefusal
+}
+
+// combineWith checks the answers, has run pass them to the library, and returns its list or refusal.
+func combineWith(proposal Proposal, confirmed []Edit, picked []Choice, run func(*combining) C.relayout_TryStatus) ([]Edit, error) {
 	if err := checkAnswers(confirmed, picked); err != nil {
 		return nil, err
 	}
@@ -161,38 +190,9 @@ func combine(proposal Proposal, confirmed []Edit, picked []Choice) ([]Edit, erro
 	var result C.relayout_EditListOrRefusal
 	if err := call(func(pins *loan) C.relayout_TryStatus {
 		offered := cOffers(pins, proposal)
-		var edits C.relayout_EditSlice
-		edits.data, edits.size = lend(pins, confirmed, cEdit)
-		var picks C.relayout_ChoiceSlice
-		picks.data, picks.size = lend(pins, picked, cChoice)
-		return C.relayout_try_Proposal_combine(heap, &offered, edits, picks, &result)
-	}); err != nil {
-		return nil, err
-	}
-	return goCombined(&result)
-}
-
-// combine only reads the repairer, as propose does.
-func (h *handle) combine(text string, proposal Proposal, confirmed []Edit, picked []Pick) ([]Edit, error) {
-	choices := make([]Choice, len(picked))
-	for i, pick := range picked {
-		choices[i] = pick.Choice
-	}
-	if err := checkAnswers(confirmed, choices); err != nil {
-		return nil, err
-	}
-
-	heap := newHeap()
-	defer freeHeap(heap)
-	var result C.relayout_EditListOrRefusal
-	if err := call(func(pins *loan) C.relayout_TryStatus {
-		offered := cOffers(pins, proposal)
-		offered.protected_.data, offered.protected_.size = lend(pins, proposal.Protected, cSpan)
-		var edits C.relayout_EditSlice
-		edits.data, edits.size = lend(pins, confirmed, cEdit)
-		var picks C.relayout_PickSlice
-		picks.data, picks.size = lend(pins, picked, cPick)
-		return C.relayout_try_Repairer_combine(heap, &h.repairer, cBytes(text), &offered, edits, picks, &result)
+		c := combining{heap: heap, pins: pins, offered: &offered, result: &result}
+		c.confirmed.data, c.confirmed.size = lend(pins, confirmed, cEdit)
+		return run(&c)
 	}); err != nil {
 		return nil, err
 	}
@@ -250,11 +250,8 @@ func rewrite(way direction, text string, edits []Edit) (string, error) {
 	defer freeHeap(heap)
 	var result C.relayout_U8ListOrMismatch
 	if err := call(func(pins *loan) C.relayout_TryStatus {
-		list := make([]C.relayout_Edit, len(edits))
-		for i, edit := range edits {
-			list[i] = C.relayout_Edit{start: C.int64_t(edit.Start), before: cText(pins, edit.Before), after: cText(pins, edit.After)}
-		}
-		slice := C.relayout_EditSlice{data: unsafe.SliceData(list), size: C.size_t(len(list))}
+		var slice C.relayout_EditSlice
+		slice.data, slice.size = lend(pins, edits, cReplacement)
 		if way == undoEdits {
 			return C.relayout_try_undo(heap, cBytes(text), slice, &result)
 		}
@@ -286,16 +283,18 @@ func cSpan(_ *loan, span Span) C.relayout_Span {
 	return C.relayout_Span{start: C.int64_t(span.Start), end: C.int64_t(span.End)}
 }
 
-func cSpans(spans []Span) C.relayout_SpanSlice {
-	list := make([]C.relayout_Span, len(spans))
-	for i, span := range spans {
-		list[i] = cSpan(nil, span)
-	}
-	return C.relayout_SpanSlice{data: unsafe.SliceData(list), size: C.size_t(len(list))}
+func cSpans(pins *loan, spans []Span) (lent C.relayout_SpanSlice) {
+	lent.data, lent.size = lend(pins, spans, cSpan)
+	return lent
 }
 
-func cSources(sources []C.relayout_Source) C.relayout_SourceSlice {
-	return C.relayout_SourceSlice{data: unsafe.SliceData(sources), size: C.size_t(len(sources))}
+func cSource(pins *loan, source Source) C.relayout_Source {
+	return C.relayout_Source{name: cText(pins, source.Name), text: cText(pins, source.Text)}
+}
+
+func cSources(pins *loan, sources []Source) (lent C.relayout_SourceSlice) {
+	lent.data, lent.size = lend(pins, sources, cSource)
+	return lent
 }
 
 // lend converts a list for the library, and returns its address and its size.
@@ -311,14 +310,15 @@ func lend[From, To any](pins *loan, items []From, convert func(*loan, From) To) 
 	return &list[0], C.size_t(len(list))
 }
 
+// cReplacement lends just what Apply and Undo read of an edit, so its layout's name needn't be UTF-8.
+func cReplacement(pins *loan, edit Edit) C.relayout_Edit {
+	return C.relayout_Edit{start: C.int64_t(edit.Start), before: cText(pins, edit.Before), after: cText(pins, edit.After)}
+}
+
 func cEdit(pins *loan, edit Edit) C.relayout_Edit {
-	return C.relayout_Edit{
-		start:    C.int64_t(edit.Start),
-		before:   cText(pins, edit.Before),
-		after:    cText(pins, edit.After),
-		layout:   cText(pins, edit.Layout),
-		is_guess: C.bool(edit.IsGuess),
-	}
+	lent := cReplacement(pins, edit)
+	lent.layout, lent.is_guess = cText(pins, edit.Layout), C.bool(edit.IsGuess)
+	return lent
 }
 
 func cChoice(pins *loan, choice Choice) C.relayout_Choice {
