@@ -39,6 +39,17 @@ func open(t testing.TB, config relayout.Config) *relayout.Repairer {
 	return repairer
 }
 
+// checkEdits expects that the edits turn the typed text into the wanted one, and can be undone.
+func checkEdits(t *testing.T, typed string, edits []relayout.Edit, want string) {
+	t.Helper()
+	if edited, err := relayout.Apply(typed, edits); err != nil || edited != want {
+		t.Errorf("Apply gave %.100q, %v", edited, err)
+	}
+	if original, err := relayout.Undo(want, edits); err != nil || original != typed {
+		t.Errorf("Undo gave %.100q, %v", original, err)
+	}
+}
+
 func TestProposeConfirmAndUndo(t *testing.T) {
 	const typed = "Ghbdsn? \xff\x00 cdsn xbnfkf"
 	proposal, err := open(t, sampleConfig(t)).Propose(typed, relayout.Protect(relayout.Span{Start: 11, End: 15}))
@@ -54,14 +65,7 @@ func TestProposeConfirmAndUndo(t *testing.T) {
 		t.Fatalf("got %+v, %v", proposal, err)
 	}
 
-	confirmed := proposal.Edits[1:]
-	edited, err := relayout.Apply(typed, confirmed)
-	if err != nil || edited != "Ghbdsn? \xff\x00 cdsn читала" {
-		t.Fatalf("Apply gave %q, %v", edited, err)
-	}
-	if original, err := relayout.Undo(edited, confirmed); err != nil || original != typed {
-		t.Fatalf("Undo gave %q, %v", original, err)
-	}
+	checkEdits(t, typed, proposal.Edits[1:], "Ghbdsn? \xff\x00 cdsn читала")
 }
 
 func TestDoubts(t *testing.T) {
@@ -106,12 +110,7 @@ func TestPickAndUndo(t *testing.T) {
 		if err != nil {
 			t.Fatal(err)
 		}
-		if edited, err := relayout.Apply(typed, edits); err != nil || edited != answer.want {
-			t.Errorf("Apply gave %q, %v", edited, err)
-		}
-		if original, err := relayout.Undo(answer.want, edits); err != nil || original != typed {
-			t.Errorf("Undo gave %q, %v", original, err)
-		}
+		checkEdits(t, typed, edits, answer.want)
 	}
 }
 
@@ -163,13 +162,7 @@ func TestPickForEverywhere(t *testing.T) {
 			if err != nil {
 				t.Error(err)
 			}
-			edited, err := relayout.Apply(typed, edits)
-			if err != nil || edited != want+" \xff $$ ceve. $$ ceve." {
-				t.Errorf("Apply gave %q, %v", edited, err)
-			}
-			if original, err := relayout.Undo(edited, edits); err != nil || original != typed {
-				t.Errorf("Undo gave %q, %v", original, err)
-			}
+			checkEdits(t, typed, edits, want+" \xff $$ ceve. $$ ceve.")
 		}()
 	}
 	done.Wait()
@@ -290,12 +283,7 @@ func TestRefusals(t *testing.T) {
 
 func TestApplyAndUndoIgnoreTheLayout(t *testing.T) {
 	edits := []relayout.Edit{{Start: 0, Before: "ghbdsn", After: "привіт", Layout: "\xff"}}
-	if edited, err := relayout.Apply("ghbdsn", edits); err != nil || edited != "привіт" {
-		t.Errorf("Apply gave %q, %v", edited, err)
-	}
-	if original, err := relayout.Undo("привіт", edits); err != nil || original != "ghbdsn" {
-		t.Errorf("Undo gave %q, %v", original, err)
-	}
+	checkEdits(t, "ghbdsn", edits, "привіт")
 }
 
 func TestABadSpanIsNamed(t *testing.T) {

@@ -50,9 +50,7 @@ func TestMegabyteTexts(t *testing.T) {
 			if err != nil || proposal.Text != strings.Repeat(meant, count) {
 				t.Fatalf("got %.60q, %v", proposal.Text, err)
 			}
-			if original, err := relayout.Undo(proposal.Text, proposal.Edits); err != nil || original != text {
-				t.Fatalf("Undo gave %.60q, %v", original, err)
-			}
+			checkEdits(t, text, proposal.Edits, proposal.Text)
 		})
 	}
 }
@@ -136,13 +134,7 @@ func TestMegabytesOfDoubts(t *testing.T) {
 			if err != nil {
 				t.Fatal(err)
 			}
-			edited, err := relayout.Apply(text, edits)
-			if err != nil || edited != strings.Repeat(test.meant, count) {
-				t.Fatalf("got %.60q, %v", edited, err)
-			}
-			if original, err := relayout.Undo(edited, edits); err != nil || original != text {
-				t.Fatalf("Undo gave %.60q, %v", original, err)
-			}
+			checkEdits(t, text, edits, strings.Repeat(test.meant, count))
 		})
 	}
 }
@@ -190,13 +182,7 @@ func TestMegabytesOfPicksForEverywhere(t *testing.T) {
 			}
 			t.Logf("%d picks gave %d edits in %v", len(picks), len(edits), time.Since(start))
 
-			edited, err := relayout.Apply(test.typed, edits)
-			if err != nil || edited != test.meant {
-				t.Fatalf("got %.60q, %v", edited, err)
-			}
-			if original, err := relayout.Undo(edited, edits); err != nil || original != test.typed {
-				t.Fatalf("Undo gave %.60q, %v", original, err)
-			}
+			checkEdits(t, test.typed, edits, test.meant)
 		})
 	}
 }
