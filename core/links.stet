@@ -10,12 +10,10 @@ const domains: List<Text> = [
   "com", "org", "net", "edu", "gov", "info", "io", "eu", "ua", "pl", "de", "uk", "fr",
 ]
 
-pub fn is_link(word: Word) -> Bool { is_address(word.bare().text) }
+pub fn is_link(word: Word) -> Bool {
+  if word.text.contains("://") or word.text.lower_ascii().contains("www.") { return true }
 
-fn is_address(word: Str) -> Bool {
-  if word.contains("://") or word.lower_ascii().contains("www.") { return true }
-
-  runs = letters.runs(word)
+  runs = letters.runs(word.bare().text)
   for index in 1..runs.size - 1 {
     if runs[index].text == "@" { return true }
     if not is_domain_dot(runs, index) { continue }

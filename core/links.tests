@@ -1,4 +1,6 @@
-test is_address {
+fn is_link_text(text: Str) -> Bool { is_link(Word { start: 0, text }) }
+
+test is_link_text {
   "https://uk.wikipedia.org/wiki/Rb]d" => true
   "(WWW.ghbdsn.cz)"                    => true
   "vfvf@seznam.cz,"                    => true
