@@ -53,10 +53,18 @@ test "$(answer '\n\n\n\n2\n1!\n')" = "Z k.,k. суму. cdj. сумую 45? ,f,e
 test "$(answer '\n\n\n\n!\n0!\n3!\n1!!\n2!\n')" = "Z k.,k. суму. cdj. суму. 45? ,f,ec./
 суму."
 
-# The program in README.md prints what its comments say.
-cd ..
-mkdir -p tmp/example
-sed -n '/^```go$/,/^```$/p' README.md | grep -v '^```' >tmp/example/main.go
-(cd go && go build -o ../tmp/example/main ../tmp/example/main.go)
-sed -n 's|.*fmt\.Print.* // ||p' tmp/example/main.go >tmp/example/expected
-tmp/example/main | diff - tmp/example/expected
+# The program in README.md prints what its comments say, alone and with the later examples added.
+check_example() {
+  sed -n 's|.*fmt\.Print.* // ||p' "$1" >../tmp/example/expected
+  test -s ../tmp/example/expected
+  go run "$1" | diff - ../tmp/example/expected
+}
+mkdir -p ../tmp/example
+awk '/^```go$/ { block++; inside = 1; next } /^```$/ { inside = 0 }
+  inside { print >(block == 1 ? "../tmp/example/short.go" : "../tmp/example/added") }' ../README.md
+check_example ../tmp/example/short.go
+awk '/^func main/ { in_main = 1 }
+  in_main && /^}$/ { while ((getline line <"../tmp/example/added") > 0) print line; in_main = 0 }
+  { print }' ../tmp/example/short.go >../tmp/example/whole.go
+grep -q Everywhere ../tmp/example/whole.go
+check_example ../tmp/example/whole.go
