@@ -32,7 +32,7 @@ These are the rules that neither SPEC.md nor README.md gives.
 ### Passages
 - A text is taken to begin properly typed, so a lone `z` or `D` stays. A passage runs over line breaks.
 - Lone Latin letters, numbers and marks don't add up to a mistyped passage, so `1) D 2) D` stays. Unless a longer word in their passage is repaired, each letter is judged as if it stood alone.
-- A word with no letters only gets an edit if one layout fits all the words from it to a repaired word with letters. That word has to be unprotected, and repaired without the help of words that have no letters, so all of `It is 12 cm :/` stays.
+- A word with no letters only gets an edit if one layout fits all of its passage from it to a repaired word with letters. That word has to be unprotected, and repaired without the help of words that have no letters, so all of `It is 12 cm :/` stays.
 - If two wrong layouts fit equally well, the one that fits more of the text wins. If they still tie, and differ in more than punctuation, the word stays.
 
 ### Links, smileys and formulas
@@ -49,7 +49,7 @@ These are the rules that neither SPEC.md nor README.md gives.
 - A space is any character that parts words, other than a line feed. A `$` is beside a number if only spaces part them.
 - Where it's unclear which single signs pair up, the words between the formulas of that paragraph may stay too. That's so after a price, and after the last sign of `$$$` or a `$` just after a formula, which may open an inline formula or be a stray one.
 - Formulas may touch, as in `$z$$^2$`, and the `$$` between them is then no delimiter. But if one has a space inside a delimiter, it has to look like a formula: it has a command, or no prose. Prose is a word with four letters in a row that's no function, and has no `\` or brace.
-- The other `$$`s pair up in order, unless they're odd in number, which shows that one is stray. The words between two pairs are repaired. But they stay if they have a command and no prose, or either of those when some pair doesn't look like a formula.
+- If the other `$$`s are odd in number, everything from the text's first `$$` to its last stays. Otherwise they pair up in order, and the words between two pairs are repaired. But they stay if they have a command and no prose, or either of those when some pair doesn't look like a formula.
 
 ### Doubts, pointing and picks
 - A doubt is unprotected, and has at least one choice. Whether its edit keeps a mark that may be a letter is judged under the layout that the edit names.
