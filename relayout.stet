@@ -183,7 +183,9 @@ export fn Repairer.propose(
     invariant every later in open_words[index..] { edits.end_of(changes) <= later.start }
 
     if word.has_byte_in(covered) { continue }
-    prove spans.are_clear_of(protected + point_at, word.start, word.text.size)
+
+    // These steps spare the prover a long search.
+    proof spans.uncovered_is_clear(protected + point_at, covered, word.start, word.text.size)
     prove spans.are_clear_of(protected, word.start, word.text.size)
     prove spans.are_clear_of(point_at, word.start, word.text.size)
     if @edit_for(word, states[index]) is some(change) { changes.push(change) }

@@ -51,3 +51,13 @@ pub fn covered_bytes(size: Size, spans: [Span]) -> List<Bool> {
 
   covered
 }
+
+// Bytes that aren't covered are in none of the spans.
+pub proof fn uncovered_is_clear(spans: [Span], covered: [Bool], start: Size, size: Size) {
+  require start + size <= covered.size, not covered[start..start + size].has(true)
+  require every span in spans {
+    span.is_within(covered.size) and every at in span.start..span.end { covered[at] }
+  }
+
+  claim are_clear_of(spans, start, size)
+}
