@@ -170,6 +170,7 @@ export fn Repairer.propose(
 
   var changes = List<Edit>()
   for index, word in open_words {
+    // The edits so far keep the promises above, and end before the words that are left.
     invariant every change in changes { @is_retyping(change) and @is_likelier(change) }
     invariant every change in changes {
       spans.are_clear_of(protected, change.start, change.before.size)
@@ -184,10 +185,8 @@ export fn Repairer.propose(
 
     if word.has_byte_in(covered) { continue }
 
-    // These steps spare the prover a long search.
+    // This spares the prover a long search.
     proof spans.uncovered_is_clear(protected + point_at, covered, word.start, word.text.size)
-    prove spans.are_clear_of(protected, word.start, word.text.size)
-    prove spans.are_clear_of(point_at, word.start, word.text.size)
     if @edit_for(word, states[index]) is some(change) { changes.push(change) }
   }
 
